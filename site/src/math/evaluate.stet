@@ -1,0 +1,86 @@
+// The value of an expression at a point, with an estimate of how much rounding it has picked up.
+//
+// Two forms of one function round differently, and a form such as an expanded (x - 1)^7 loses most
+// of its digits. No fixed tolerance suits both that and a wrong term beside a huge right one, so
+// each value carries its own.
+import ./expr { Expr, Function }
+
+pub data Estimate { value: F64, error: F64 }
+
+// What one operation may lose, as a share of its result. It's a few units in the last place.
+const rounding = 1e-15
+
+// A value with more error than this, for its size, tells us nothing, and counts as undefined.
+const worst_error = 1e-6
+
+// This is none where the expression is undefined, or can't be worked out reliably.
+pub fn evaluate(expr: Expr, x: F64) -> Estimate? {
+  match expr {
+    :x => exactly(x)
+    :e => rounded(1.0.exp())
+    :pi => rounded(3.141592653589793)
+    :whole(n) => exactly(F64(n))
+    :decimal(digits) => rounded(try digits.to_float())
+    :negation(a) => apply(try evaluate(a, x), u => -u)
+    :call(function, a) => apply(try evaluate(a, x), u => value_of(function, u))
+    :sum(a, b) => combine(try evaluate(a, x), try evaluate(b, x), (u, v) => u + v)
+    :difference(a, b) => combine(try evaluate(a, x), try evaluate(b, x), (u, v) => u - v)
+    :product(a, b) => combine(try evaluate(a, x), try evaluate(b, x), (u, v) => u * v)
+    :quotient(a, b) => combine(try evaluate(a, x), try evaluate(b, x), (u, v) => u / v)
+    :power(a, b) => combine(try evaluate(a, x), snapped(try evaluate(b, x)), (u, v) => u.pow(v))
+  }
+}
+
+fn value_of(function: Function, u: F64) -> F64 {
+  match function {
+    :sin => u.sin()
+    :cos => u.cos()
+    :tan => u.tan()
+    :sec => 1.0 / u.cos()
+    :csc => 1.0 / u.sin()
+    :cot => 1.0 / u.tan()
+    :arcsin => u.asin()
+    :arccos => u.acos()
+    :arctan => u.atan()
+    :sinh => u.sinh()
+    :cosh => u.cosh()
+    :tanh => u.tanh()
+    :ln => u.ln()
+    :sqrt => u.sqrt()
+    :abs => u.abs()
+  }
+}
+
+fn exactly(value: F64) -> Estimate { Estimate { value, error: 0.0 } }
+
+fn rounded(value: F64) -> Estimate? { trusted(value, 0.0) }
+
+// A negative number has only whole powers, so an exponent such as 3 - 1 has to be exactly 2.
+fn snapped(exponent: Estimate) -> Estimate {
+  nearest = exponent.value.round()
+  if (exponent.value - nearest).abs() <= exponent.error { exactly(nearest) } else { exponent }
+}
+
+fn apply(a: Estimate, f: fn(F64) -> F64) -> Estimate? { combine(a, exactly(0.0), (u, _) => f(u)) }
+
+// The result's error is how far it moves when each operand is moved by its own.
+fn combine(a: Estimate, b: Estimate, f: fn(F64, F64) -> F64) -> Estimate? {
+  value = f(a.value, b.value)
+  var error = 0.0
+  for side in [-1.0, 1.0] {
+    error += (f(a.value + side * a.error, b.value) - value).abs()
+    error += (f(a.value, b.value + side * b.error) - value).abs()
+  }
+
+  trusted(value, error)
+}
+
+fn trusted(value: F64, inherited_error: F64) -> Estimate? {
+  // The last term covers a result so small that it was rounded to 0.
+  error = inherited_error + value.abs() * rounding + F64.smallest_normal()
+  if value.is_finite() and error <= worst_error * max(1.0, value.abs()) {
+    Estimate { value, error }
+  } else {
+    none
+  }
+}

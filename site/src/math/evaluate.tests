@@ -1,0 +1,34 @@
+fn is_about(expr: Expr, x: F64, expected: F64) -> Bool {
+  evaluate(expr, x) is some(found) and (found.value - expected).abs() < 1e-4
+}
+
+test "each function has its value from the tables" {
+  at_a_half: List<(Function, F64)> = [
+    (:sin, 0.4794), (:cos, 0.8776), (:tan, 0.5463), (:sec, 1.1395), (:csc, 2.0858), (:cot, 1.8305),
+    (:arcsin, 0.5236), (:arccos, 1.0472), (:arctan, 0.4636), (:sinh, 0.5211), (:cosh, 1.1276),
+    (:tanh, 0.4621), (:ln, -0.6931), (:sqrt, 0.7071), (:abs, 0.5),
+  ]
+  expect at_a_half.size == Function.all.size
+  for (function, expected) in at_a_half { expect is_about(:call(function, :x), 0.5, expected) }
+}
+
+expect is_about(:quotient(:difference(:x, :pi), :negation(:e)), 1.0, 0.7878)
+expect is_about(:sum(:product(:decimal("0.25"), :x), :whole(1)), 6.0, 2.5)
+
+test "a negative number has a whole power, however the exponent is written" {
+  expect is_about(:power(:x, :difference(:whole(4), :whole(1))), -2.0, -8.0)
+  expect evaluate(:power(:x, :decimal("0.5")), -2.0) is none
+}
+
+test "an expression is undefined wherever one of its parts is" {
+  expect evaluate(:call(:ln, :x), -1.0) is none
+  expect evaluate(:power(:call(:ln, :x), :whole(0)), -1.0) is none
+  expect evaluate(:quotient(:whole(1), :quotient(:whole(1), :x)), 0.0) is none
+}
+
+test "a value that's all rounding counts as undefined" {
+  huge: Expr = :power(:e, :x)
+  expect evaluate(:difference(:sum(huge, :whole(1)), huge), 60.0) is none
+  expect evaluate(:call(:sin, huge), 60.0) is none
+  expect is_about(:call(:ln, huge), 60.0, 60.0)
+}

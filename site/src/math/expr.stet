@@ -1,0 +1,71 @@
+// Expressions in one variable, and the places of their parts.
+
+pub type Function =
+  | sin
+  | cos
+  | tan
+  | sec
+  | csc
+  | cot
+  | arcsin
+  | arccos
+  | arctan
+  | sinh
+  | cosh
+  | tanh
+  | ln
+  | sqrt
+  | abs
+
+pub type Expr =
+  | x
+  | e
+  | pi
+  | whole(Int)
+  // A number that isn't a small whole one keeps the digits that were typed, such as "0.25".
+  | decimal(Text)
+  | negation(Expr)
+  | sum(Expr, Expr)
+  | difference(Expr, Expr)
+  | product(Expr, Expr)
+  | quotient(Expr, Expr)
+  | power(Expr, Expr)
+  | call(Function, Expr)
+
+// The way down from an expression to one of its parts. Each step is the position of an operand, so
+// the whole expression is at [], and the 3x of x^2 sin(3x) is at [1, 0].
+pub type Place = List<Int>
+
+pub fn Expr.operands(self) -> List<Expr> {
+  match self {
+    :x | :e | :pi | :whole(_) | :decimal(_) => []
+    :negation(a) | :call(_, a) => [a]
+    :sum(a, b) | :difference(a, b) | :product(a, b) | :quotient(a, b) | :power(a, b) => [a, b]
+  }
+}
+
+// Whether x appears in it.
+pub fn Expr.varies(self) -> Bool { self is :x or @operands().any(operand => operand.varies()) }
+
+// How many numbers, letters and operations it has.
+pub fn Expr.size(self) -> Int { 1 + @operands().sum(operand => operand.size()) }
+
+pub fn Expr.depth(self) -> Int {
+  1 + (@operands().map(operand => operand.depth()).max() else 0)
+}
+
+// The place of every part. A part comes before the parts that contain it.
+pub fn Expr.places(self) -> List<Place> {
+  var places = List<Place>()
+  for position, operand in @operands() {
+    for place in operand.places() { places.push([position] + place) }
+  }
+
+  places.push([])
+  places
+}
+
+pub fn Expr.part_at(self, place: [Int]) -> Expr? {
+  [position, ..] = place else return self
+  (try @operands().get(position)).part_at(place[1..])
+}
