@@ -1,0 +1,209 @@
+// Reads an expression as people write one: 3x^2 sin 2x, sec^2(x), ln|x| or 2**x * log(2).
+import ./expr { Expr, Function }
+import ./tokens { Token, Unreadable, Word }
+
+pub const longest_text = 600
+const deepest_expression = 60
+
+// By convention, 1/2x is half of x and e^2x is e² times x. People often mean more of what follows
+// to be included, and these settings read it their way.
+pub data Habits { wide_divisors: Bool = false, wide_exponents: Bool = false }
+
+pub fn parse(text: Str, habits: Habits = Habits {}) -> Expr fails Unreadable {
+  if text.size > longest_text { refuse("That's too long for me to read.") }
+  var reader = Reader { words: tokens.split(without_label(text)), habits }
+  if reader.words.is_empty() { refuse("Type an expression first.") }
+
+  expr = reader.sum() catch TooDeep(_) { refuse(too_deep) }
+  if reader.peek() == :close { refuse("There's a closing bracket with no opening one.") }
+  if reader.peek() is not none { reader.refuse_next() }
+  if expr.depth() > deepest_expression { refuse(too_deep) }
+  expr
+}
+
+const too_deep = "That has too many levels for me to read."
+
+fn refuse(advice: Str) -> never { fail Unreadable { advice } }
+
+const labels: List<Text> = ["", "y", "f", "f(x)", "y'", "f'", "f'(x)", "dy/dx", "df/dx", "d/dx"]
+
+// Drops a label such as "f'(x) =" from the front.
+fn without_label(text: Str) -> Str {
+  (label, some(rest)) = text.cut('=') else return text
+  plain = label.lower_ascii().replace(" ", "").replace("′", "'").replace("’", "'")
+  if labels.has(plain) { rest } else { text }
+}
+
+type Reader { words: List<Word>, habits: Habits, at: Int = 0, is_between_bars: Bool = false }
+
+fn Reader.peek(self, ahead: Int = 0) -> Token? { @words.get(@at + ahead)?.token }
+
+fn Reader.eat(edit self, token: Token) -> Bool {
+  if @peek() != token { return false }
+  @at += 1
+  true
+}
+
+// Whether the next word is written with no space before it.
+fn Reader.is_attached(self) -> Bool { @words.get(@at)?.follows_space == false }
+
+fn Reader.refuse_next(self) -> never {
+  if @words.get(@at) is some(word) { refuse("Something is missing before “{word.text}”.") }
+  refuse("Something is missing after “{@words[@at - 1].text}”.")
+}
+
+fn Reader.sum(edit self) -> Expr {
+  var total = @term()
+  loop {
+    if @eat(:plus) {
+      total = :sum(total, @term())
+    } else if @eat(:minus) {
+      total = :difference(total, @term())
+    } else {
+      return total
+    }
+  }
+}
+
+fn Reader.term(edit self) -> Expr {
+  var term = @factor()
+  loop {
+    if @eat(:slash) {
+      term = :quotient(term, @divisor())
+    } else if @eat(:times) {
+      term = :product(term, @factor())
+    } else if @is_at_factor() {
+      term = :product(term, @adjacent_factor(term))
+    } else {
+      return term
+    }
+  }
+}
+
+fn Reader.divisor(edit self) -> Expr {
+  var divisor = @factor()
+  while @habits.wide_divisors and @is_at_factor() {
+    divisor = :product(divisor, @adjacent_factor(divisor))
+  }
+
+  divisor
+}
+
+fn Reader.is_at_factor(self) -> Bool {
+  match @peek() {
+    some(:value(_) | :function(_) | :exp | :open) => true
+    some(:bar) => not @is_between_bars
+    else => false
+  }
+}
+
+// A factor with no sign before it. "x2" and "2 3" are more likely typing mistakes than products.
+fn Reader.adjacent_factor(edit self, before: Expr) -> Expr {
+  if @peek() is some(:value(number)) and is_number(number) {
+    previous = @words[@at - 1]
+    text = @words[@at].text
+    if previous.token is :value(_) and @is_attached() {
+      refuse("Put ^ or * between “{previous.text}” and “{text}”.")
+    }
+
+    last = if before is :product(_, right) { right } else { before }
+    if previous.token is :value(_) and is_number(last) {
+      refuse("Put a sign between “{previous.text}” and “{text}”.")
+    }
+  }
+
+  @factor()
+}
+
+fn is_number(expr: Expr) -> Bool { expr is :whole(_) | :decimal(_) }
+
+fn Reader.factor(edit self) -> Expr {
+  max_depth 100
+
+  if @eat(:minus) { return :negation(@factor()) }
+  if @eat(:plus) { return @factor() }
+  base = @atom()
+  if @eat(:caret) { :power(base, @exponent()) } else { base }
+}
+
+fn Reader.exponent(edit self) -> Expr {
+  exponent = @factor()
+  is_numeral = is_number(if exponent is :negation(inner) { inner } else { exponent })
+  if not (@habits.wide_exponents and is_numeral and @is_attached()) { return exponent }
+
+  if @peek() == :value(:x) { return :product(exponent, @factor()) }
+  if @peek(ahead: 1) is some(:value(:whole(_))) and @eat(:slash) {
+    return :quotient(exponent, @atom())
+  }
+
+  exponent
+}
+
+fn Reader.atom(edit self) -> Expr {
+  max_depth 100
+
+  if @eat(:open) {
+    return @enclosed(:close, "A bracket is opened and never closed.")
+  }
+
+  if @eat(:bar) {
+    return :call(:abs, @enclosed(:bar, "A | is opened and never closed."))
+  }
+
+  if @eat(:exp) { return :power(:e, @argument()) }
+  match @peek() {
+    some(:value(value)) => {
+      @at += 1
+      value
+    }
+    some(:function(function)) => {
+      @at += 1
+      @call(function)
+    }
+    else => @refuse_next()
+  }
+}
+
+fn Reader.enclosed(edit self, closer: Token, if_unclosed: Str) -> Expr {
+  was_between_bars = replace(edit @is_between_bars, closer == :bar)
+  inside = @sum()
+  if not @eat(closer) { refuse(if_unclosed) }
+  @is_between_bars = was_between_bars
+  inside
+}
+
+// What follows a function's name, which may have a power on it, as in sin^2 x.
+fn Reader.call(edit self, function: Function) -> Expr {
+  if not @eat(:caret) { return :call(function, @argument()) }
+  exponent: Expr = if @eat(:minus) { :negation(@atom()) } else { @atom() }
+  if exponent == :negation(:whole(1)) {
+    :call(inverse(function), @argument())
+  } else {
+    :power(:call(function, @argument()), exponent)
+  }
+}
+
+fn inverse(function: Function) -> Function {
+  match function {
+    :sin => :arcsin
+    :cos => :arccos
+    :tan => :arctan
+    else => refuse("For one over {function.name}, write 1/{function.name}(…).")
+  }
+}
+
+// Without brackets, an argument runs as far as its first x. So sin 2x cos x is sin(2x) cos(x).
+fn Reader.argument(edit self) -> Expr {
+  if @peek() is some(:open | :bar) { return @atom() }
+  is_glued = @is_attached() and @words[@at - 1].token != :function(:sqrt)
+  var argument = @factor()
+  if is_glued and is_number(argument) and @peek() == :open and @is_attached() {
+    refuse("A number between a function and its bracket is unclear. Write sin^2(x) or ln(2)*x.")
+  }
+
+  while not argument.varies() and @peek() is some(:value(:x | :pi)) {
+    argument = :product(argument, @factor())
+  }
+
+  argument
+}

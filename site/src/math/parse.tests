@@ -1,0 +1,83 @@
+fn advice_for(text: Str) -> Text {
+  _ = parse(text) catch problem { return problem.advice }
+  "It was read."
+}
+
+expect parse("1 - x - 2") == :difference(:difference(:whole(1), :x), :whole(2))
+expect parse("1 + 2*x^3") == :sum(:whole(1), :product(:whole(2), :power(:x, :whole(3))))
+expect parse("-x^2") == :negation(:power(:x, :whole(2)))
+expect parse("sin(.5)/pi") == :quotient(:call(:sin, :decimal(".5")), :pi)
+
+test "an everyday form is read as its fully bracketed one" {
+  forms: List<(Text, Text)> = [
+    ("3x^2", "3*(x^2)"),
+    ("2(x+1)(x-1)", "(2*(x+1))*(x-1)"),
+    ("e^x^2", "e^(x^2)"),
+    ("x^-2", "x^(-2)"),
+    ("x/2/3", "(x/2)/3"),
+    ("1/2x", "(1/2)*x"),
+    ("e^2x", "(e^2)*x"),
+    ("xe^xsinhx", "(x*(e^x))*sinh(x)"),
+    ("sin 2x cos x", "sin(2*x)*cos(x)"),
+    ("cos x e^x", "cos(x)*(e^x)"),
+    ("sin x^2", "sin(x^2)"),
+    ("sin(x)^2", "(sin(x))^2"),
+    ("sec^2x", "(sec(x))^2"),
+    ("sin^-1 x + tan⁻¹(x)", "arcsin(x) + arctan(x)"),
+    ("cos(x^2)2x", "(cos(x^2)*2)*x"),
+    ("ln 2 2^x", "ln(2)*(2^x)"),
+    ("2**x * LOG(2)", "(2^x)*ln(2)"),
+    ("exp(-x)", "e^(-x)"),
+    ("x ln|x - |x||", "x*ln(abs(x - abs(x)))"),
+    ("3x² − √x × π", "3*(x^2) - sqrt(x)*pi"),
+    ("x¹²\u{a0}+ [e^\{x}]", "x^12 + e^x"),
+    (" f'(x) = 2 * -x ", "2*(-x)"),
+    ("dy/dx=+1", "1"),
+  ]
+  for (everyday, bracketed) in forms { expect parse(everyday) == parse(bracketed) }
+}
+
+test "a habit takes more into a divisor or an exponent" {
+  expect parse("1/2sqrt(x) + x", habits: Habits { wide_divisors: true })
+    == parse("1/(2sqrt(x)) + x")
+  wide = Habits { wide_exponents: true }
+  expect parse("2e^-2x", habits: wide) == parse("2e^(-2x)")
+  expect parse("x^1/2", habits: wide) == parse("x^(1/2)")
+  expect parse("x^2 x + x^2/x", habits: wide) == parse("x^2 x + x^2/x")
+}
+
+test "unreadable text gets advice" {
+  expect advice_for("  ") == "Type an expression first."
+  expect advice_for("2x +") == "Something is missing after “+”."
+  expect advice_for("sin") == "Something is missing after “sin”."
+  expect advice_for("2 * / x") == "Something is missing before “/”."
+  expect advice_for("cos()") == "Something is missing before “)”."
+  expect advice_for("cos(2x") == "A bracket is opened and never closed."
+  expect advice_for("2x)") == "There's a closing bracket with no opening one."
+  expect advice_for("|x") == "A | is opened and never closed."
+  expect advice_for("2t") == "“t” isn't part of any name that I know. The only variable is x."
+  expect advice_for("3x2") == "Put ^ or * between “x” and “2”."
+  expect advice_for("1 000") == "Put a sign between “1” and “000”."
+  expect advice_for("1.2.3") == "“1.2.3” isn't a number."
+  expect advice_for("0,5") == "Write a decimal with a point, as in 0.5."
+  expect advice_for("x = 2") == "I don't know the sign “=”."
+  expect advice_for("(x^2)'") == "Work that derivative out too, so that no ′ is left."
+  expect advice_for("sec^-1 x") == "For one over sec, write 1/sec(…)."
+  expect advice_for("log10(x)").starts_with("A number between a function and its bracket")
+}
+
+test "text that's too long or too deep is refused" {
+  expect advice_for("x".repeat(601)) == "That's too long for me to read."
+  for opener in ["(", "-", "x^", "ln", "x/", "ln^"] {
+    expect advice_for(opener.repeat(190) + "x") == too_deep
+  }
+}
+
+const scraps: List<Text> = [
+  "x", "2", ".", "e", "sin", "exp", "(", ")", "|", "^", "-", "+", "*", "/", " ", "²", "=", "é",
+]
+
+test "no text makes the reader panic" (picks: List<u8>, noise: Text, habits: Habits) {
+  _ = parse(picks.map(pick => scraps[pick % scraps.size]).join(""), habits: habits) catch _ {}
+  _ = advice_for(noise)
+}
