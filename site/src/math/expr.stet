@@ -45,13 +45,33 @@ pub fn Expr.operands(self) -> List<Expr> {
 }
 
 // Whether x appears in it.
-pub fn Expr.varies(self) -> Bool { self is :x or @operands().any(operand => operand.varies()) }
+pub fn Expr.varies(self) -> Bool {
+  match self {
+    :x => true
+    :e | :pi | :whole(_) | :decimal(_) => false
+    :negation(a) | :call(_, a) => a.varies()
+    :sum(a, b) | :difference(a, b) | :product(a, b) | :quotient(a, b) | :power(a, b) =>
+      a.varies() or b.varies()
+  }
+}
 
 // How many numbers, letters and operations it has.
-pub fn Expr.size(self) -> Int { 1 + @operands().sum(operand => operand.size()) }
+pub fn Expr.size(self) -> Int {
+  match self {
+    :x | :e | :pi | :whole(_) | :decimal(_) => 1
+    :negation(a) | :call(_, a) => 1 + a.size()
+    :sum(a, b) | :difference(a, b) | :product(a, b) | :quotient(a, b) | :power(a, b) =>
+      1 + a.size() + b.size()
+  }
+}
 
 pub fn Expr.depth(self) -> Int {
-  1 + (@operands().map(operand => operand.depth()).max() else 0)
+  match self {
+    :x | :e | :pi | :whole(_) | :decimal(_) => 1
+    :negation(a) | :call(_, a) => 1 + a.depth()
+    :sum(a, b) | :difference(a, b) | :product(a, b) | :quotient(a, b) | :power(a, b) =>
+      1 + max(a.depth(), b.depth())
+  }
 }
 
 // The place of every part. A part comes before the parts that contain it.
