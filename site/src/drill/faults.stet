@@ -2,7 +2,7 @@
 import ../math/derivative {
   Operand, Outer, Shape, as_a_power, as_an_exponential, first_term, one_over, second_term, squared,
 }
-import ../math/expr { Expr }
+import ../math/expr { Expr, Function }
 import ./rules { Rule }
 
 // Where two faults give the same answer, the earlier one here is taken to be the likelier.
@@ -158,10 +158,17 @@ fn outer_slope(outer: Outer, u: Expr, fault: Fault) -> Expr? {
     (:function(:cot), :secant_not_squared) => :negation(:call(:csc, u))
     (:function(:tan), :tangent_for_secant) => Outer.function(:sec).slope_at(u)
     (:function(:sec), :tangent_for_secant) => squared(:call(:tan, u))
-    (:function(:arccos), _) => :negation(try outer_slope(:function(:arcsin), u, fault))
-    (:function(:arcsin), :arc_root) | (:function(:arctan), :arc_sign_inside) =>
+    (:function(:arccos), _) => :negation(try arc_slope(:arcsin, u, fault))
+    (:function(function), _) => arc_slope(function, u, fault)
+    else => none
+  }
+}
+
+fn arc_slope(function: Function, u: Expr, fault: Fault) -> Expr? {
+  match (function, fault) {
+    (:arcsin, :arc_root) | (:arctan, :arc_sign_inside) =>
       one_over(:difference(:whole(1), squared(u)))
-    (:function(:arctan), :arc_root) | (:function(:arcsin), :arc_sign_inside) =>
+    (:arctan, :arc_root) | (:arcsin, :arc_sign_inside) =>
       one_over(:call(:sqrt, :sum(:whole(1), squared(u))))
     else => none
   }

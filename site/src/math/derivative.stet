@@ -112,7 +112,7 @@ fn function_slope(function: Function, u: Expr) -> Expr {
     :csc => :negation(:product(:call(:csc, u), :call(:cot, u)))
     :cot => :negation(squared(:call(:csc, u)))
     :arcsin => one_over(:call(:sqrt, :difference(:whole(1), squared(u))))
-    :arccos => :negation(function_slope(:arcsin, u))
+    :arccos => :negation(one_over(:call(:sqrt, :difference(:whole(1), squared(u)))))
     :arctan => one_over(:sum(:whole(1), squared(u)))
     :sinh => :call(:cosh, u)
     :cosh => :call(:sinh, u)

@@ -1,0 +1,119 @@
+// Finds where an answer went wrong, by replaying faulty rules at each part of the question.
+import ../math/compare { compare, domain }
+import ../math/derivative { derivative, shape_with }
+import ../math/expr { Expr, Place }
+import ./faults { Fault, faulty_slope }
+
+// One fault, made at one part of a question.
+pub data Slip { fault: Fault, place: Place, piece: Expr }
+
+// Slips that together give someone's answer.
+pub type Diagnosis = List<Slip>
+
+// The derivative that someone gets by making just these slips, and following the true rules
+// everywhere else. It's none if they can't all be made.
+pub fn replay(question: Expr, slips: [Slip]) -> Expr? { replay_at(question, [], slips) }
+
+fn replay_at(part: Expr, place: Place, slips: [Slip]) -> Expr? {
+  var slopes = List<Expr>()
+  for position, operand in part.operands() {
+    slopes.push(try replay_at(operand, copy place + [position], slips))
+  }
+
+  faults = slips.filter(slip => slip.place == place).map(slip => slip.fault)
+  faulty_slope(shape_with(part, slopes), faults)
+}
+
+pub fn reproduces(question: Expr, slips: [Slip], answer: Expr, points: [F64]) -> Bool {
+  replay(question, slips) is some(replayed) and compare(replayed, answer, points) is :same
+}
+
+// Whether the slip can be made, and spoils the answer. Forgetting the inner derivative of x + 1
+// doesn't, so it's never blamed.
+pub fn spoils(question: Expr, slip: Slip) -> Bool {
+  replay(question, [slip]) is some(replayed)
+    and compare(replayed, derivative(question), domain(question)) is :different(_)
+}
+
+// Every fault at every part where it would spoil the answer, likeliest first.
+pub fn possible_slips(question: Expr) -> List<Slip> {
+  claim every slip in result {
+    question.part_at(slip.place) == slip.piece and spoils(question, slip)
+  }
+
+  var slips = List<Slip>()
+  for fault in Fault.all {
+    for place in question.places() {
+      piece = question.part_at(place) else panic("it's one of the question's places")
+      slip = Slip { fault, place, piece }
+      if spoils(question, slip) { slips.push(slip) }
+    }
+  }
+
+  slips
+}
+
+// The simplest diagnoses that give this answer, likeliest first. It tries each slip alone, then any
+// two, and then one fault made three times.
+pub fn diagnose(question: Expr, answer: Expr) -> List<Diagnosis> {
+  spec within = domain(question)
+  spec candidates = possible_slips(question)
+
+  // A diagnosis is only given if replaying it gives the answer.
+  claim every diagnosis in result { reproduces(question, diagnosis, answer, within) }
+
+  // Nothing is highlighted or blamed but a real part, and a fault that matters there.
+  claim every diagnosis in result {
+    not diagnosis.is_empty() and every slip in diagnosis {
+      question.part_at(slip.place) == slip.piece and spoils(question, slip)
+    }
+  }
+
+  // If one slip is enough, it's found, and nobody is accused of more.
+  claim every slip in candidates {
+    if reproduces(question, [slip], answer, within) {
+      not result.is_empty() and every diagnosis in result { diagnosis.size == 1 }
+    }
+  }
+
+  (points, slips) = (domain(question), possible_slips(question))
+  singles = slips.filter(slip => reproduces(question, [slip], answer, points))
+  if not singles.is_empty() { return singles.map(slip => [slip]) }
+
+  doubles = pairs(slips).filter(pair => reproduces(question, pair, answer, points))
+  if not doubles.is_empty() { return doubles }
+
+  repeats(slips).filter(three => reproduces(question, three, answer, points))
+}
+
+fn pairs(slips: [Slip]) -> List<Diagnosis> {
+  claim every pair in result {
+    pair.size == 2 and every slip in pair { slips.has(slip) }
+  }
+
+  var found = List<Diagnosis>()
+  for second in 0..slips.size {
+    for first in 0..second { found.push([slips[first], slips[second]]) }
+  }
+
+  found
+}
+
+fn repeats(slips: [Slip]) -> List<Diagnosis> {
+  claim every three in result {
+    three.size == 3 and every slip in three { slips.has(slip) }
+  }
+
+  var found = List<Diagnosis>()
+  for third in 0..slips.size {
+    for second in 0..third {
+      for first in 0..second {
+        if slips[first].fault == slips[second].fault and slips[second].fault == slips[third].fault {
+          found.push([slips[first], slips[second], slips[third]])
+        }
+      }
+    }
+  }
+
+  found
+}

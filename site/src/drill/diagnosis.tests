@@ -1,0 +1,75 @@
+import ../math/notation { written }
+import ../math/parse { parse }
+import ../math/samples { sample }
+import ../math/tidy { tidy }
+
+fn described(diagnosis: Diagnosis) -> Text {
+  diagnosis.map(slip => "{slip.fault.name} at {written(slip.piece)}").join(", ")
+}
+
+fn diagnoses(question: Str, answer: Str) -> List<Text> {
+  diagnose(parse(question), parse(answer)).map(diagnosis => described(diagnosis))
+}
+
+test "a slip is traced to its part, however deep" {
+  expect diagnoses("x^2 sin(3x)", "6x cos(3x)") == ["factor_by_factor at x^2 sin(3x)"]
+  expect diagnoses("x^2 sin(3x)", "x(2sin 3x - 3x cos 3x)")[0] == "sine_sign at sin(3x)"
+  expect diagnoses("ln(1 + e^(x^2))", "e^(x^2)/(1 + e^(x^2))") == ["inner_forgotten at e^(x^2)"]
+}
+
+test "of two equal parts, the one that was slipped on is found" {
+  question = parse("cos(x) + x^2/cos(x)")
+  first = diagnose(question, parse("sin x + (2x cos x + x^2 sin x)/cos^2 x"))
+  expect first.map(diagnosis => diagnosis[0].place) == [[0]]
+  second = diagnose(question, parse("-sin x + (2x cos x - x^2 sin x)/cos^2 x"))
+  expect second[0][0].place == [1, 1]
+}
+
+test "slips that give the same answer are all found, likeliest first" {
+  expect diagnoses("sin(3x)", "cos(3x)") == ["inner_forgotten at sin(3x)", "factor_dropped at 3x"]
+}
+
+test "two slips are found, at one part or at two" {
+  expect diagnoses("cos(x^2)", "sin(x^2)")
+    == ["inner_forgotten at cos(x^2), cosine_sign at cos(x^2)"]
+  expect diagnoses("x^2 sin(3x)", "2x cos(3x)")[0]
+    == "inner_forgotten at sin(3x), factor_by_factor at x^2 sin(3x)"
+}
+
+test "one fault made three times is found" {
+  expect diagnoses("sin(2x) + e^(3x) + ln(5x)", "cos(2x) + e^(3x) + 1/(5x)")[0]
+    == "inner_forgotten at sin(2x), inner_forgotten at e^(3x), inner_forgotten at ln(5x)"
+}
+
+test "an answer that's only near a faulty rule's gets no diagnosis" {
+  expect diagnoses("x^2 sin(3x)", "6x cos(3x) + 0.000001") == []
+  expect diagnoses("x^2 sin(3x)", "7x cos(3x)") == []
+  expect diagnoses("x^2 sin(3x)", "1/0") == []
+}
+
+test "a fault that changes nothing isn't tried" {
+  expect not possible_slips(parse("sin(x + 1)")).any(slip => slip.fault == :inner_forgotten)
+}
+
+test "each fault is the first diagnosis of its own example" {
+  fault = each(Fault.all)
+  question = parse(fault.example)
+  answer = replay(question, [Slip { fault, place: [], piece: question }]) else panic("it applies")
+  expect diagnose(question, tidy(answer))[0].map(slip => slip.fault) == [fault]
+}
+
+test "with no slips, a replay is the true derivative" (seed: Int) {
+  expect replay(sample(seed), []) == derivative(sample(seed))
+}
+
+test "any one slip is found again from its tidied answer" (seed: Int, pick: u8) {
+  question = sample(seed, depth: 2)
+  slips = possible_slips(question)
+  if slips.is_empty() { return }
+  slip = slips[pick % slips.size]
+  answer = replay(question, [slip]) else panic("it's a possible slip")
+
+  // An answer that's defined almost nowhere can't be compared with anything.
+  if compare(answer, answer, domain(question)) != :same { return }
+  expect diagnose(question, tidy(answer)).has([slip])
+}
