@@ -1,0 +1,74 @@
+// Marks a typed answer, or declines to.
+import ../math/compare { are_both_defined, are_close, compare, differ_at, domain }
+import ../math/derivative { derivative }
+import ../math/expr { Expr }
+import ../math/parse { Habits, parse }
+import ./diagnosis { Diagnosis, diagnose, reproduces }
+
+// A wrong answer comes with a point where it's wrong, and has no diagnoses if no fault explains it.
+pub type Verdict = right | wrong(at: F64, diagnoses: List<Diagnosis>)
+
+pub data Marked { answer: Expr, verdict: Verdict }
+
+// Why an answer was neither right nor wrong.
+pub type Unmarked =
+  | unreadable(advice: Text)
+  // It's wrong as it stands, but would be right with brackets that were probably meant.
+  | needs_brackets(meant: Expr)
+  | rounded
+  | too_few_points
+
+// Only points where the question is defined count. So 1/x and 1/|x| are both right for ln(x).
+pub fn mark(question: Expr, typed: Str) -> Marked fails Unmarked {
+  spec within = domain(question)
+  spec truth = derivative(question)
+
+  claim if reading(typed) is none { fails }
+  claim if succeeds { reading(typed) == result.answer }
+
+  // An answer is right exactly when it has the derivative's values, whatever its form.
+  claim if reading(typed) is some(answer) {
+    (compare(answer, truth, within) is :same) == (succeeds and result.verdict is :right)
+  }
+
+  // Nobody is marked wrong without a point where both are defined and they differ.
+  claim if succeeds and result.verdict is :wrong(x, _) {
+    are_both_defined(result.answer, truth, x) and differ_at(result.answer, truth, x)
+  }
+
+  claim if succeeds and result.verdict is :wrong(_, diagnoses) {
+    diagnoses == diagnose(question, result.answer)
+      and every diagnosis in diagnoses { reproduces(question, diagnosis, result.answer, within) }
+  }
+
+  answer = parse(typed) catch problem { fail Unmarked.unreadable(problem.advice) }
+  (points, slope) = (domain(question), derivative(question))
+  comparison = compare(answer, slope, points)
+  if comparison is :same { return Marked { answer, verdict: :right } }
+
+  if other_readings(typed).first_where(other => compare(other, slope, points) is :same)
+      is some(meant) {
+    fail Unmarked.needs_brackets(meant)
+  }
+
+  :different(x) = comparison else fail Unmarked.too_few_points
+  if has_decimal(answer) and are_close(answer, slope, points) { fail Unmarked.rounded }
+  Marked { answer, verdict: :wrong(x, diagnose(question, answer)) }
+}
+
+pub fn reading(typed: Str, habits: Habits = Habits {}) -> Expr? {
+  parse(typed, habits: habits) catch _ { return none }
+}
+
+fn other_readings(typed: Str) -> List<Expr> {
+  habits = [
+    Habits { wide_exponents: true },
+    Habits { wide_divisors: true },
+    Habits { wide_divisors: true, wide_exponents: true },
+  ]
+  habits.filter_map(habit => reading(typed, habits: habit))
+}
+
+fn has_decimal(expr: Expr) -> Bool {
+  expr is :decimal(_) or expr.operands().any(operand => has_decimal(operand))
+}

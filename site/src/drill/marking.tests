@@ -1,0 +1,50 @@
+import ../math/notation { written }
+import ../math/samples { sample }
+import ../math/tidy { tidy }
+
+fn is_right(question: Str, typed: Str) -> Bool { mark(parse(question), typed).verdict is :right }
+
+test "any form of the derivative is right" {
+  expect is_right("x^2 sin(3x)", "x(2sin3x + 3x cos3x)")
+  expect is_right("x^2 sin(3x)", "f'(x) = 2*x**1*sin(3*x) + x**2*cos(3*x)*3 + 0")
+  expect is_right("tan(x)", "(cos x cos x - sin x (-sin x))/cos²x")
+  expect is_right("x^(1/3)", "1/(3x^(2/3))")
+  expect is_right("ln(x^2)", "2/x")
+}
+
+test "points where the question is undefined don't count" {
+  expect is_right("ln(x)", "1/|x|")
+  expect not is_right("ln|x|", "1/|x|")
+}
+
+test "a wrong answer has a point where it's wrong, and a diagnosis only if one fits" {
+  expect mark(parse("x^3"), "x^2").verdict
+    == :wrong(0.7, [[diagnosis.Slip { fault: :exponent_left_up, place: [], piece: parse("x^3") }]])
+  expect mark(parse("x^3"), "17").verdict == :wrong(0.7, [])
+}
+
+test "an answer that only lacks brackets isn't marked, until it has them" {
+  expect mark(parse("sqrt(x)"), "1/2sqrt(x)") fails :needs_brackets(_)
+  expect mark(parse("e^(2x)"), "2e^2x") fails :needs_brackets(_)
+  expect mark(parse("sqrt(x)"), "1/2x^1/2") fails :needs_brackets(_)
+  expect not is_right("sqrt(x)", "(1/2)sqrt(x)")
+}
+
+test "a rounded constant isn't marked, but an exact decimal is" {
+  expect mark(parse("2^x"), "0.693 * 2^x") fails :rounded
+  expect is_right("sqrt(x)", "0.5x^-0.5")
+  expect not is_right("2^x", "0.5 * 2^x")
+  expect not is_right("500x", "501")
+}
+
+test "an answer that can't be read or compared isn't marked" {
+  expect mark(parse("x^2"), "2x +") fails :unreadable("Something is missing after “+”.")
+  expect mark(parse("ln(x)"), "1/sqrt(-x)") fails :too_few_points
+}
+
+test "the derivative is right as the page writes it, tidied or not" (seed: Int) {
+  question = sample(seed, depth: 2)
+  slope = derivative(question)
+  if compare(slope, slope, domain(question)) != :same { return }
+  for form in [slope, tidy(slope)] { expect mark(question, written(form)).verdict == :right }
+}
