@@ -1,0 +1,79 @@
+// Makes up questions, by filling in patterns.
+import random { Rng }
+import ../math/compare { are_both_defined, sample_points }
+import ../math/derivative { derivative }
+import ../math/expr { Expr }
+import ../math/parse { parse }
+import ./rules { Rule }
+
+pub type Level = easy | medium | hard
+
+// Each capital letter is a blank, which `fillings` has the choices for.
+table patterns(rule: Rule, level: Level) -> Str {
+  :sums         | :easy   => "Ax^2 S Ax S A; Ax^M S Ax^2 S A; A - Ax^N"
+  :sums         | :medium => "x^M/A S Ax S pi; Ax^M - A T(x) S A; A(x^N S Ax) S e^2"
+  :sums         | :hard   => "Ax^M - (Ax^2 - A T(x)); (Ax^N S e^x)/A S ln(A); pi x^N - A(F S A)"
+  :powers       | :easy   => "Ax^M; x^-N; A sqrt(x); A/x"
+  :powers       | :medium => "Ax^-N S x^M; x^R; A/x S sqrt(x); A/x^N"
+  :powers       | :hard   => "Ax^R S A/x; A/sqrt(x) S x^-N; x^(-R) S A sqrt(x); x^pi S Ax^-N"
+  :trigonometry | :easy   => "A sin(x) S cos(x); A cos(x) S Ax; A tan(x)"
+  :trigonometry | :medium => "A tan(x) S A cos(x); sec(x) S A sin(x); cos(Ax)"
+  :trigonometry | :hard   => "cot(x) S A sec(x); tan(Ax) S cos(Nx); csc(x) S T(x)^2; sec(Ax)"
+  :exponentials | :easy   => "Ae^x S x^N; A^x; e^(Ax)"
+  :exponentials | :medium => "N^x S x^N; Ae^(-Nx); e^x S x^e; A^x S e^(-x)"
+  :exponentials | :hard   => "A^(Nx); e^(-x^2/N); N^T(x); x^x"
+  :logarithms   | :easy   => "A ln(x); ln(x) S x^N; ln(x S N)"
+  :logarithms   | :medium => "ln(Ax); ln(L); A ln(x) S A/x; ln(x^2 + A)"
+  :logarithms   | :hard   => "ln(T(x)); ln(x)^N; ln(ln(x)); ln(A + e^(Nx))"
+  :product      | :easy   => "x^N F; x F; e^x T(x)"
+  :product      | :medium => "(Q) F; x^N G; sqrt(x) F; sin(x) cos(x)"
+  :product      | :hard   => "e^(Nx) T(Ax); x^N e^x T(x); (L)^N G; x^N G S x F"
+  :quotient     | :easy   => "F/x; x/(L); (x S A)/(L)"
+  :quotient     | :medium => "F/x^N; (L)/(x^2 + A); x^N/(A + T(x))"
+  :quotient     | :hard   => "G/(x^2 + A); x F/(L); (e^x - A)/(e^x + A); sqrt(x)/(Q)"
+  :chain        | :easy   => "T(Ax); (L)^M; e^(x^N); T(x^N)"
+  :chain        | :medium => "sqrt(x^2 + A); T(x)^M; e^T(x); T(Q); A/(Q); (Q)^M"
+  :chain        | :hard   => "T(Ax)^N; sqrt(A + G); e^T(x^2); ln(A + T(Nx)); T(sqrt(L))"
+  :inverse_trig | :easy   => "A arctan(x); arcsin(x) S Ax; A arccos(x)"
+  :inverse_trig | :medium => "arctan(Ax); arcsin(x/A); arccos(Nx); x arctan(x)"
+  :inverse_trig | :hard   => "arctan(e^(Nx)); arcsin(x^N); arctan(sqrt(x)); arccos(x)^N"
+}
+
+table fillings(blank: Char) -> Str? {
+  'A'  => "2; 3; 4; 5; 6; 7"
+  'N'  => "2; 3; 4"
+  'M'  => "3; 4; 5; 6"
+  'R'  => "(1/3); (2/3); (3/2); (5/2); (3/4)"
+  'S'  => "+; -"
+  'T'  => "sin; cos"
+  'L'  => "Nx S 1; Nx S 5"
+  'Q'  => "x^2 S Ax; x^3 S A; Nx^2 + 1"
+  'F'  => "sin(x); cos(x); e^x; ln(x)"
+  'G'  => "T(Nx); e^(Nx); e^(-x); ln(L)"
+  else => none
+}
+
+// It has x in it, and leaves room to compare an answer that's defined at fewer points than it is.
+pub fn is_fair(question: Expr) -> Bool {
+  slope = derivative(question)
+  question.varies() and sample_points.count(x => are_both_defined(question, slope, x)) >= 10
+}
+
+pub fn generate(edit rng: Rng, rule: Rule, level: Level) -> Expr {
+  pick(edit rng, patterns(rule, level))
+}
+
+// Fills in one of the patterns, which have semicolons between them.
+pub fn pick(edit rng: Rng, choices: Str) -> Expr {
+  parse(fill(edit rng, choices)) catch problem { panic("a pattern is wrong: {problem.advice}") }
+}
+
+fn fill(edit rng: Rng, choices: Str) -> Text {
+  options = choices.split(';').list()
+  var text = ""
+  for c in options[rng.below(options.size)].trim().chars {
+    text.add(if fillings(c) is some(inner) { fill(edit rng, inner) } else { "{c}" })
+  }
+
+  text
+}
