@@ -1,0 +1,157 @@
+// Everything that's kept between visits, and the moves that change it.
+import random { Rng }
+import ../math/expr { Expr }
+import ./diagnosis { Diagnosis }
+import ./ladder { Ladder }
+import ./marking { Unmarked, Verdict, mark, reading }
+import ./questions { generate }
+import ./record { Record, full_strength }
+import ./rules { Rule }
+
+// Why a question is being asked. A rung has its ladder as it stood then.
+pub type Origin = rule(Rule) | rung(Ladder)
+
+pub type Stage = asking | answered(typed: Text) | shown
+
+pub type Move =
+  | answer(Text)
+  | show_solution
+  | try_again
+  | next
+  | leave_ladder
+  // With no rule, the questions are a mix.
+  | choose(Rule?)
+
+// Everyone starts with x² sin(3x), which can go wrong in most of the usual ways.
+const opener: Expr = :product(:power(:x, :whole(2)), :call(:sin, :product(:whole(3), :x)))
+
+pub type Session {
+  // It's different for each question that's asked.
+  pub readonly number: Int = 1,
+  pub readonly question: Expr = opener,
+  pub readonly origin: Origin = :rule(:product),
+  pub readonly stage: Stage = :asking,
+  is_first_try: Bool = true,
+  // The ladders that aren't finished. The first one has the next question.
+  pub readonly ladders: List<Ladder> = [],
+  pub readonly chosen_rule: Rule? = none,
+  pub readonly record: Record = Record(),
+}
+
+pub fn Session.new() -> Session { Session {} }
+
+pub fn Session.play(edit self, move: Move, seed: Int) fails Unmarked {
+  // Unreadable input changes nothing, and nor does any other answer that isn't marked.
+  claim if move is :answer(typed) and reading(typed) is none { identical(self, old self) }
+  claim if fails { identical(self, old self) }
+
+  // Only an answer to an open question reaches the record, so none is counted twice.
+  claim if move is not :answer(_) or old @stage is not :asking { identical(@record, old @record) }
+
+  // Going on always asks the waiting ladder's rung.
+  claim if move is :next and (old @ladders).first() is some(ladder) {
+    @question == ladder.rungs[ladder.step]
+  }
+
+  var rng = random.new(seed)
+  match move {
+    :answer(typed) => if @stage is :asking { @answer(edit rng, typed) }
+    :show_solution => if @stage is :asking { @stage = :shown }
+    :try_again => if @stage is not :asking { (@stage, @is_first_try) = (:asking, false) }
+    :next => @go_on(edit rng)
+    :leave_ladder => {
+      if @origin is :rung(left) { @ladders.retain(ladder => ladder.piece() != left.piece()) }
+      @go_on(edit rng)
+    }
+    :choose(rule) => {
+      @chosen_rule = rule
+      @ask_new(edit rng)
+    }
+  }
+}
+
+fn Session.answer(edit self, edit rng: Rng, typed: Str) fails Unmarked {
+  spec question = old @question
+  claim fails == (mark(question, typed) fails)
+  claim if fails { identical(self, old self) }
+  claim if succeeds {
+    @stage is :answered(_) and @record.answered == old @record.answered + 1
+  }
+
+  // The piece that was diagnosed is the next thing to be asked, and it's asked alone.
+  claim if mark(question, typed) returns marked and marked.verdict is :wrong(_, [[slip, ..], ..]) {
+    @ladders.first() is some(ladder) and ladder.rungs[ladder.step] == slip.piece
+  }
+
+  // A right answer never costs anything.
+  claim if mark(question, typed) returns marked and marked.verdict is :right {
+    @record.right == old @record.right + 1
+      and identical(@record.slips, old @record.slips)
+      and every rule: Rule { @record.strength(rule) >= (old @record).strength(rule) }
+  }
+
+  verdict = mark(@question, typed).verdict
+  @stage = :answered(typed)
+  match verdict {
+    :right => {
+      @record.add(@question, typed, :right)
+      @reward()
+    }
+    :wrong(_, [diagnosis, ..]) => {
+      @record.add(@question, typed, :traced(diagnosis.map(slip => slip.fault)))
+      @ladders = with_ladders_for(edit rng, diagnosis, @ladders)
+    }
+    :wrong(_, []) => @record.add(@question, typed, :untraced)
+  }
+}
+
+fn Session.reward(edit self) {
+  match @origin {
+    :rule(rule) => if @is_first_try { @record.strengthen(rule) }
+    :rung(ladder) => {
+      // Trying a rung again after it was climbed mustn't climb it twice.
+      if @ladders.first() != ladder { return }
+      if ladder.climbed() is some(higher) {
+        @ladders[0] = higher
+      } else {
+        _ = @ladders.remove(0)
+        @record.finish_ladder(ladder.fault)
+      }
+    }
+  }
+}
+
+// Each piece that was slipped on gets a ladder in front of the others, in place of any that it had.
+fn with_ladders_for(edit rng: Rng, diagnosis: Diagnosis, waiting: [Ladder]) -> List<Ladder> {
+  claim if diagnosis.first() is some(slip) {
+    result.first() is some(ladder) and ladder.piece() == slip.piece and ladder.step == 0
+  }
+
+  [slip, ..] = diagnosis else return waiting.list()
+  later = with_ladders_for(edit rng, diagnosis[1..].list(), waiting)
+  [Ladder(edit rng, slip)] + later.filter(ladder => ladder.piece() != slip.piece)
+}
+
+fn Session.go_on(edit self, edit rng: Rng) {
+  ladder = @ladders.first() else return @ask_new(edit rng)
+  @ask(ladder.rungs[ladder.step], :rung(ladder))
+}
+
+fn Session.ask_new(edit self, edit rng: Rng) {
+  rule = @chosen_rule else weak_rule(edit rng, @record)
+  var question = generate(edit rng, rule, @record.level(rule))
+  while question == @question { question = generate(edit rng, rule, @record.level(rule)) }
+  @ask(question, :rule(rule))
+}
+
+// The weaker a rule is, the more often it comes up.
+fn weak_rule(edit rng: Rng, record: Record) -> Rule {
+  weights = Rule.all.map(rule => F64(1 + full_strength - record.strength(rule)))
+  Rule.all[rng.weighted(weights) else panic("every weight is positive")]
+}
+
+fn Session.ask(edit self, take question: Expr, take origin: Origin) {
+  @number += 1
+  (@question, @origin) = (question, origin)
+  (@stage, @is_first_try) = (:asking, true)
+}

@@ -1,0 +1,121 @@
+import ../math/derivative { derivative }
+import ../math/notation { written }
+import ../math/tidy { tidy }
+
+fn Session.make(edit self, move: Move) { @play(move, @number) }
+
+fn Session.answer_rightly(edit self) { @make(:answer(written(tidy(derivative(@question))))) }
+
+fn Session.pieces(self) -> List<Text> { @ladders.map(ladder => written(ladder.piece())) }
+
+const inner_forgotten = "2x sin(3x) + x^2 cos(3x)"
+
+test "a slipped piece is asked alone, then in three larger expressions, and then the drill goes on" {
+  var session = Session()
+  session.make(:answer(inner_forgotten))
+  var asked = List<Expr>()
+  for _ in 0..4 {
+    session.make(:next)
+    asked.push(session.question)
+    session.answer_rightly()
+  }
+
+  expect written(asked[0]) == "sin(3x)"
+  for i in 1..4 {
+    expect asked[i].size() > asked[i - 1].size() and asked[i].operands().has(asked[i - 1])
+  }
+
+  expect session.record.ladders_climbed == 1 and session.record.strength(:chain) == 1
+  session.make(:next)
+  expect session.origin is :rule(_)
+}
+
+test "two slips get a ladder each" {
+  var session = Session()
+  session.make(:answer("2x cos(3x)"))
+  expect session.pieces() == ["sin(3x)", "x^2 sin(3x)"]
+  session.make(:next)
+  session.make(:leave_ladder)
+  expect written(session.question) == "x^2 sin(3x)" and session.ladders.size == 1
+}
+
+// The second rung, which is sin(3x) plus a term.
+fn on_second_rung() -> (Session, Expr) {
+  var session = Session()
+  session.make(:answer(inner_forgotten))
+  session.make(:next)
+  session.answer_rightly()
+  session.make(:next)
+  :sum(_, term) = session.question else panic("the second rung adds a term")
+  (session, copy term)
+}
+
+test "slipping on the same piece starts its ladder again" {
+  (start, term) = on_second_rung()
+  var session = start
+  session.make(:answer("cos(3x) + {written(derivative(term))}"))
+  expect session.pieces() == ["sin(3x)"] and session.ladders[0].step == 0
+}
+
+test "slipping on another piece puts its ladder first, and the old one waits at its rung" {
+  (start, term) = on_second_rung()
+  var session = start
+  slip = diagnosis.possible_slips(session.question).first_where(slip => slip.piece == term)
+    else panic("the term can go wrong")
+  session.make(
+    :answer(written(diagnosis.replay(session.question, [slip]) else panic("it applies")))
+  )
+  expect session.pieces() == [written(term), "sin(3x)"]
+  expect session.ladders.map(ladder => ladder.step) == [0, 1]
+}
+
+test "a rung that's shown, or wrong for no known reason, is asked again" {
+  var session = on_second_rung().0
+  rung = copy session.question
+  for move in [Move.show_solution, Move.answer("42")] {
+    session.make(move)
+    session.make(:next)
+    expect session.question == rung
+  }
+}
+
+test "a rung is only climbed once" {
+  var session = on_second_rung().0
+  session.answer_rightly()
+  session.make(:try_again)
+  session.answer_rightly()
+  expect session.ladders[0].step == 2
+}
+
+test "only a first try strengthens a rule" {
+  var first = Session(), second = Session()
+  first.answer_rightly()
+  second.make(:show_solution)
+  second.make(:try_again)
+  second.answer_rightly()
+  expect first.record.strength(:product) == 1 and second.record.strength(:product) == 0
+}
+
+test "choosing a rule asks about it at once, and ladders wait their turn" {
+  var session = Session()
+  session.make(:answer(inner_forgotten))
+  session.make(:choose(:quotient))
+  expect session.origin == :rule(:quotient) and session.question is :quotient(_, _)
+  session.make(:next)
+  expect written(session.question) == "sin(3x)"
+  session.make(:leave_ladder)
+  expect session.origin == :rule(:quotient)
+}
+
+test "the mix favors weak rules, and never repeats a question at once" {
+  var session = Session(), counts = Map<Rule, Int>()
+  for _ in 0..5 { session.record.strengthen(:sums) }
+  for _ in 0..900 {
+    before = copy session.question
+    session.make(:next)
+    expect session.question != before
+    if session.origin is :rule(rule) { counts.get_or_insert(rule, 0) += 1 }
+  }
+
+  expect counts.size == Rule.all.size and 3 * counts[:sums] < counts[:chain]
+}
