@@ -107,6 +107,15 @@ fn Notation.is_one_symbol(self) -> Bool {
   }
 }
 
+// A long sum is drawn in pieces, so that a line can break before each plus or minus.
+pub fn Notation.terms(self) -> List<Notation> {
+  match self {
+    :row([before, :sign(sign), last]) if sign is :plus | :minus =>
+      before.terms() + [:row([:sign(sign), last])]
+    else => [self]
+  }
+}
+
 pub fn Notation.text(self) -> Text {
   match self {
     :number(text) | :letter(text) | :name(text) => text

@@ -17,6 +17,11 @@ test "an expression is written with just the brackets and dots that it needs" {
   for (typed, expected) in forms { expect written(parse(typed)) == expected }
 }
 
+test "a sum breaks into its terms, but not inside brackets" {
+  terms = lay_out(parse("2x - (x + 1) + sin(x - 1)")).terms()
+  expect terms.map(term => term.text()) == ["2x", " - (x + 1)", " + sin(x - 1)"]
+}
+
 fn Notation.highlighted(self) -> List<Text> {
   match self {
     :number(_) | :letter(_) | :sign(_) | :name(_) => []

@@ -1,0 +1,35 @@
+import test_tabs { css, open_tab, role }
+import ../driving { answer, formula, question }
+
+with test_tabs
+
+test "the preview shows how the answer is being read" {
+  tab = open_tab("/")
+  expect question(tab) == "x^2 sin(3x)" and tab.is_focused("Your derivative")
+  tab.type("Your derivative", "2xsin3x/x²")
+  expect formula(tab, ".preview") == "(2x sin(3x))/x^2"
+  expect tab.texts(css(".preview mfrac > *")) == ["2xsin(3x)", "x2"]
+  tab.type("Your derivative", "2x +")
+  expect tab.count(css(".preview")) == 0 and tab.count(role(:alert)) == 0
+}
+
+test "unreadable input gets advice, which goes when it's edited" {
+  tab = open_tab("/")
+  answer(tab, "cos(3x")
+  expect tab.has_text(role(:alert), "A bracket is opened and never closed.")
+  expect tab.value("Your derivative") == "cos(3x" and tab.is_focused("Your derivative")
+  tab.type("Your derivative", "cos(3x)")
+  expect tab.count(role(:alert)) == 0
+}
+
+test "an answer that can't be marked says why" {
+  tab = open_tab("/")
+  answer(tab, "")
+  expect tab.has_text(role(:alert), "Type an expression first.")
+  answer(tab, "1/0")
+  expect tab.has_text(role(:alert), "undefined almost everywhere")
+  answer(tab, "2x sin(3x) + 2.999x^2 cos(3x)")
+  expect tab.has_text(role(:alert), "looks rounded")
+  answer(tab, "2x sin(3x) + 3x^3 cos(3x)/1x")
+  expect formula(tab, ".complaint .formula") == "2x sin(3x) + (3x^3 cos(3x))/(1x)"
+}

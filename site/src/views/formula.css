@@ -1,0 +1,23 @@
+.formula {
+  display: inline-flex;
+  flex-wrap: wrap;
+  align-items: baseline;
+  row-gap: 0.4em;
+  max-width: 100%;
+  /* One term can't be broken, so a very long one scrolls. The padding keeps tall ones whole. */
+  overflow: auto hidden;
+  padding: 0.25em 0.1em;
+}
+
+math {
+  flex: none;
+  font-family: "Latin Modern Math", "STIX Two Math", "Cambria Math", "DejaVu Math TeX Gyre", math;
+}
+
+.operator { color: var(--muted-foreground) }
+
+.highlight {
+  padding: 0.12em;
+  border-radius: 0.18em;
+  background: var(--highlight, var(--marker));
+}
