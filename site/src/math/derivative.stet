@@ -39,6 +39,7 @@ pub fn shape_with(expr: Expr, slopes: [Expr]) -> Shape {
   operands = List.filled_by(values.size, i => Operand { value: values[i], slope: slopes[i] })
   match expr {
     :e | :pi | :whole(_) | :decimal(_) => :constant
+    :symbol(_) => panic("only the statement of a rule has symbols")
     :x => :x
     :negation(_) => :negation(operands[0])
     :call(function, _) => :nested(:function(function), operands[0])

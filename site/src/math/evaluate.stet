@@ -21,6 +21,7 @@ pub fn evaluate(expr: Expr, x: F64) -> Estimate? {
     :pi => rounded(3.141592653589793)
     :whole(n) => exactly(F64(n))
     :decimal(digits) => rounded(try digits.to_float())
+    :symbol(_) => none
     :negation(a) => apply(try evaluate(a, x), u => -u)
     :call(function, a) => apply(try evaluate(a, x), u => value_of(function, u))
     :sum(a, b) => combine(try evaluate(a, x), try evaluate(b, x), (u, v) => u + v)

@@ -17,6 +17,17 @@ pub type Function =
   | sqrt
   | abs
 
+// The letters that rules are stated with. Nobody can type one, so no question or answer has any.
+pub table Symbol | letter: Str | is_primed: Bool | varies: Bool {
+  u              | "u"         | false           | true
+  v              | "v"         | false           | true
+  du             | "u"         | true            | true
+  dv             | "v"         | true            | true
+  a              | "a"         | false           | false
+  c              | "c"         | false           | false
+  n              | "n"         | false           | false
+}
+
 pub type Expr =
   | x
   | e
@@ -24,6 +35,7 @@ pub type Expr =
   | whole(Int)
   // A number that isn't a small whole one keeps the digits that were typed, such as "0.25".
   | decimal(Text)
+  | symbol(Symbol)
   | negation(Expr)
   | sum(Expr, Expr)
   | difference(Expr, Expr)
@@ -38,16 +50,17 @@ pub type Place = List<Int>
 
 pub fn Expr.operands(self) -> List<Expr> {
   match self {
-    :x | :e | :pi | :whole(_) | :decimal(_) => []
+    :x | :e | :pi | :whole(_) | :decimal(_) | :symbol(_) => []
     :negation(a) | :call(_, a) => [a]
     :sum(a, b) | :difference(a, b) | :product(a, b) | :quotient(a, b) | :power(a, b) => [a, b]
   }
 }
 
-// Whether x appears in it.
+// Whether it depends on x.
 pub fn Expr.varies(self) -> Bool {
   match self {
     :x => true
+    :symbol(symbol) => symbol.varies
     :e | :pi | :whole(_) | :decimal(_) => false
     :negation(a) | :call(_, a) => a.varies()
     :sum(a, b) | :difference(a, b) | :product(a, b) | :quotient(a, b) | :power(a, b) =>
@@ -58,7 +71,7 @@ pub fn Expr.varies(self) -> Bool {
 // How many numbers, letters and operations it has.
 pub fn Expr.size(self) -> Int {
   match self {
-    :x | :e | :pi | :whole(_) | :decimal(_) => 1
+    :x | :e | :pi | :whole(_) | :decimal(_) | :symbol(_) => 1
     :negation(a) | :call(_, a) => 1 + a.size()
     :sum(a, b) | :difference(a, b) | :product(a, b) | :quotient(a, b) | :power(a, b) =>
       1 + a.size() + b.size()
@@ -67,7 +80,7 @@ pub fn Expr.size(self) -> Int {
 
 pub fn Expr.depth(self) -> Int {
   match self {
-    :x | :e | :pi | :whole(_) | :decimal(_) => 1
+    :x | :e | :pi | :whole(_) | :decimal(_) | :symbol(_) => 1
     :negation(a) | :call(_, a) => 1 + a.depth()
     :sum(a, b) | :difference(a, b) | :product(a, b) | :quotient(a, b) | :power(a, b) =>
       1 + max(a.depth(), b.depth())

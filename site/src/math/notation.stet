@@ -5,6 +5,7 @@ import ./expr { Expr, Function, Place }
 pub type Notation =
   | number(Text)
   | letter(Text)
+  | primed(Text)
   | sign(Sign)
   | row(List<Notation>)
   | brackets(Notation)
@@ -40,6 +41,8 @@ fn arrange(expr: Expr, highlights: [Place]) -> Notation {
     :whole(n) if n < 0 => :row([:sign(:negative), :number("{n.abs()}")])
     :whole(n) => :number("{n}")
     :decimal(digits) => :number(digits)
+    :symbol(symbol) if symbol.is_primed => :primed(symbol.letter)
+    :symbol(symbol) => :letter(symbol.letter)
     :negation(a) => :row([:sign(:negative), follower(a, first)])
     :sum(a, b) => :row([lay_out(a, highlights: first), :sign(:plus), follower(b, second)])
     :difference(a, b) => :row([lay_out(a, highlights: first), :sign(:minus), follower(b, second)])
@@ -119,6 +122,7 @@ pub fn Notation.terms(self) -> List<Notation> {
 pub fn Notation.text(self) -> Text {
   match self {
     :number(text) | :letter(text) | :name(text) => text
+    :primed(letter) => "{letter}′"
     :sign(sign) => sign.typed
     :row(items) => items.map(item => item.text()).join("")
     :brackets(inside) => "({inside.text()})"

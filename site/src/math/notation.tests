@@ -24,7 +24,7 @@ test "a sum breaks into its terms, but not inside brackets" {
 
 fn Notation.highlighted(self) -> List<Text> {
   match self {
-    :number(_) | :letter(_) | :sign(_) | :name(_) => []
+    :number(_) | :letter(_) | :primed(_) | :sign(_) | :name(_) => []
     :row(items) => items.flat_map(item => item.highlighted())
     :brackets(a) | :bars(a) | :root(a) => a.highlighted()
     :fraction(a, b) | :raised(a, b) | :call(a, b) => a.highlighted() + b.highlighted()

@@ -12,7 +12,7 @@ pub fn tidy(expr: Expr) -> Expr { write_sum(terms_of(expr) else return expr) }
 
 fn terms_of(expr: Expr) -> List<Term>? {
   match expr {
-    :x | :e | :pi | :decimal(_) => [alone(expr)]
+    :x | :e | :pi | :decimal(_) | :symbol(_) => [alone(expr)]
     :whole(n) => add([], [Term { coefficient: try ratio.of(n) }])
     :negation(a) => negate(try terms_of(a))
     :sum(a, b) => add(try terms_of(a), try terms_of(b))

@@ -30,6 +30,7 @@ view Part(notation: Notation) {
   match notation {
     :number(digits) => <mn>{digits}</mn>
     :letter(text) | :name(text) => <mi>{text}</mi>
+    :primed(letter) => <mrow><mi>{letter}</mi><mi>"′"</mi></mrow>
     :sign(:gap) => <mspace width="0.17em"/>
     :sign(:negative) => <mo form="prefix">"−"</mo>
     :sign(sign) => <mo form="infix">{sign.glyph}</mo>
