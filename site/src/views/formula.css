@@ -21,3 +21,5 @@ math {
   border-radius: 0.18em;
   background: var(--highlight, var(--marker));
 }
+
+.equation { display: inline-flex; flex-wrap: wrap; align-items: baseline; max-width: 100% }

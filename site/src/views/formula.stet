@@ -26,6 +26,14 @@ pub view Differentiate(expr: Expr, highlights: List<Place> = [], ...span) {
   </span>
 }
 
+pub view Equation(subject: Expr, slope: Expr, ...span) {
+  <span class="equation" ...>
+    <Differentiate expr={subject}/>
+    <math><mo>"="</mo></math>
+    <Formula class="slope" expr={slope}/>
+  </span>
+}
+
 view Part(notation: Notation) {
   match notation {
     :number(digits) => <mn>{digits}</mn>

@@ -18,4 +18,29 @@
 }
 
 .question { font-size: clamp(1.3rem, 4vw, 2.4rem) }
-.work { padding: 1.5rem }
+
+.given {
+  display: flex;
+  align-items: baseline;
+  gap: 0.75rem;
+  max-width: 100%;
+  margin: 0.5rem 0 -0.75rem;
+  font-size: clamp(1.05rem, 3vw, 1.4rem);
+  color: var(--wrong);
+}
+
+.given small { flex: none; font-size: 0.85rem; color: var(--muted-foreground) }
+
+.work { display: grid; grid-template-columns: minmax(0, 1fr); gap: 0.9rem; padding: 1.5rem }
+
+.outcome { display: flex; flex-wrap: wrap; align-items: center; gap: 0.5rem; color: var(--wrong) }
+.given.is-right, .outcome.is-right { color: var(--right) }
+
+h2 {
+  display: flex;
+  align-items: center;
+  gap: 0.5rem;
+  margin: 0 auto 0 0;
+  font-size: 1.5rem;
+  color: inherit;
+}

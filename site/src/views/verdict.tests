@@ -1,0 +1,52 @@
+import test_tabs { css, open_tab }
+import ../driving { answer, formula, question }
+
+with test_tabs
+
+test "a slip is highlighted in the question, beside its rule and its replay" {
+  tab = open_tab("/")
+  expect tab.count(css(".question .highlight")) == 0
+  answer(tab, "x(2sin 3x + x cos 3x)")
+  expect tab.is_visible("One slip explains it")
+  expect tab.texts(css(".question .highlight")) == ["sin(3x)"]
+  expect formula(tab, ".given .formula") == "x (2 sin(3x) + x cos(3x))"
+  expect tab.has_text(css(".slip h3"), "Inner derivative forgotten")
+  expect formula(tab, ".faulty .slope") == "cos(u)"
+  expect formula(tab, ".true .slope") == "cos(u) u′"
+  expect formula(tab, ".replayed .formula") == "2x sin(3x) + x^2 cos(3x)"
+  expect tab.has_text(css(".alternative"), "constant factor dropped")
+  expect formula(tab, ".alternative .formula") == "3x"
+  tab.click("Try that piece alone")
+  expect question(tab) == "sin(3x)"
+}
+
+test "two slips are both shown" {
+  tab = open_tab("/")
+  answer(tab, "-6x cos(3x)")
+  expect tab.is_visible("Two slips explain it") and tab.count(css(".slip")) == 2
+  expect tab.texts(css(".question .highlight")) == ["x2sin(3x)", "sin(3x)"]
+}
+
+test "an answer that no fault reproduces gets a counterexample, and no diagnosis" {
+  tab = open_tab("/")
+  answer(tab, "x + 10")
+  expect tab.is_visible("Not right, and no usual slip explains it")
+  expect tab.count(css(".slip")) == 0 and tab.count(css(".question .highlight")) == 0
+
+  // 1.4 sin(2.1) + 1.47 cos(2.1) is 1.2085 - 0.7421.
+  expect tab.is_visible("At x = 0.7, your answer is 10.70 and the true slope is 0.47.")
+  tab.click("Try again")
+  expect tab.value("Your derivative") == "x + 10" and tab.is_focused("Your derivative")
+}
+
+test "a right answer is shown a tidy form, unless it's in that form already" {
+  tab = open_tab("/")
+  answer(tab, "2x sin(3x) + 3sqrt(x)^4 cos(3x)")
+  expect formula(tab, ".also .formula") == "2x sin(3x) + 3x^2 cos(3x)"
+  expect tab.is_visible("It equals the derivative at all 35 points compared.")
+
+  other = open_tab("/", browser: "other")
+  answer(other, "2x sin(3x) + 3x^2 cos(3x)")
+  expect other.count(css(".also")) == 0
+  expect other.is_visible("It equals the derivative at all 66 points compared.")
+}
