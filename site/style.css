@@ -11,6 +11,7 @@
   --desk: light-dark(#f6f2e9, #171614);
   --grid: light-dark(#27508f12, #9dbcf010);
   --marker: light-dark(#ffe168, #6b5508);
+  --marker-deep: light-dark(#ffb454, #94470f);
   --marker-faint: light-dark(#fff4c7, #38300f);
   --wrong: light-dark(#b8322a, #ff978a);
   --wrong-faint: light-dark(#fdf0ed, #33201d);

@@ -1,9 +1,15 @@
 import ./state
 import ./views/sheet { Sheet }
+import ./views/sidebar { Sidebar }
 
 view Page() {
-  <main class="flow">
-    <h1>"Derivatives Rule by Rule"</h1>
-    <Sheet key={state.session.number}/>
-  </main>
+  <div class="page">
+    <header>
+      <h1>"Derivatives " <mark>"rule by rule"</mark></h1>
+    </header>
+    <main class="drill">
+      <Sheet key={state.session.number}/>
+      <Sidebar/>
+    </main>
+  </div>
 }

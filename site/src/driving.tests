@@ -1,5 +1,8 @@
 // Steps and questions that the page tests share.
 import test_tabs { BrowserTab, css }
+import ./math/derivative { derivative }
+import ./math/notation { written }
+import ./math/parse { parse }
 
 pub fn answer(tab: BrowserTab, typed: Str) {
   tab.type("Your derivative", typed)
@@ -12,3 +15,9 @@ pub fn formula(tab: BrowserTab, selector: Str) -> Text {
 }
 
 pub fn question(tab: BrowserTab) -> Text { formula(tab, ".question").replace("d/dx ", "") }
+
+// Answers whatever is on the screen, without simplifying.
+pub fn answer_rightly(tab: BrowserTab) { answer(tab, written(derivative(parse(question(tab))))) }
+
+// A slip on the first question, which is x² sin(3x).
+pub const inner_forgotten = "2x sin(3x) + x^2 cos(3x)"

@@ -92,7 +92,7 @@ fn wrap(edit rng: Rng, inner: Expr, wrapping: Wrapping) -> Expr {
 
   match (wrapping, rng.below(6)) {
     (:factor, 0) => :quotient(inner, pick(edit rng, "x; x + N"))
-    (:factor, _) => :product(pick(edit rng, "x; x^N; e^x; T(x)"), inner)
+    (:factor, _) => :product(pick(edit rng, "x; x^N; T(x)"), inner)
     (:function, 0) => :call(:sin, inner)
     (:function, 1) => :call(:ln, inner)
     (:function, 2) => :call(:sqrt, inner)

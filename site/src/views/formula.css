@@ -22,4 +22,7 @@ math {
   background: var(--highlight, var(--marker));
 }
 
+/* A slip inside another slip's piece needs a second color to be seen. */
+.highlight .highlight { background: var(--marker-deep) }
+
 .equation { display: inline-flex; flex-wrap: wrap; align-items: baseline; max-width: 100% }

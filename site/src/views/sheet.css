@@ -10,13 +10,22 @@
   display: grid;
   grid-template-columns: minmax(0, 1fr);
   justify-items: center;
-  padding: 2rem 1.5rem;
+  padding: 1rem 1.5rem 2rem;
   border-bottom: 1px solid var(--border);
   background:
     linear-gradient(var(--grid) 1px, transparent 0) -1px -1px / 1.25rem 1.25rem,
     linear-gradient(90deg, var(--grid) 1px, transparent 0) -1px -1px / 1.25rem 1.25rem;
 }
 
+.topic {
+  justify-self: start;
+  margin: 0 0 0.75rem;
+  font-size: 0.85rem;
+  font-weight: 600;
+  color: var(--primary-text);
+}
+
+.faint { --highlight: var(--marker-faint) }
 .question { font-size: clamp(1.3rem, 4vw, 2.4rem) }
 
 .given {
@@ -32,6 +41,8 @@
 .given small { flex: none; font-size: 0.85rem; color: var(--muted-foreground) }
 
 .work { display: grid; grid-template-columns: minmax(0, 1fr); gap: 0.9rem; padding: 1.5rem }
+
+footer { display: flex; flex-wrap: wrap; justify-content: end; gap: 0.25rem }
 
 .outcome { display: flex; flex-wrap: wrap; align-items: center; gap: 0.5rem; color: var(--wrong) }
 .given.is-right, .outcome.is-right { color: var(--right) }

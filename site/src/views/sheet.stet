@@ -1,6 +1,8 @@
 // The question that's being asked, and whatever comes of answering it.
 import icons { Icon }
+import ../drill/ladder { Ladder, rung_count }
 import ../drill/marking { Marked }
+import ../drill/session { Origin }
 import ../math/expr { Place }
 import ../state
 import ./answer { AnswerForm }
@@ -10,15 +12,10 @@ import ./verdict { Findings, headline }
 pub view Sheet() {
   var draft = ""
 
-  live slipped_places: List<Place> = if state.marked?.verdict is some(:wrong(_, [diagnosis, ..])) {
-    diagnosis.map(slip => slip.place)
-  } else {
-    []
-  }
-
   <article class="sheet">
     <div class="paper">
-      <Differentiate class="question" expr={state.session.question} highlights={@slipped_places}/>
+      <p class="topic">{topic(state.session.origin)}</p>
+      <Question/>
       if state.marked is some(marked) {
         <p class="given" class.is-right={marked.verdict is :right}>
           <small>"You wrote"</small>
@@ -31,24 +28,70 @@ pub view Sheet() {
         <Outcome marked={marked}/>
       } else {
         <AnswerForm draft={edit @draft}/>
+        <footer><Skip/></footer>
       }
     </div>
   </article>
+}
+
+fn topic(origin: Origin) -> Text {
+  match origin {
+    :rule(rule) => rule.title
+    :rung(ladder) if ladder.step == 0 => "Rung 1 of {rung_count}: the piece alone"
+    :rung(ladder) => "Rung {ladder.step + 1} of {rung_count}: the piece inside something larger"
+  }
+}
+
+// A slip is highlighted boldly. Otherwise a rung's piece is, faintly, to show where it has got to.
+view Question() {
+  live slipped: List<Place> = state.diagnosis.map(slip => slip.place)
+  live carried: List<Place> = match state.session.origin {
+    :rung(ladder) if ladder.step > 0 => [ladder.place_in(ladder.step)]
+    else => []
+  }
+
+  <Differentiate
+    class="question"
+    class.faint={@slipped.is_empty()}
+    expr={state.session.question}
+    highlights={if @slipped.is_empty() { @carried } else { @slipped }}
+  />
 }
 
 view Outcome(marked: Marked) {
   <header class="outcome" class.is-right={marked.verdict is :right}>
     <h2 id="outcome">
       <Icon name={if marked.verdict is :right { icons.circle_check } else { icons.search }}/>
-      {headline(marked)}
+      if marked.verdict is :right and is_top_rung(state.session.origin) {
+        "Right, and that's the top of the ladder"
+      } else {
+        "{headline(marked)}"
+      }
     </h2>
     match marked.verdict {
-      :right => <Onward on.click={state.play(:next)}>"Next question"</Onward>
-      :wrong(_, []) => <Onward on.click={state.play(:try_again)}>"Try again"</Onward>
+      :right => <Onward on.click={state.play(:next)}>{next_label(state.session.ladders)}</Onward>
+      :wrong(_, []) => {
+        <Skip/>
+        <Onward on.click={state.play(:try_again)}>"Try again"</Onward>
+      }
       :wrong(_, _) => <Onward on.click={state.play(:next)}>"Try that piece alone"</Onward>
     }
   </header>
   <Findings question={state.session.question} marked={marked}/>
+}
+
+fn is_top_rung(origin: Origin) -> Bool { origin is :rung(ladder) and ladder.climbed() is none }
+
+fn next_label(ladders: [Ladder]) -> Str {
+  if ladders.is_empty() { "Next question" } else { "Next rung" }
+}
+
+view Skip() {
+  if state.session.origin is :rung(_) {
+    <button class="ghost" on.click={state.play(:leave_ladder)}>"Leave this ladder"</button>
+  } else {
+    <button class="ghost" on.click={state.play(:next)}>"Skip"</button>
+  }
 }
 
 // It takes the focus, so that Enter goes on. A screen reader then reads the outcome with it.
