@@ -1,5 +1,5 @@
 import test_tabs { css, open_tab }
-import ./driving { answer, question }
+import ./driving { answer, answer_rightly, inner_forgotten, question }
 
 with test_tabs
 
@@ -11,4 +11,62 @@ test "an unsimplified answer is right, and the keyboard alone gets to the next q
   tab.press("enter")
   expect question(tab) != "x^2 sin(3x)"
   expect tab.value("Your derivative") == "" and tab.is_focused("Your derivative")
+}
+
+test "a reload comes back to the same verdict, and the same rung" {
+  tab = open_tab("/")
+  answer(tab, inner_forgotten)
+  tab.reload()
+  expect tab.texts(css(".question .highlight")) == ["sin(3x)"]
+  tab.click("Try that piece alone")
+  answer_rightly(tab)
+  tab.click("Next rung")
+  rung = question(tab)
+  tab.reload()
+  expect question(tab) == rung and tab.count(css(".ladder .climbed")) == 1
+}
+
+test "unreadable input changes nothing that's saved" {
+  tab = open_tab("/")
+  answer(tab, "2x +")
+  expect tab.stored(:local, "derivatives") is none
+  answer(tab, inner_forgotten)
+  tab.click("Try that piece alone")
+  before = tab.stored(:local, "derivatives")
+  expect before is not none
+  for typed in ["", "3cos(3x", "3 cos 3t", "¯\\_(ツ)_/¯", "1/0"] {
+    answer(tab, typed)
+    expect tab.has_text(css(".complaint"), "Your record hasn't changed.")
+    expect tab.stored(:local, "derivatives") == before
+  }
+}
+
+test "two tabs share one drill, so a question can't be answered in both" {
+  (first, second) = (open_tab("/"), open_tab("/"))
+  second.type("Your derivative", "6x cos(3x)")
+  answer_rightly(first)
+  expect second.is_visible("Right") and not second.is_visible("Check")
+  second.click("Next question")
+  expect question(first) == question(second) and second.value("Your derivative") == ""
+}
+
+test "saved text that's damaged is set aside, and the drill starts afresh" {
+  tab = open_tab("/")
+  tab.store(
+    :local,
+    "derivatives",
+    `{"ladders": [{"fault": "sine_sign", "piece": "x", "wraps": []}]}`,
+  )
+  tab.reload()
+  expect question(tab) == "x^2 sin(3x)" and tab.count(css(".ladder")) == 0
+  answer_rightly(tab)
+  expect tab.is_visible("Right") and tab.stored(:local, "derivatives.unread") is not none
+}
+
+test "the drill goes on when nothing can be saved" {
+  tab = open_tab("/")
+  tab.set_storage_full(true)
+  answer(tab, inner_forgotten)
+  tab.click("Try that piece alone")
+  expect question(tab) == "sin(3x)"
 }

@@ -1,11 +1,19 @@
 // The page's state, and the one way to change the session.
+import json
+import storage
 import ./drill/diagnosis { Diagnosis }
 import ./drill/marking { Unmarked, mark }
 import ./drill/session { Move, Session }
 
-pub var session = Session()
+live saved = storage.slot("derivatives", Session(), to_text: encoded)
 
-// The verdict is worked out from what was typed, so it needn't be kept.
+fn encoded(session: Session) -> Text {
+  json.encode_deep(session) catch _ { panic("no question is ever that deep") }
+}
+
+pub live session = @saved.value
+
+// The verdict is worked out from what was typed, so it needn't be saved.
 pub live marked = if @session.stage is :answered(typed) {
   some(mark(@session.question, typed)) catch _ { none }
 } else {
@@ -18,8 +26,15 @@ pub live diagnosis: Diagnosis = match @marked?.verdict {
   else => []
 }
 
-// Returns why, if the move was an answer that couldn't be marked.
+// Returns why, if the move was an answer that couldn't be marked. Then nothing is saved.
 pub fn play(move: Move) -> ignorable Unmarked? {
-  @session.play(move, Random.below(1 << 48)) catch reason { return reason }
+  (seed, on_screen) = (Random.below(1 << 48), @session.number)
+  @saved.change(newest => {
+    // If another tab has just gone on to a new question, this move wasn't meant for that one.
+    if newest.number == on_screen { newest.play(move, seed) }
+  }) catch reason {
+    return reason
+  }
+
   none
 }

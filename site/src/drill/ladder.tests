@@ -17,7 +17,7 @@ test "each rung is fair, has the piece, and would show the fault" (
   slip = any_slip(edit rng, question)
   ladder = Ladder(edit rng, slip)
   for step in 0..rung_count {
-    (rung, place) = (ladder.rungs[step], ladder.place_in(step))
+    (rung, place) = (ladder.rungs()[step], ladder.place_in(step))
     expect is_fair(rung)
     expect rung.part_at(place) == slip.piece
     expect spoils(rung, Slip { ..slip, place })
@@ -40,7 +40,7 @@ test "slipping on the largest piece again and again doesn't grow questions witho
   var top = parse("x^2 sin(3x)")
   for _ in 0..12 {
     slip = possible_slips(top).max_by(slip => slip.piece.size()) else panic("it can go wrong")
-    top = Ladder(edit rng, slip).rungs[rung_count - 1]
+    top = Ladder(edit rng, slip).rungs()[rung_count - 1]
     expect top.size() <= 36
   }
 }

@@ -1,4 +1,5 @@
 // What someone has answered, which faults they've made, and how strong each rule is.
+import json { Json }
 import ../math/expr { Expr }
 import ./faults { Fault }
 import ./questions { Level }
@@ -24,6 +25,8 @@ pub type Record {
   strengths: Map<Rule, Strength> = Map(),
 }
   claim @right >= 0 and @traced >= 0 and @right + @traced <= @answered
+
+pub Record is Json
 
 pub fn Record.new() -> Record { Record {} }
 

@@ -1,4 +1,5 @@
 // Everything that's kept between visits, and the moves that change it.
+import json { Json }
 import random { Rng }
 import ../math/expr { Expr }
 import ./diagnosis { Diagnosis }
@@ -38,6 +39,8 @@ pub type Session {
   pub readonly record: Record = Record(),
 }
 
+pub Session is Json
+
 pub fn Session.new() -> Session { Session {} }
 
 pub fn Session.play(edit self, move: Move, seed: Int) fails Unmarked {
@@ -50,7 +53,7 @@ pub fn Session.play(edit self, move: Move, seed: Int) fails Unmarked {
 
   // Going on always asks the waiting ladder's rung.
   claim if move is :next and (old @ladders).first() is some(ladder) {
-    @question == ladder.rungs[ladder.step]
+    @question == ladder.rungs()[ladder.step]
   }
 
   var rng = random.new(seed)
@@ -60,7 +63,7 @@ pub fn Session.play(edit self, move: Move, seed: Int) fails Unmarked {
     :try_again => if @stage is not :asking { (@stage, @is_first_try) = (:asking, false) }
     :next => @go_on(edit rng)
     :leave_ladder => {
-      if @origin is :rung(left) { @ladders.retain(ladder => ladder.piece() != left.piece()) }
+      if @origin is :rung(left) { @ladders.retain(ladder => ladder.piece != left.piece) }
       @go_on(edit rng)
     }
     :choose(rule) => {
@@ -80,7 +83,7 @@ fn Session.answer(edit self, edit rng: Rng, typed: Str) fails Unmarked {
 
   // The piece that was diagnosed is the next thing to be asked, and it's asked alone.
   claim if mark(question, typed) returns marked and marked.verdict is :wrong(_, [[slip, ..], ..]) {
-    @ladders.first() is some(ladder) and ladder.rungs[ladder.step] == slip.piece
+    @ladders.first() is some(ladder) and ladder.rungs()[ladder.step] == slip.piece
   }
 
   // A right answer never costs anything.
@@ -124,17 +127,17 @@ fn Session.reward(edit self) {
 // Each piece that was slipped on gets a ladder in front of the others, in place of any that it had.
 fn with_ladders_for(edit rng: Rng, diagnosis: Diagnosis, waiting: [Ladder]) -> List<Ladder> {
   claim if diagnosis.first() is some(slip) {
-    result.first() is some(ladder) and ladder.piece() == slip.piece and ladder.step == 0
+    result.first() is some(ladder) and ladder.piece == slip.piece and ladder.step == 0
   }
 
   [slip, ..] = diagnosis else return waiting.list()
   later = with_ladders_for(edit rng, diagnosis[1..].list(), waiting)
-  [Ladder(edit rng, slip)] + later.filter(ladder => ladder.piece() != slip.piece)
+  [Ladder(edit rng, slip)] + later.filter(ladder => ladder.piece != slip.piece)
 }
 
 fn Session.go_on(edit self, edit rng: Rng) {
   ladder = @ladders.first() else return @ask_new(edit rng)
-  @ask(ladder.rungs[ladder.step], :rung(ladder))
+  @ask(ladder.rungs()[ladder.step], :rung(ladder))
 }
 
 fn Session.ask_new(edit self, edit rng: Rng) {

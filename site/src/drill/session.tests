@@ -6,7 +6,7 @@ fn Session.make(edit self, move: Move) { @play(move, @number) }
 
 fn Session.answer_rightly(edit self) { @make(:answer(written(tidy(derivative(@question))))) }
 
-fn Session.pieces(self) -> List<Text> { @ladders.map(ladder => written(ladder.piece())) }
+fn Session.pieces(self) -> List<Text> { @ladders.map(ladder => written(ladder.piece)) }
 
 const inner_forgotten = "2x sin(3x) + x^2 cos(3x)"
 

@@ -30,7 +30,7 @@ view Rungs(ladder: Ladder, waiting: Int) {
               "{step + 1}"
             }
           </span>
-          <Formula expr={ladder.rungs[step]} highlights={[ladder.place_in(step)]}/>
+          <Formula expr={ladder.rungs()[step]} highlights={[ladder.place_in(step)]}/>
         </li>
       }
     </ol>
