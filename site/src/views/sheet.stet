@@ -7,6 +7,7 @@ import ../math/expr { Place }
 import ../state
 import ./answer { AnswerForm }
 import ./formula { Differentiate, Formula }
+import ./plot { Plot }
 import ./verdict { Findings, headline }
 
 pub view Sheet() {
@@ -78,6 +79,11 @@ view Outcome(marked: Marked) {
     }
   </header>
   <Findings question={state.session.question} marked={marked}/>
+  <Plot
+    question={state.session.question}
+    answer={marked.answer}
+    is_right={marked.verdict is :right}
+  />
 }
 
 fn is_top_rung(origin: Origin) -> Bool { origin is :rung(ladder) and ladder.climbed() is none }

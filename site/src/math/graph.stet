@@ -1,0 +1,132 @@
+// Works out a drawing of the true derivative beside an answer.
+import ./compare { domain }
+import ./derivative { derivative }
+import ./evaluate { evaluate }
+import ./evidence { compared_points, with_minus }
+import ./expr { Expr }
+
+pub const width = 640.0
+pub const height = 280.0
+const steps = 320
+
+// These are in the drawing's units, with y going down.
+pub data Point { x: F64, y: F64 }
+pub data Tick { at: F64, label: Text }
+
+// A curve is in several strokes if it has gaps or poles.
+pub type Curve = List<List<Point>>
+
+pub data Graph {
+  truth: Curve,
+  answer: Curve,
+  // The answer's value at each point in view where it was compared.
+  dots: List<Point>,
+  origin: Point,
+  x_ticks: List<Tick>,
+  y_ticks: List<Tick>,
+}
+
+data Span { low: F64, high: F64 }
+
+fn Span.share(self, value: F64) -> F64 { (value - @low) / (@high - @low) }
+
+fn Span.padded(self, share: F64) -> Span {
+  margin = if @high - @low < 1e-9 { 1.0 } else { (@high - @low) * share }
+  Span { low: @low - margin, high: @high + margin }
+}
+
+data Frame { xs: Span, ys: Span }
+
+// A point far out of view is brought nearer, since a browser can't draw one at 1e300.
+fn Frame.point(self, x: F64, y: F64) -> Point {
+  Point { x: @xs.share(x) * width, y: (1.0 - @ys.share(y)).clamp(-10.0, 10.0) * height }
+}
+
+pub fn Graph.new(question: Expr, answer: Expr) -> Graph {
+  xs = x_span(question)
+  inputs = List.filled_by(steps + 1, i => xs.low + (xs.high - xs.low) * F64(i) / F64(steps))
+  (slopes, given) =
+    (values(derivative(question), question, inputs), values(answer, question, inputs))
+  frame = Frame { xs, ys: y_span(slopes, given) }
+
+  in_view = compared_points(question, answer).filter(x => xs.low <= x <= xs.high)
+  dots = in_view.filter_map(x => frame.point(x, (try evaluate(answer, x)).value))
+  Graph {
+    truth: curve(frame, inputs, slopes),
+    answer: curve(frame, inputs, given),
+    dots: dots.filter(dot => 0.0 <= dot.y <= height),
+    origin: frame.point(0.0, 0.0),
+    x_ticks: ticks(frame.xs, x => frame.point(x, 0.0).x),
+    y_ticks: ticks(frame.ys, y => frame.point(0.0, y).y),
+  }
+}
+
+// The part of the question's domain that's nearest 0.
+fn x_span(question: Expr) -> Span {
+  points = domain(question)
+  near = points.filter(x => x.abs() <= 3.0)
+  shown = if near.size >= 6 { near } else { points }
+  Span { low: shown.min() else -3.0, high: shown.max() else 3.0 }.padded(0.04)
+}
+
+fn values(expr: Expr, question: Expr, inputs: [F64]) -> List<F64?> {
+  inputs.map(x => if evaluate(question, x) is none { none } else { evaluate(expr, x)?.value })
+}
+
+// It takes in 0, most of the true curve and the middle of the answer. A pole or a steep end is left
+// out, since it would flatten the rest.
+fn y_span(slopes: [F64?], answers: [F64?]) -> Span {
+  reach = max(10.0, 40.0 * quantile(slopes.map(slope => slope?.abs()), 0.25))
+  low = max(-reach, min(0.0, quantile(slopes, 0.1)))
+  high = min(reach, max(0.0, quantile(slopes, 0.9)))
+  middle = quantile(answers, 0.5).clamp(-reach, reach)
+  Span { low: min(low, middle), high: max(high, middle) }.padded(0.3)
+}
+
+// The value that this share of the known ones are below.
+fn quantile(values: [F64?], share: F64) -> F64 {
+  var known = values.filter_map(value => value)
+  if known.is_empty() { return 0.0 }
+  known.sort_with((a, b) => a < b)
+  known[(share * F64(known.size)).to_int_clamped(low: 0, high: known.size - 1)]
+}
+
+fn curve(frame: Frame, inputs: [F64], outputs: [F64?]) -> Curve {
+  var strokes = Curve(), previous: Point? = none
+  for i, output in outputs {
+    point = output.map(y => frame.point(inputs[i], y))
+    if point is some(next) {
+      if previous is some(last) and not is_a_pole(last, next) {
+        strokes[strokes.size - 1].push(next)
+      } else {
+        strokes.push([next])
+      }
+    }
+
+    previous = point
+  }
+
+  strokes
+}
+
+// A curve that leaves by one edge and is at once beyond the other didn't pass between them.
+fn is_a_pole(a: Point, b: Point) -> Bool { min(a.y, b.y) < 0.0 and max(a.y, b.y) > height }
+
+// Round numbers, a few to the span.
+fn ticks(span: Span, position: fn(F64) -> F64) -> List<Tick> {
+  rough = (span.high - span.low) / 7.0
+  unit = 10.0.pow(rough.log10().floor())
+  gap = [1.0, 2.0, 5.0, 10.0].map(n => n * unit).first_where(gap => gap >= rough) else rough
+  (first, last) =
+    ((span.low / gap).ceil().to_int_clamped(), (span.high / gap).floor().to_int_clamped())
+  List.filled_by(last - first + 1, i => {
+    value = F64(first + i) * gap
+    Tick { at: position(value), label: label(value) }
+  })
+}
+
+fn label(value: F64) -> Text {
+  if value.abs() < 1e6 { return with_minus(value.round_to(10).without_exponent()) }
+  exponent = value.abs().log10().floor()
+  with_minus("{(value / 10.0.pow(exponent)).round_to(1)}e{exponent.to_int_clamped()}")
+}

@@ -1,0 +1,54 @@
+import ./parse { parse }
+import ./samples { sample }
+
+// Reads a point back off the axes, as a person would.
+fn Graph.read(self, point: Point) -> (F64, F64) {
+  (read_scale(@x_ticks, point.x), read_scale(@y_ticks, point.y))
+}
+
+fn read_scale(ticks: [Tick], at: F64) -> F64 {
+  number = ticks.map(tick => tick.label.replace("−", "-").to_float() else panic("it's a number"))
+  number[0] + (number[1] - number[0]) * (at - ticks[0].at) / (ticks[1].at - ticks[0].at)
+}
+
+test "the curves and dots read back off the axes as the derivative and the answer" {
+  graph = Graph(parse("x^2"), parse("x/2 + 1"))
+  expect graph.x_ticks.map(tick => tick.label) == ["−3", "−2", "−1", "0", "1", "2", "3"]
+  expect graph.truth.size == 1 and graph.dots.size == 41
+  for point in graph.truth[0] {
+    (x, y) = graph.read(point)
+    expect (y - 2.0 * x).abs() < 1e-9
+  }
+
+  for point in graph.answer[0] + graph.dots {
+    (x, y) = graph.read(point)
+    expect (y - (x / 2.0 + 1.0)).abs() < 1e-9
+  }
+
+  (x, y) = graph.read(graph.origin)
+  expect x.abs() + y.abs() < 1e-9
+}
+
+test "a curve is broken at a pole, and stops where the question is undefined" {
+  expect Graph(parse("ln|x|"), parse("1")).truth.size == 2
+  graph = Graph(parse("ln(x)"), parse("1/x"))
+  expect graph.answer.all(stroke => stroke.all(point => point.x > graph.origin.x))
+}
+
+test "a steep derivative doesn't flatten the graph, and a distant answer is still in view" {
+  steep = Graph(parse("e^(x^4)"), parse("1"))
+  expect steep.read(Point { x: 0.0, y: 0.0 }).1 < 500.0
+  expect not Graph(parse("x"), parse("9")).dots.is_empty()
+}
+
+test "a question that's only defined far from 0 is drawn there" {
+  expect Graph(parse("ln(x - 4)"), parse("1")).x_ticks.map(tick => tick.label).has("10")
+}
+
+expect label(0.30000000000000004) == "0.3" and label(-2.5e7) == "−2.5e7"
+
+test "any graph can be drawn" (seed: Int) {
+  graph = Graph(sample(seed, depth: 2), sample(seed / 2, depth: 2))
+  expect graph.y_ticks.size <= 8
+  for stroke in graph.truth + graph.answer { expect stroke.all(point => point.y.is_finite()) }
+}

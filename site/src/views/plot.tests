@@ -1,0 +1,23 @@
+import test_tabs { BrowserTab, css, open_tab }
+import ../driving { answer, answer_rightly }
+
+with test_tabs
+
+fn path(tab: BrowserTab, selector: Str) -> Text {
+  tab.attribute(css(selector), "d") else panic("a path has an outline")
+}
+
+test "a right answer lies along the derivative" {
+  tab = open_tab("/")
+  answer_rightly(tab)
+  expect path(tab, ".answer") == path(tab, ".truth") and path(tab, ".truth").size > 1000
+  expect tab.count(css("figure circle")) > 20
+}
+
+test "an answer of 0 lies along the x axis, and the derivative doesn't" {
+  tab = open_tab("/")
+  answer(tab, "0")
+  axis = tab.attribute(css(".axis[x1='0']"), "y1")?.to_float() else panic("it's a number")
+  expect path(tab, ".answer").words().list().all(point => point.ends_with(",{axis.to_fixed(1)}"))
+  expect path(tab, ".answer") != path(tab, ".truth")
+}
