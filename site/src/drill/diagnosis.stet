@@ -86,6 +86,19 @@ pub fn diagnose(question: Expr, answer: Expr) -> List<Diagnosis> {
   repeats(slips).filter(three => reproduces(question, three, answer, points))
 }
 
+// What one slip makes of the question.
+pub data Trial { slip: Slip, result: Expr, is_match: Bool }
+
+// Each slip that `diagnose` tries alone, for someone who wants to see the search.
+pub fn trials(question: Expr, answer: Expr) -> List<Trial> {
+  points = domain(question)
+  possible_slips(question).map(slip => Trial {
+    slip,
+    result: replay(question, [slip]) else panic("it's a possible slip"),
+    is_match: reproduces(question, [slip], answer, points),
+  })
+}
+
 fn pairs(slips: [Slip]) -> List<Diagnosis> {
   claim every pair in result {
     pair.size == 2 and every slip in pair { slips.has(slip) }

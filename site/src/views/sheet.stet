@@ -6,8 +6,8 @@ import ../drill/session { Origin }
 import ../math/expr { Place }
 import ../state
 import ./answer { AnswerForm }
+import ./closer { Closer, Solution }
 import ./formula { Differentiate, Formula }
-import ./plot { Plot }
 import ./verdict { Findings, headline }
 
 pub view Sheet() {
@@ -27,9 +27,14 @@ pub view Sheet() {
     <div class="work">
       if state.marked is some(marked) {
         <Outcome marked={marked}/>
+      } else if state.session.stage is :shown {
+        <Shown/>
       } else {
         <AnswerForm draft={edit @draft}/>
-        <footer><Skip/></footer>
+        <footer>
+          <button class="ghost" on.click={state.play(:show_solution)}>"Show the solution"</button>
+          <Skip/>
+        </footer>
       }
     </div>
   </article>
@@ -79,11 +84,20 @@ view Outcome(marked: Marked) {
     }
   </header>
   <Findings question={state.session.question} marked={marked}/>
-  <Plot
-    question={state.session.question}
-    answer={marked.answer}
-    is_right={marked.verdict is :right}
-  />
+  <Closer question={state.session.question} marked={marked} diagnosis={state.diagnosis}/>
+}
+
+view Shown() {
+  <header class="outcome is-shown">
+    <h2 id="outcome">"From the inside out"</h2>
+    if state.session.origin is :rung(_) {
+      <Skip/>
+      <Onward on.click={state.play(:try_again)}>"Now try it"</Onward>
+    } else {
+      <Onward on.click={state.play(:next)}>{next_label(state.session.ladders)}</Onward>
+    }
+  </header>
+  <Solution question={state.session.question}/>
 }
 
 fn is_top_rung(origin: Origin) -> Bool { origin is :rung(ladder) and ladder.climbed() is none }
