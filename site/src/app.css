@@ -26,6 +26,8 @@ mark {
   gap: 1.75rem;
 }
 
+.drill[hidden] { display: none }
+
 @media (max-width: 56rem) {
   .drill { grid-template-columns: minmax(0, 1fr) }
 }

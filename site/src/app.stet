@@ -1,15 +1,44 @@
+import widgets/dialog
+import widgets/tabs
 import ./state
+import ./views/progress { Progress }
 import ./views/sheet { Sheet }
 import ./views/sidebar { Sidebar }
+
+// The record is only ever erased after someone has been asked, and has said yes.
+claim before state.erase() { dialog.confirm returned true }
+
+table Screen | label: Str {
+  drill      | "Drill"
+  record     | "Your record"
+}
+
+var screen = Screen.drill
 
 view Page() {
   <div class="page">
     <header>
       <h1>"Derivatives " <mark>"rule by rule"</mark></h1>
+      <tabs.Tabs
+        id="screens"
+        aria-label="Screens"
+        items={Screen.all}
+        selected={@screen}
+        on.select={@screen = value}
+      >
+        view label(item) { "{item.label}" }
+      </tabs.Tabs>
     </header>
-    <main class="drill">
-      <Sheet key={state.session.number}/>
-      <Sidebar/>
+    <main>
+      <tabs.Panel id="screens">
+        // The drill is only hidden, so that a half-typed answer is still there afterward.
+        <div class="drill" hidden={@screen != :drill}>
+          <Sheet key={state.session.number}/>
+          <Sidebar/>
+        </div>
+        if @screen == :record { <Progress record={state.session.record}/> }
+      </tabs.Panel>
     </main>
+    <dialog.ConfirmDialog/>
   </div>
 }

@@ -38,3 +38,5 @@ pub fn play(move: Move) -> ignorable Unmarked? {
 
   none
 }
+
+pub fn erase() { @saved.set(Session()) }

@@ -40,6 +40,11 @@ pub fn Record.level(self, rule: Rule) -> Level {
   }
 }
 
+// Each fault that has been made, with how often, most often first.
+pub fn Record.usual_slips(self) -> List<(Fault, Int)> {
+  @slips.map((fault, count) => (fault, count)).sorted_by(((_, count)) => -count)
+}
+
 pub fn Record.add(edit self, question: Expr, typed: Str, outcome: Outcome) {
   claim @answered == old @answered + 1
   claim @right == old @right + if outcome is :right { 1 } else { 0 }

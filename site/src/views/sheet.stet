@@ -11,7 +11,8 @@ import ./formula { Differentiate, Formula }
 import ./verdict { Findings, headline }
 
 pub view Sheet() {
-  var draft = ""
+  // After a reload, trying again starts from the answer that was saved.
+  var draft: Text = if state.session.stage is :answered(typed) { typed } else { "" }
 
   <article class="sheet">
     <div class="paper">

@@ -35,6 +35,7 @@ test "an answer that no fault reproduces gets a counterexample, and no diagnosis
 
   // 1.4 sin(2.1) + 1.47 cos(2.1) is 1.2085 - 0.7421.
   expect tab.is_visible("At x = 0.7, your answer is 10.70 and the true slope is 0.47.")
+  tab.reload()
   tab.click("Try again")
   expect tab.value("Your derivative") == "x + 10" and tab.is_focused("Your derivative")
 }
