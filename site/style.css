@@ -10,6 +10,9 @@
   /* The colors of a marked exercise book: squared paper, a highlighter and two pens. */
   --desk: light-dark(#f6f2e9, #171614);
   --grid: light-dark(#27508f12, #9dbcf010);
+  --squared-paper:
+    linear-gradient(var(--grid) 1px, transparent 0) -1px -1px / 1.25rem 1.25rem,
+    linear-gradient(90deg, var(--grid) 1px, transparent 0) -1px -1px / 1.25rem 1.25rem;
   --marker: light-dark(#ffe168, #6b5508);
   --marker-deep: light-dark(#ffb454, #94470f);
   --marker-faint: light-dark(#fff4c7, #38300f);

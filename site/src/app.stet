@@ -1,7 +1,9 @@
 import widgets/dialog
 import widgets/tabs
+import ./drill/rules { Rule }
 import ./state
 import ./views/progress { Progress }
+import ./views/reference { Rulebook }
 import ./views/sheet { Sheet }
 import ./views/sidebar { Sidebar }
 
@@ -10,10 +12,16 @@ claim before state.erase() { dialog.confirm returned true }
 
 table Screen | label: Str {
   drill      | "Drill"
+  rulebook   | "Rulebook"
   record     | "Your record"
 }
 
 var screen = Screen.drill
+
+fn drill(rule: Rule) {
+  state.play(:choose(rule))
+  @screen = :drill
+}
 
 view Page() {
   <div class="page">
@@ -36,6 +44,9 @@ view Page() {
           <Sheet key={state.session.number}/>
           <Sidebar/>
         </div>
+        if @screen == :rulebook {
+          <Rulebook record={state.session.record} on.drill={drill(value)}/>
+        }
         if @screen == :record { <Progress record={state.session.record}/> }
       </tabs.Panel>
     </main>

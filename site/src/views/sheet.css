@@ -12,9 +12,7 @@
   justify-items: center;
   padding: 1rem 1.5rem 2rem;
   border-bottom: 1px solid var(--border);
-  background:
-    linear-gradient(var(--grid) 1px, transparent 0) -1px -1px / 1.25rem 1.25rem,
-    linear-gradient(90deg, var(--grid) 1px, transparent 0) -1px -1px / 1.25rem 1.25rem;
+  background: var(--squared-paper);
 }
 
 .topic {
