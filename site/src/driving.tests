@@ -19,5 +19,11 @@ pub fn question(tab: BrowserTab) -> Text { formula(tab, ".question").replace("d/
 // Answers whatever is on the screen, without simplifying.
 pub fn answer_rightly(tab: BrowserTab) { answer(tab, written(derivative(parse(question(tab))))) }
 
+pub fn ask_own(tab: BrowserTab, expression: Str) {
+  tab.click("An expression of your own…")
+  tab.type("Expression in x", expression)
+  tab.click("Ask me this")
+}
+
 // A slip on the first question, which is x² sin(3x).
 pub const inner_forgotten = "2x sin(3x) + x^2 cos(3x)"

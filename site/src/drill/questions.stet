@@ -4,6 +4,7 @@ import ../math/compare { are_both_defined, sample_points }
 import ../math/derivative { derivative }
 import ../math/expr { Expr }
 import ../math/parse { parse }
+import ../math/tokens { Unreadable }
 import ./rules { Rule }
 
 pub type Level = easy | medium | hard
@@ -57,6 +58,27 @@ table fillings(blank: Char) -> Str? {
 pub fn is_fair(question: Expr) -> Bool {
   slope = derivative(question)
   question.varies() and sample_points.count(x => are_both_defined(question, slope, x)) >= 10
+}
+
+// A larger expression has too many pairs of slips to try while someone waits.
+const largest_own = 30
+
+pub fn read_own(text: Str) -> Expr fails Unreadable {
+  claim if succeeds { is_fair(result) }
+
+  question = parse(text)
+  if not question.varies() { fail Unreadable { advice: "It needs an x in it." } }
+  if question.size() > largest_own {
+    fail Unreadable { advice: "That's too large to drill. Try a part of it." }
+  }
+
+  if not is_fair(question) {
+    fail Unreadable {
+      advice: "That's defined at too few of the points where answers are compared.",
+    }
+  }
+
+  question
 }
 
 pub fn generate(edit rng: Rng, rule: Rule, level: Level) -> Expr {

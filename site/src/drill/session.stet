@@ -10,7 +10,7 @@ import ./record { Record, full_strength }
 import ./rules { Rule }
 
 // Why a question is being asked. A rung has its ladder as it stood then.
-pub type Origin = rule(Rule) | rung(Ladder)
+pub type Origin = rule(Rule) | rung(Ladder) | own
 
 pub type Stage = asking | answered(typed: Text) | shown
 
@@ -22,6 +22,7 @@ pub type Move =
   | leave_ladder
   // With no rule, the questions are a mix.
   | choose(Rule?)
+  | ask_own(Expr)
 
 // Everyone starts with x² sin(3x), which can go wrong in most of the usual ways.
 const opener: Expr = :product(:power(:x, :whole(2)), :call(:sin, :product(:whole(3), :x)))
@@ -66,6 +67,7 @@ pub fn Session.play(edit self, move: Move, seed: Int) fails Unmarked {
       if @origin is :rung(left) { @ladders.retain(ladder => ladder.piece != left.piece) }
       @go_on(edit rng)
     }
+    :ask_own(question) => @ask(question, :own)
     :choose(rule) => {
       @chosen_rule = rule
       @ask_new(edit rng)
@@ -111,6 +113,7 @@ fn Session.answer(edit self, edit rng: Rng, typed: Str) fails Unmarked {
 fn Session.reward(edit self) {
   match @origin {
     :rule(rule) => if @is_first_try { @record.strengthen(rule) }
+    :own => {}
     :rung(ladder) => {
       // Trying a rung again after it was climbed mustn't climb it twice.
       if @ladders.first() != ladder { return }

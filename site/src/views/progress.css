@@ -1,6 +1,6 @@
 .progress {
   display: grid;
-  grid-template-columns: 19rem minmax(0, 1fr);
+  grid-template-columns: repeat(4, minmax(0, 1fr));
   align-items: start;
   gap: 1.25rem;
 }
@@ -24,7 +24,9 @@ ol { display: grid; gap: 0.9rem; margin: 0; padding: 0; list-style: none }
 li { display: grid; grid-template-columns: 1fr auto; gap: 0.25rem 0.75rem; margin: 0; font-size: 0.95rem }
 i { grid-column: 1 / -1; height: 0.5rem; border-radius: 0.25rem; background: var(--marker-deep) }
 
-.history :global(td) { white-space: normal }
+.history { --background: var(--card); display: grid; grid-template-columns: minmax(0, 1fr); gap: 0.5rem; grid-column: 2 / -1 }
+.history h2 { margin: 0 }
+.history :global(td) { padding-block: 0.4rem; white-space: normal }
 .outcome { color: var(--wrong) }
 .outcome.is-right { color: var(--right) }
 
@@ -32,4 +34,5 @@ footer { display: flex; flex-wrap: wrap; align-items: center; justify-content: s
 
 @media (max-width: 56rem) {
   .progress { grid-template-columns: minmax(0, 1fr) }
+  .history { grid-column: auto }
 }

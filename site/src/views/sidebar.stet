@@ -5,6 +5,7 @@ import ../drill/record { Strength, full_strength }
 import ../drill/rules { Rule }
 import ../state
 import ./formula { Formula }
+import ./own { OwnDialog }
 
 pub view Sidebar() {
   <aside>
@@ -41,6 +42,8 @@ view Rungs(ladder: Ladder, waiting: Int) {
 }
 
 view RulePicker() {
+  var is_typing_own = false
+
   <section class="picker" aria-label="Rules">
     <h2>"What to drill"</h2>
     <Choice rule={none}>"A mix, leaning to weak rules"</Choice>
@@ -50,10 +53,15 @@ view RulePicker() {
         <Pips strength={state.session.record.strength(rule)}/>
       </Choice>
     }
+    <button class="plain" on.click={@is_typing_own = true}>
+      "An expression of your own…"
+      <Icon name={icons.pencil_line}/>
+    </button>
     <p class="muted">
       "Right the first time earns a dot, and a slip costs one. More dots bring harder questions."
     </p>
   </section>
+  if @is_typing_own { <OwnDialog on.close={@is_typing_own = false}/> }
 }
 
 view Choice(rule: Rule?, children: view()) {
