@@ -60,15 +60,16 @@ pub fn is_fair(question: Expr) -> Bool {
   question.varies() and sample_points.count(x => are_both_defined(question, slope, x)) >= 10
 }
 
-// A larger expression has too many pairs of slips to try while someone waits.
+// Beyond these, an expression has too many pairs of slips to try while someone waits.
 const largest_own = 30
+const deepest_own = 12
 
 pub fn read_own(text: Str) -> Expr fails Unreadable {
   claim if succeeds { is_fair(result) }
 
   question = parse(text)
   if not question.varies() { fail Unreadable { advice: "It needs an x in it." } }
-  if question.size() > largest_own {
+  if question.size() > largest_own or question.depth() > deepest_own {
     fail Unreadable { advice: "That's too large to drill. Try a part of it." }
   }
 

@@ -26,7 +26,8 @@ test "an expression that can't be drilled is refused, and canceling keeps the qu
     ("x +", "Something is missing after “+”."),
     ("pi^2", "It needs an x in it."),
     ("ln(x - 100)", "That's defined at too few of the points where answers are compared."),
-    ("x+".repeat(15) + "x", "That's too large to drill. Try a part of it."),
+    ("3x^2+".repeat(5) + "x", "That's too large to drill. Try a part of it."),
+    ("sin ".repeat(12) + "x", "That's too large to drill. Try a part of it."),
   ]
   for (text, advice) in refusals {
     tab.type("Expression in x", text)
@@ -41,9 +42,9 @@ test "an expression that can't be drilled is refused, and canceling keeps the qu
 
 test "the deepest expression, and its ladder, can be saved" {
   tab = open_tab("/")
-  ask_own(tab, "sin ".repeat(29) + "x")
-  answer(tab, "cos " + "sin ".repeat(28) + "x")
+  ask_own(tab, "sin ".repeat(11) + "x")
+  answer(tab, "cos " + "sin ".repeat(10) + "x")
   tab.click("Try that piece alone")
   tab.reload()
-  expect tab.is_visible("Rung 1 of 4: the piece alone") and question(tab).size == 29 * 5 + 1
+  expect tab.is_visible("Rung 1 of 4: the piece alone") and question(tab).size == 11 * 5 + 1
 }
