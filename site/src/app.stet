@@ -41,7 +41,7 @@ view Page() {
       <tabs.Panel id="screens">
         // The drill is only hidden, so that a half-typed answer is still there afterward.
         <div class="drill" hidden={@screen != :drill}>
-          <Sheet key={state.session.number}/>
+          <div><Sheet key={state.session.number}/></div>
           <Sidebar/>
         </div>
         if @screen == :rulebook {

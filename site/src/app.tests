@@ -70,3 +70,12 @@ test "the drill goes on when nothing can be saved" {
   tab.click("Try that piece alone")
   expect question(tab) == "sin(3x)"
 }
+
+test "the typical wrong answer that a newcomer is offered is diagnosed" {
+  tab = open_tab("/")
+  tab.click("Fill in a typical wrong answer")
+  tab.press("enter")
+  expect tab.is_visible("One slip explains it")
+  tab.click("Try that piece alone")
+  expect not tab.is_visible("Fill in a typical wrong answer")
+}

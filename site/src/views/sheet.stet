@@ -9,10 +9,16 @@ import ./answer { AnswerForm }
 import ./closer { Closer, Solution }
 import ./formula { Differentiate, Formula }
 import ./verdict { Findings, headline }
+import ./welcome { Welcome }
 
 pub view Sheet() {
   // After a reload, trying again starts from the answer that was saved.
   var draft: Text = if state.session.stage is :answered(typed) { typed } else { "" }
+
+  fn fill_in(text: Str) {
+    @draft = text
+    Window.focus("answer")
+  }
 
   <article class="sheet">
     <div class="paper">
@@ -39,6 +45,9 @@ pub view Sheet() {
       }
     </div>
   </article>
+  if state.session.number == 1 and state.session.stage is :asking {
+    <Welcome on.fill={fill_in(value)}/>
+  }
 }
 
 fn topic(origin: Origin) -> Text {
