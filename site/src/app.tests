@@ -79,3 +79,38 @@ test "the typical wrong answer that a newcomer is offered is diagnosed" {
   tab.click("Try that piece alone")
   expect not tab.is_visible("Fill in a typical wrong answer")
 }
+
+test "holding Enter down doesn't skip the diagnosis" {
+  tab = open_tab("/")
+  tab.type("Your derivative", inner_forgotten)
+  tab.key_down("enter")
+  tab.key_repeat("enter")
+  tab.key_up("enter")
+  expect tab.is_visible("One slip explains it")
+}
+
+test "a double click on Check doesn't skip the diagnosis" {
+  tab = open_tab("/")
+  tab.type("Your derivative", inner_forgotten)
+  tab.double_click("Check")
+  expect tab.is_visible("One slip explains it")
+}
+
+test "every screen fits a phone, even with a long answer" {
+  tab = open_tab("/")
+  tab.resize(360, 740)
+  tab.type("Your derivative", "(x + 1)".repeat(20) + " + sin(x)".repeat(20))
+  expect not tab.overflows_horizontally(css("html"))
+  tab.click("Check")
+  for screen in ["Worked solution", "Slips tried", "Rulebook", "Your record"] {
+    tab.click(screen)
+    expect not tab.overflows_horizontally(css("html"))
+  }
+}
+
+test "no run of clicks, keys and reloads breaks the page" {
+  set_time_limit(120s)
+  tab = open_tab("/")
+  answer(tab, "2x cos(3x)")
+  tab.run_random_steps(60)
+}

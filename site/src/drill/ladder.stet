@@ -89,7 +89,7 @@ fn next_wrap(edit rng: Rng, slip: Slip, below: [Wrap], kind: Kind) -> Wrap {
   if inner.size() <= largest_to_wrap {
     for _ in 0..8 {
       wrap = any_wrap(edit rng, kind)
-      rung = wrap.around(inner)
+      rung = wrap.around(copy inner)
       place = place_within([wrap]) + place_within(below)
       if is_fair(rung) and spoils(rung, Slip { ..slip, place }) { return wrap }
     }

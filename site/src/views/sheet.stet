@@ -2,7 +2,7 @@
 import icons { Icon }
 import ../drill/ladder { Ladder, rung_count }
 import ../drill/marking { Marked }
-import ../drill/session { Origin }
+import ../drill/session { Move, Origin }
 import ../math/expr { Place }
 import ../state
 import ./answer { AnswerForm }
@@ -86,12 +86,12 @@ view Outcome(marked: Marked) {
       }
     </h2>
     match marked.verdict {
-      :right => <Onward on.click={state.play(:next)}>{next_label(state.session.ladders)}</Onward>
+      :right => <Onward move={:next}>{next_label(state.session.ladders)}</Onward>
       :wrong(_, []) => {
         <Skip/>
-        <Onward on.click={state.play(:try_again)}>"Try again"</Onward>
+        <Onward move={:try_again}>"Try again"</Onward>
       }
-      :wrong(_, _) => <Onward on.click={state.play(:next)}>"Try that piece alone"</Onward>
+      :wrong(_, _) => <Onward move={:next}>"Try that piece alone"</Onward>
     }
   </header>
   <Findings question={state.session.question} marked={marked}/>
@@ -103,9 +103,9 @@ view Shown() {
     <h2 id="outcome">"From the inside out"</h2>
     if state.session.origin is :rung(_) {
       <Skip/>
-      <Onward on.click={state.play(:try_again)}>"Now try it"</Onward>
+      <Onward move={:try_again}>"Now try it"</Onward>
     } else {
-      <Onward on.click={state.play(:next)}>{next_label(state.session.ladders)}</Onward>
+      <Onward move={:next}>{next_label(state.session.ladders)}</Onward>
     }
   </header>
   <Solution question={state.session.question}/>
@@ -125,9 +125,16 @@ view Skip() {
   }
 }
 
-// It takes the focus, so that Enter goes on. A screen reader then reads the outcome with it.
-view Onward(children: view(), ...button) {
-  <button class="primary" aria-describedby="outcome" autofocus ...>
+// It takes the focus, so that Enter goes on, and a screen reader reads the outcome with it. It also
+// appears where Check was, so a double click or a held key mustn't carry on through it.
+view Onward(move: Move, children: view()) {
+  <button
+    class="primary"
+    aria-describedby="outcome"
+    autofocus
+    on.keydown={if event.repeat and event.key == "Enter" { event.prevent_default() }}
+    on.click={if event.click_count < 2 { state.play(move) }}
+  >
     children()
     <Icon name={icons.corner_down_left}/>
   </button>
