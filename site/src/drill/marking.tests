@@ -9,6 +9,8 @@ test "any form of the derivative is right" {
   expect is_right("x^2 sin(3x)", "f'(x) = 2*x**1*sin(3*x) + x**2*cos(3*x)*3 + 0")
   expect is_right("tan(x)", "(cos x cos x - sin x (-sin x))/cos²x")
   expect is_right("x^(1/3)", "1/(3x^(2/3))")
+  expect is_right("x^(1/3)", "1/(3 cbrt(x^2))")
+  expect is_right("tanh(x)", "sech^2 x")
   expect is_right("ln(x^2)", "2/x")
 }
 

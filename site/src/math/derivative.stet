@@ -117,9 +117,11 @@ fn function_slope(function: Function, u: Expr) -> Expr {
     :arctan => one_over(:sum(:whole(1), squared(u)))
     :sinh => :call(:cosh, u)
     :cosh => :call(:sinh, u)
-    :tanh => one_over(squared(:call(:cosh, u)))
+    :tanh => squared(:call(:sech, u))
+    :sech => :negation(:product(:call(:sech, u), :call(:tanh, u)))
     :ln => one_over(u)
     :sqrt => one_over(:product(:whole(2), :call(:sqrt, u)))
+    :cbrt => one_over(:product(:whole(3), squared(:call(:cbrt, u))))
     :abs => :quotient(u, :call(:abs, u))
   }
 }

@@ -46,8 +46,10 @@ fn value_of(function: Function, u: F64) -> F64 {
     :sinh => u.sinh()
     :cosh => u.cosh()
     :tanh => u.tanh()
+    :sech => 1.0 / u.cosh()
     :ln => u.ln()
     :sqrt => u.sqrt()
+    :cbrt => u.cbrt()
     :abs => u.abs()
   }
 }

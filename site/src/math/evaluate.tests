@@ -7,6 +7,7 @@ test "each function has its value from the tables" {
     (:sin, 0.4794), (:cos, 0.8776), (:tan, 0.5463), (:sec, 1.1395), (:csc, 2.0858), (:cot, 1.8305),
     (:arcsin, 0.5236), (:arccos, 1.0472), (:arctan, 0.4636), (:sinh, 0.5211), (:cosh, 1.1276),
     (:tanh, 0.4621), (:ln, -0.6931), (:sqrt, 0.7071), (:abs, 0.5),
+    (:sech, 0.8868), (:cbrt, 0.7937),
   ]
   expect at_a_half.size == Function.all.size
   for (function, expected) in at_a_half { expect is_about(:call(function, :x), 0.5, expected) }

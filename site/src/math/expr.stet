@@ -13,8 +13,10 @@ pub type Function =
   | sinh
   | cosh
   | tanh
+  | sech
   | ln
   | sqrt
+  | cbrt
   | abs
 
 // The letters that rules are stated with. Nobody can type one, so no question or answer has any.

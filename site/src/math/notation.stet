@@ -81,7 +81,9 @@ fn product(a: Expr, b: Expr, in_a: [Place], in_b: [Place]) -> Notation {
   }
 }
 
-const powered_by_name: List<Function> = [:sin, :cos, :tan, :sec, :csc, :cot, :sinh, :cosh, :tanh]
+const powered_by_name: List<Function> = [
+  :sin, :cos, :tan, :sec, :csc, :cot, :sinh, :cosh, :tanh, :sech,
+]
 
 fn power(base: Expr, exponent: Notation, highlights: [Place]) -> Notation {
   plain = lay_out(base, highlights: highlights)

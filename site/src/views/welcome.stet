@@ -21,7 +21,9 @@ pub view Welcome(on.fill: Text) {
     </ol>
     <p>
       "Just looking? "
-      <button class="link" on.click={on.fill(typical_slip)}>"Fill in a typical wrong answer"</button>
+      <button class="link" on.click={on.fill(typical_slip)}>
+        "Fill in a typical wrong answer"
+      </button>
       ", and check it."
     </p>
   </section>
