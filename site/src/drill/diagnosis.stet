@@ -41,6 +41,14 @@ pub fn possible_slips(question: Expr) -> List<Slip> {
     question.part_at(slip.place) == slip.piece and spoils(question, slip)
   }
 
+  claim every fault in Fault.all {
+    every place in question.places() {
+      if question.part_at(place) is some(piece) and spoils(question, Slip { fault, place, piece }) {
+        any slip in result { slip.fault == fault and slip.place == place }
+      }
+    }
+  }
+
   var slips = List<Slip>()
   for fault in Fault.all {
     for place in question.places() {

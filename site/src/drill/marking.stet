@@ -36,6 +36,12 @@ pub fn mark(question: Expr, typed: Str) -> Marked fails Unmarked {
     are_both_defined(result.answer, truth, x) and differ_at(result.answer, truth, x)
   }
 
+  // A wrong answer is only let off for a decimal, or for being right when it's read another way.
+  claim if reading(typed) is some(answer) and compare(answer, truth, within) is :different(_) {
+    succeeds or has_decimal(answer)
+      or any other in other_readings(typed) { compare(other, truth, within) is :same }
+  }
+
   claim if succeeds and result.verdict is :wrong(_, diagnoses) {
     diagnoses == diagnose(question, result.answer)
       and every diagnosis in diagnoses { reproduces(question, diagnosis, result.answer, within) }

@@ -52,6 +52,12 @@ pub fn Session.play(edit self, move: Move, seed: Int) fails Unmarked {
   // Only an answer to an open question reaches the record, so none is counted twice.
   claim if move is not :answer(_) or old @stage is not :asking { identical(@record, old @record) }
 
+  claim if move is :answer(typed)
+      and old @stage is :asking
+      and mark(old @question, typed) succeeds {
+    @stage is :answered(_) and @record.answered == old @record.answered + 1
+  }
+
   // Going on always asks the waiting ladder's rung.
   claim if move is :next and (old @ladders).first() is some(ladder) {
     @question == ladder.rungs()[ladder.step]

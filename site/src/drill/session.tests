@@ -1,3 +1,4 @@
+import ../math/compare { compare, domain }
 import ../math/derivative { derivative }
 import ../math/notation { written }
 import ../math/tidy { tidy }
@@ -118,4 +119,44 @@ test "the mix favors weak rules, and never repeats a question at once" {
   }
 
   expect counts.size == Rule.all.size and 3 * counts[:sums] < counts[:chain]
+}
+
+type Act = right | slip(u8) | nonsense | unreadable | move_on | leave | choose(Rule)
+
+test "a learner who slips at random is always diagnosed, counted and saved" (acts: List<Act>) {
+  var session = Session(), right = 0, traced = 0, untraced = 0
+  for act in acts {
+    is_open = session.stage is :asking
+    match act {
+      :right => {
+        session.answer_rightly()
+        if is_open { right += 1 }
+      }
+      :slip(pick) => {
+        slips = diagnosis.possible_slips(session.question)
+        slip = slips[pick % slips.size]
+        answer = diagnosis.replay(session.question, [slip]) else panic("it's a possible slip")
+
+        // A few slips leave too little defined to compare, such as the root of a negative slope.
+        if compare(answer, answer, domain(session.question)) != :same { continue }
+
+        // Nor is a slip marked if it happens to be the right answer with its brackets left out.
+        session.make(:answer(written(answer))) catch :needs_brackets(_) { continue }
+        if is_open { traced += 1 }
+      }
+      :nonsense => {
+        session.make(:answer("1234 + 567x"))
+        if is_open { untraced += 1 }
+      }
+      :unreadable => session.make(:answer("x +")) catch :unreadable(_) {}
+      :move_on => session.make(:next)
+      :leave => session.make(:leave_ladder)
+      :choose(rule) => session.make(:choose(rule))
+    }
+  }
+
+  record = session.record
+  expect (record.right, record.traced, record.answered)
+    == (right, traced, right + traced + untraced)
+  expect json.decode<Session>(json.encode_deep(session)) == session
 }
