@@ -1,3 +1,4 @@
+import site
 import widgets/dialog
 import widgets/tabs
 import ./drill/rules { Rule }
@@ -6,6 +7,9 @@ import ./views/progress { Progress }
 import ./views/reference { Rulebook }
 import ./views/sheet { Sheet }
 import ./views/sidebar { Sidebar }
+
+// The built site works in any folder.
+const config = site.Config { base: "./" }
 
 // The record is only ever erased after someone has been asked, and has said yes.
 claim before state.erase() { dialog.confirm returned true }

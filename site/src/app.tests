@@ -1,5 +1,5 @@
 import test_tabs { css, open_tab }
-import ./driving { answer, answer_rightly, inner_forgotten, question }
+import ./driving { answer, answer_rightly, ask_own, inner_forgotten, question }
 
 with test_tabs
 
@@ -106,6 +106,20 @@ test "every screen fits a phone, even with a long answer" {
     tab.click(screen)
     expect not tab.overflows_horizontally(css("html"))
   }
+}
+
+test "a long question shrinks to fit a phone" {
+  tab = open_tab("/")
+  tab.resize(360, 740)
+  ask_own(tab, "cos(x)(4x^5 - 3x^2 + e^x + 7)^3")
+  expect not tab.overflows_horizontally(css(".question"))
+}
+
+test "choosing a rule from the bottom of a phone's page brings the question into view" {
+  tab = open_tab("/")
+  tab.resize(360, 740)
+  tab.click(css(".picker span", text: "Inverse trigonometry"))
+  expect tab.bounding_box(css(".question")).y >= 0.0
 }
 
 test "no run of clicks, keys and reloads breaks the page" {

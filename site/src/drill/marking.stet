@@ -38,7 +38,8 @@ pub fn mark(question: Expr, typed: Str) -> Marked fails Unmarked {
 
   // A wrong answer is only let off for a decimal, or for being right when it's read another way.
   claim if reading(typed) is some(answer) and compare(answer, truth, within) is :different(_) {
-    succeeds or has_decimal(answer)
+    succeeds
+      or has_decimal(answer)
       or any other in other_readings(typed) { compare(other, truth, within) is :same }
   }
 

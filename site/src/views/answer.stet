@@ -19,7 +19,7 @@ pub view AnswerForm(edit draft: Text) {
         id="answer"
         aria-label="Your derivative"
         aria-describedby="reading"
-        placeholder="Type the derivative, in any form"
+        placeholder="Type the derivative"
         autocomplete="off"
         autocapitalize="off"
         spellcheck="false"

@@ -1,4 +1,4 @@
-.closer { display: grid; grid-template-columns: minmax(0, 1fr); gap: 0.25rem }
+.closer { display: grid; grid-template-columns: minmax(0, 1fr); gap: 0.75rem }
 p { margin: 0 0 0.5rem }
 ol, ul { margin: 0; padding: 0; list-style: none }
 

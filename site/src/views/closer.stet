@@ -50,7 +50,9 @@ pub view Solution(question: Expr, slips: Diagnosis = []) {
         <Equation class="step" subject={line.piece} slope={line.slope}/>
         <span class="rule">
           if is_slipped { <b>"The slip was here."</b> }
-          <Equation subject={statement.subject} slope={statement.truly()}/>
+          if statement.subject != line.piece {
+            <Equation subject={statement.subject} slope={statement.truly()}/>
+          }
         </span>
       </li>
     }

@@ -14,6 +14,9 @@ math {
   font-family: "Latin Modern Math", "STIX Two Math", "Cambria Math", "DejaVu Math TeX Gyre", math;
 }
 
+/* Some fonts let a root's bar touch what's under it. */
+msqrt > * { padding-top: 0.12em }
+
 .operator { color: var(--muted-foreground) }
 
 .highlight {

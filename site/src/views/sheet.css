@@ -7,6 +7,7 @@
 }
 
 .paper {
+  container-type: inline-size;
   display: grid;
   grid-template-columns: minmax(0, 1fr);
   justify-items: center;
@@ -24,7 +25,9 @@
 }
 
 .faint { --highlight: var(--marker-faint) }
-.question { font-size: clamp(1.3rem, 4vw, 2.4rem) }
+
+/* A long question shrinks to fit. A character takes a little over half an em. */
+.question { font-size: clamp(0.9rem, 100cqi / (3.5 + 0.56 * var(--length)), 2.4rem) }
 
 .given {
   display: flex;
@@ -40,6 +43,9 @@
 
 .work { display: grid; grid-template-columns: minmax(0, 1fr); gap: 0.9rem; padding: 1.5rem }
 
+/* Whatever takes the focus brings the question above it into view too. */
+.work :global(:is(input, .primary)) { scroll-margin-top: 20rem }
+
 footer { display: flex; flex-wrap: wrap; justify-content: end; gap: 0.25rem }
 
 .outcome { display: flex; flex-wrap: wrap; align-items: center; gap: 0.5rem; color: var(--wrong) }
@@ -53,4 +59,9 @@ h2 {
   margin: 0 auto 0 0;
   font-size: 1.5rem;
   color: inherit;
+}
+
+@media (max-width: 40rem) {
+  .paper, .work { padding-inline: 1rem }
+  h2 { font-size: 1.25rem }
 }

@@ -4,6 +4,7 @@ import ../drill/ladder { Ladder, rung_count }
 import ../drill/marking { Marked }
 import ../drill/session { Move, Origin }
 import ../math/expr { Place }
+import ../math/notation { written }
 import ../state
 import ./answer { AnswerForm }
 import ./closer { Closer, Solution }
@@ -70,6 +71,7 @@ view Question() {
   <Differentiate
     class="question"
     class.faint={@slipped.is_empty()}
+    style.--length={written(state.session.question).size}
     expr={state.session.question}
     highlights={if @slipped.is_empty() { @carried } else { @slipped }}
   />

@@ -58,7 +58,8 @@ view RulePicker() {
       <Icon name={icons.pencil_line}/>
     </button>
     <p class="muted">
-      "Right the first time earns a dot, and a slip costs one. More dots bring harder questions."
+      "A rule earns a dot for a question that's right first time, or for a whole ladder. "
+      "A slip costs one. More dots bring harder questions."
     </p>
   </section>
   if @is_typing_own { <OwnDialog on.close={@is_typing_own = false}/> }

@@ -14,4 +14,4 @@ li { margin: 0; counter-increment: step }
 h2 { margin: 0 0 0.25rem; font: 600 1.1rem var(--font-heading); letter-spacing: 0 }
 h2::before { content: counter(step) ". "; color: var(--primary-text) }
 p { margin: 0; font-size: 0.9rem; color: var(--muted-foreground) }
-button { font-size: inherit; text-decoration: underline }
+button { font-size: inherit }
