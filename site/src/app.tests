@@ -50,6 +50,17 @@ test "two tabs share one drill, so a question can't be answered in both" {
   expect question(first) == question(second) and second.value("Your derivative") == ""
 }
 
+test "a tab that missed a change can't answer a question that it isn't showing" {
+  other = open_tab("/", browser: "other")
+  other.click("Skip")
+  tab = open_tab("/")
+  tab.store(:local, "derivatives", other.stored(:local, "derivatives"), is_heard: false)
+  answer(tab, inner_forgotten)
+  expect question(tab) == question(other) and tab.is_visible("Check")
+  tab.click("Your record")
+  expect tab.has_text(css(".empty"), "Nothing is recorded yet.")
+}
+
 test "saved text that's damaged is set aside, and the drill starts afresh" {
   tab = open_tab("/")
   tab.store(
@@ -91,7 +102,7 @@ test "holding Enter down doesn't skip the diagnosis" {
 
 test "a double click on Check doesn't skip the diagnosis" {
   tab = open_tab("/")
-  tab.type("Your derivative", inner_forgotten)
+  tab.type("Your derivative", "6x cos(3x)")
   tab.double_click("Check")
   expect tab.is_visible("One slip explains it")
 }

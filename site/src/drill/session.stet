@@ -151,8 +151,9 @@ fn Session.go_on(edit self, edit rng: Rng) {
 
 fn Session.ask_new(edit self, edit rng: Rng) {
   rule = @chosen_rule else weak_rule(edit rng, @record)
-  var question = generate(edit rng, rule, @record.level(rule))
-  while question == @question { question = generate(edit rng, rule, @record.level(rule)) }
+  level = @record.level(rule)
+  var question = generate(edit rng, rule, level)
+  while question == @question { question = generate(edit rng, rule, level) }
   @ask(question, :rule(rule))
 }
 

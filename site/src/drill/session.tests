@@ -108,6 +108,19 @@ test "choosing a rule asks about it at once, and ladders wait their turn" {
   expect session.origin == :rule(:quotient)
 }
 
+test "questions get harder as a rule gets stronger" {
+  var session = Session(), sizes = List<Int>()
+  session.make(:choose(:product))
+  for _ in 0..6 {
+    sizes.push(session.question.size())
+    session.answer_rightly()
+    session.make(:next)
+  }
+
+  // The largest easy product has 6 parts, and the smallest hard one has 10.
+  expect sizes[..2].all(size => size <= 6) and sizes[4..].all(size => size >= 10)
+}
+
 test "the mix favors weak rules, and never repeats a question at once" {
   var session = Session(), counts = Map<Rule, Int>()
   for _ in 0..5 { session.record.strengthen(:sums) }

@@ -19,5 +19,6 @@ test "an answer of 0 lies along the x axis, and the derivative doesn't" {
   answer(tab, "0")
   axis = tab.attribute(css(".axis[x1='0']"), "y1")?.to_float() else panic("it's a number")
   expect path(tab, ".answer").words().list().all(point => point.ends_with(",{axis.to_fixed(1)}"))
+  expect tab.attribute(css("circle:first-of-type"), "cy")?.to_float() == axis
   expect path(tab, ".answer") != path(tab, ".truth")
 }

@@ -14,6 +14,7 @@ test "a slipped piece is asked alone, and then inside each larger rung that the 
   answer(tab, inner_forgotten)
   tab.click("Try that piece alone")
   expect tab.is_visible("Rung 1 of 4: the piece alone") and question(tab) == "sin(3x)"
+  expect tab.texts(css(".ladder .highlight")) == List.filled(4, "sin(3x)")
   for rung in 2..=4 {
     below = question(tab)
     answer_rightly(tab)

@@ -1,5 +1,5 @@
 import test_tabs { css, open_tab }
-import ../driving { answer, formula, question }
+import ../driving { answer, ask_own, formula, question }
 
 with test_tabs
 
@@ -25,6 +25,14 @@ test "two slips are both shown" {
   answer(tab, "-6x cos(3x)")
   expect tab.is_visible("Two slips explain it") and tab.count(css(".slip")) == 2
   expect tab.texts(css(".question .highlight")) == ["x2sin(3x)", "sin(3x)"]
+}
+
+test "a habit is shown at each place where it struck" {
+  tab = open_tab("/")
+  ask_own(tab, "sin(2x) + cos(3x) + ln(5x)")
+  answer(tab, "cos(2x) - sin(3x) + 1/(5x)")
+  expect tab.is_visible("One slip, made three times, explains it")
+  expect tab.texts(css(".question .highlight")) == ["sin(2x)", "cos(3x)", "ln(5x)"]
 }
 
 test "an answer that no fault reproduces gets a counterexample, and no diagnosis" {
