@@ -127,16 +127,9 @@ view Skip() {
   }
 }
 
-// It takes the focus, so that Enter goes on, and a screen reader reads the outcome with it. It also
-// appears where Check was, so a double click or a held key mustn't carry on through it.
+// It takes the focus, so that Enter goes on, and a screen reader reads the outcome with it.
 view Onward(move: Move, children: view()) {
-  <button
-    class="primary"
-    aria-describedby="outcome"
-    autofocus
-    on.keydown={if event.repeat and event.key == "Enter" { event.prevent_default() }}
-    on.click={if event.click_count < 2 { state.play(move) }}
-  >
+  <button class="primary" aria-describedby="outcome" autofocus on.click={state.play(move)}>
     children()
     <Icon name={icons.corner_down_left}/>
   </button>
