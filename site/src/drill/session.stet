@@ -4,7 +4,7 @@ import random { Rng }
 import ../math/expr { Expr }
 import ./diagnosis { Diagnosis }
 import ./ladder { Ladder }
-import ./marking { Unmarked, Verdict, mark, reading }
+import ./marking { Unmarked, mark, reading }
 import ./questions { generate }
 import ./record { Record, full_strength }
 import ./rules { Rule }

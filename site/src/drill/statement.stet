@@ -1,7 +1,7 @@
 // States the rule for a piece in letters, as in (uv)′ = u′v + uv′. The formulas come from running
 // the very rules that are replayed, so what the page says of a fault is what it tried.
 import ../math/derivative { Operand, Outer, Shape, derivative, shape_of }
-import ../math/expr { Expr, Place }
+import ../math/expr { Expr }
 import ../math/tidy { tidy }
 import ./faults { Fault, faulty_slope }
 
@@ -54,7 +54,7 @@ pub fn Statement.with_fault(self, fault: Fault) -> Expr {
 }
 
 // A line of a worked solution.
-pub data Line { place: Place, piece: Expr, slope: Expr }
+pub data Line { piece: Expr, slope: Expr }
 
 // The derivative of each part, from the inside out. A part that appears twice is worked once.
 pub fn worked_solution(question: Expr) -> List<Line> {
@@ -63,7 +63,7 @@ pub fn worked_solution(question: Expr) -> List<Line> {
     piece = question.part_at(place) else panic("it's one of the question's places")
     is_obvious = not place.is_empty() and (piece == :x or not piece.varies())
     if is_obvious or lines.any(line => line.piece == piece) { continue }
-    lines.push(Line { place, piece, slope: tidy(derivative(piece)) })
+    lines.push(Line { piece, slope: tidy(derivative(piece)) })
   }
 
   lines

@@ -40,5 +40,5 @@ test "a solution works from the inside out, and doesn't repeat itself" {
     "sin(3x) → 3 cos(3x)",
     "e^(3x) sin(3x) → 3e^(3x) sin(3x) + 3e^(3x) cos(3x)",
   ]
-  expect worked_solution(:x) == [Line { place: [], piece: :x, slope: :whole(1) }]
+  expect worked_solution(:x) == [Line { piece: :x, slope: :whole(1) }]
 }

@@ -2,7 +2,7 @@
 import ./expr { Expr, Function }
 import ./tokens { Token, Unreadable, Word }
 
-pub const longest_text = 600
+const longest_text = 600
 const deepest_expression = 60
 
 // By convention, 1/2x is half of x and e^2x is e² times x. People often mean more of what follows

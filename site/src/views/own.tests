@@ -1,5 +1,5 @@
 import test_tabs { css, open_tab, role }
-import ../driving { answer, answer_rightly, ask_own, question }
+import ../driving { answer, ask_own, question }
 
 with test_tabs
 
