@@ -4,7 +4,7 @@ import random { Rng }
 import ../math/expr { Expr }
 import ./diagnosis { Diagnosis }
 import ./ladder { Ladder }
-import ./marking { Unmarked, mark, reading }
+import ./marking { Unmarked, Verdict, mark, reading }
 import ./questions { generate }
 import ./record { Record, full_strength }
 import ./rules { Rule }
@@ -44,18 +44,44 @@ pub Session is Json
 
 pub fn Session.new() -> Session { Session {} }
 
+// The verdict that a move gets, which is none unless it's a markable answer to an open question.
+spec fn verdict_on(move: Move, before: Session) -> Verdict? {
+  if move is :answer(typed)
+      and before.stage is :asking
+      and mark(before.question, typed) returns marked {
+    marked.verdict
+  } else {
+    none
+  }
+}
+
+// The page calls only this, so the drill's rules are claimed here and not on its helpers.
 pub fn Session.play(edit self, move: Move, seed: Int) fails Unmarked {
+  spec verdict = verdict_on(move, old self)
+
   // Unreadable input changes nothing, and nor does any other answer that isn't marked.
   claim if move is :answer(typed) and reading(typed) is none { identical(self, old self) }
+  claim if move is :answer(_) and verdict is none { identical(self, old self) }
   claim if fails { identical(self, old self) }
+  claim fails
+    == (move is :answer(typed) and old @stage is :asking and mark(old @question, typed) fails)
 
   // Only an answer to an open question reaches the record, so none is counted twice.
   claim if move is not :answer(_) or old @stage is not :asking { identical(@record, old @record) }
-
-  claim if move is :answer(typed)
-      and old @stage is :asking
-      and mark(old @question, typed) succeeds {
+  claim if verdict is not none {
     @stage is :answered(_) and @record.answered == old @record.answered + 1
+  }
+
+  // A right answer never costs anything.
+  claim if verdict is some(:right) {
+    @record.right == old @record.right + 1
+      and identical(@record.slips, old @record.slips)
+      and every rule: Rule { @record.strength(rule) >= (old @record).strength(rule) }
+  }
+
+  // The piece that was diagnosed is the next thing to be asked, and it's asked alone.
+  claim if verdict is some(:wrong(_, [[slip, ..], ..])) {
+    @ladders.first() is some(ladder) and ladder.rungs()[ladder.step] == slip.piece
   }
 
   // Going on always asks the waiting ladder's rung.
@@ -82,25 +108,6 @@ pub fn Session.play(edit self, move: Move, seed: Int) fails Unmarked {
 }
 
 fn Session.answer(edit self, edit rng: Rng, typed: Str) fails Unmarked {
-  spec question = old @question
-  claim fails == (mark(question, typed) fails)
-  claim if fails { identical(self, old self) }
-  claim if succeeds {
-    @stage is :answered(_) and @record.answered == old @record.answered + 1
-  }
-
-  // The piece that was diagnosed is the next thing to be asked, and it's asked alone.
-  claim if mark(question, typed) returns marked and marked.verdict is :wrong(_, [[slip, ..], ..]) {
-    @ladders.first() is some(ladder) and ladder.rungs()[ladder.step] == slip.piece
-  }
-
-  // A right answer never costs anything.
-  claim if mark(question, typed) returns marked and marked.verdict is :right {
-    @record.right == old @record.right + 1
-      and identical(@record.slips, old @record.slips)
-      and every rule: Rule { @record.strength(rule) >= (old @record).strength(rule) }
-  }
-
   verdict = mark(@question, typed).verdict
   @stage = :answered(typed)
   match verdict {
