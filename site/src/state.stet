@@ -2,7 +2,7 @@
 import json
 import storage
 import ./drill/diagnosis { Diagnosis }
-import ./drill/marking { Unmarked, mark }
+import ./drill/marking { Unmarked }
 import ./drill/session { Move, Session }
 
 live saved = storage.slot("derivatives", Session(), to_text: encoded)
@@ -13,18 +13,10 @@ fn encoded(session: Session) -> Text {
 
 pub live session = @saved.value
 
-// The verdict is worked out from what was typed, so it needn't be saved.
-pub live marked = if @session.stage is :answered(typed) {
-  some(mark(@session.question, typed)) catch _ { none }
-} else {
-  none
-}
+pub live marked = @session.marked()
 
-// The likeliest explanation of the answer, which is empty if there's none.
-pub live diagnosis: Diagnosis = match @marked?.verdict {
-  some(:wrong(_, [likeliest, ..])) => likeliest
-  else => []
-}
+// The slips to highlight.
+pub live diagnosis: Diagnosis = @marked?.verdict.likeliest() else []
 
 // Returns why, if the move was an answer that couldn't be marked. Then nothing is saved.
 pub fn play(move: Move) -> ignorable Unmarked? {

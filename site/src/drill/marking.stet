@@ -8,6 +8,16 @@ import ./diagnosis { Diagnosis, diagnose, reproduces }
 // A wrong answer comes with a point where it's wrong, and has no diagnoses if no fault explains it.
 pub type Verdict = right | wrong(at: F64, diagnoses: List<Diagnosis>)
 
+// The diagnosis that's highlighted and recorded, which is empty if there's none.
+pub fn Verdict.likeliest(self) -> Diagnosis {
+  claim if self is :wrong(_, [first, ..]) { result == first } else { result.is_empty() }
+
+  match self {
+    :wrong(_, [first, ..]) => first
+    else => []
+  }
+}
+
 pub data Marked { answer: Expr, verdict: Verdict }
 
 // Why an answer was neither right nor wrong.

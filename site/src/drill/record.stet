@@ -12,6 +12,10 @@ pub type Strength = Int where 0 <= it <= full_strength
 
 pub type Outcome = right | traced(List<Fault>) | untraced
 
+spec fn Outcome.faults(self) -> [Fault] {
+  if self is :traced(faults) { faults } else { [] }
+}
+
 pub data Entry { number: Int, question: Expr, typed: Text, outcome: Outcome }
 
 pub type Record {
@@ -32,6 +36,8 @@ pub fn Record.new() -> Record { Record {} }
 
 pub fn Record.strength(self, rule: Rule) -> Strength { @strengths.get(rule) else 0 }
 
+pub fn Record.times_made(self, fault: Fault) -> Int { @slips.get(fault) else 0 }
+
 pub fn Record.level(self, rule: Rule) -> Level {
   match @strength(rule) {
     0 | 1 => :easy
@@ -46,13 +52,30 @@ pub fn Record.usual_slips(self) -> List<(Fault, Int)> {
 }
 
 pub fn Record.add(edit self, question: Expr, typed: Str, outcome: Outcome) {
+  spec blamed = outcome.faults()
   claim @answered == old @answered + 1
   claim @right == old @right + if outcome is :right { 1 } else { 0 }
+  claim @traced == old @traced + if outcome is :traced(_) { 1 } else { 0 }
 
   // Only a diagnosis can weaken a rule, or count as a slip.
   claim if outcome is not :traced(_) {
     identical(@strengths, old @strengths) and identical(@slips, old @slips)
   }
+
+  claim every fault: Fault {
+    @times_made(fault) == (old self).times_made(fault) + blamed.count(other => other == fault)
+  }
+
+  claim every rule: Rule {
+    spec dots = (old self).strength(rule)
+    @strength(rule)
+      == if any fault in blamed { fault.rule == rule } { max(0, dots - 1) } else { dots }
+  }
+
+  claim @ladders_climbed == old @ladders_climbed
+  claim @history.size == min(100, old @history.size + 1)
+  claim @history[0] == Entry { number: @answered, question, typed, outcome }
+  claim every i in 1..@history.size { @history[i] == (old @history)[i - 1] }
 
   @answered += 1
   @history.insert(0, Entry { number: @answered, question, typed, outcome })
@@ -63,7 +86,13 @@ pub fn Record.add(edit self, question: Expr, typed: Str, outcome: Outcome) {
     :traced(faults) => {
       @traced += 1
       for fault in faults { @slips.get_or_insert(fault, 0) += 1 }
-      for rule in Rule.all {
+      for done, rule in Rule.all {
+        invariant every other: Rule {
+          spec dots = (old self).strength(other)
+          spec is_weakened = Int(other) < done and any fault in faults { fault.rule == other }
+          @strength(other) == if is_weakened { max(0, dots - 1) } else { dots }
+        }
+
         if faults.any(fault => fault.rule == rule) {
           @strengths[rule] = max(0, @strength(rule) - 1)
         }

@@ -3,8 +3,9 @@ import json { Json }
 import random { Rng }
 import ../math/expr { Expr }
 import ./diagnosis { Diagnosis }
+import ./faults { Fault }
 import ./ladder { Ladder }
-import ./marking { Unmarked, Verdict, mark, reading }
+import ./marking { Marked, Unmarked, Verdict, mark, reading }
 import ./questions { generate }
 import ./record { Record, full_strength }
 import ./rules { Rule }
@@ -44,6 +45,12 @@ pub Session is Json
 
 pub fn Session.new() -> Session { Session {} }
 
+// The verdict is worked out from what was typed, so it needn't be saved.
+pub fn Session.marked(self) -> Marked? {
+  :answered(typed) = @stage else return none
+  mark(@question, typed) catch _ { return none }
+}
+
 // The verdict that a move gets, which is none unless it's a markable answer to an open question.
 spec fn verdict_on(move: Move, before: Session) -> Verdict? {
   if move is :answer(typed)
@@ -53,6 +60,50 @@ spec fn verdict_on(move: Move, before: Session) -> Verdict? {
   } else {
     none
   }
+}
+
+spec fn is_counted(verdict: Verdict, before: Record, after: Record) -> Bool {
+  after.answered == before.answered + 1
+    and after.right == before.right + (if verdict is :right { 1 } else { 0 })
+    and after.traced == before.traced + (if verdict.likeliest().is_empty() { 0 } else { 1 })
+}
+
+// The answer is on top of the history, with the 99 before it below.
+spec fn is_listed(
+  question: Expr,
+  typed: Str,
+  verdict: Verdict,
+  before: Record,
+  after: Record,
+) -> Bool {
+  entry = after.history.first() else return false
+  is_described = match entry.outcome {
+    :right => verdict is :right
+    :untraced => verdict is :wrong(_, [])
+    :traced(faults) =>
+      not faults.is_empty() and faults == verdict.likeliest().map(slip => slip.fault)
+  }
+
+  entry.question == question
+    and entry.typed == typed
+    and is_described
+    and after.history.size == min(100, before.history.size + 1)
+    and every i in 1..after.history.size { after.history[i] == before.history[i - 1] }
+}
+
+// Each slip is counted, each rule that was slipped on loses one dot, and nothing is earned.
+spec fn blames_just(diagnosis: Diagnosis, before: Record, after: Record) -> Bool {
+  are_slips_counted = every fault: Fault {
+    after.times_made(fault)
+      == before.times_made(fault) + diagnosis.count(slip => slip.fault == fault)
+  }
+
+  are_dots_lost = every rule: Rule {
+    lost = if any slip in diagnosis { slip.fault.rule == rule } { 1 } else { 0 }
+    after.strength(rule) == max(0, before.strength(rule) - lost)
+  }
+
+  are_slips_counted and are_dots_lost and after.ladders_climbed == before.ladders_climbed
 }
 
 // The page calls only this, so the drill's rules are claimed here and not on its helpers.
@@ -68,8 +119,30 @@ pub fn Session.play(edit self, move: Move, seed: Int) fails Unmarked {
 
   // Only an answer to an open question reaches the record, so none is counted twice.
   claim if move is not :answer(_) or old @stage is not :asking { identical(@record, old @record) }
-  claim if verdict is not none {
-    @stage is :answered(_) and @record.answered == old @record.answered + 1
+
+  // The verdict that the page then shows is the one that's recorded, for this question and answer.
+  claim if move is :answer(typed) and verdict is some(given) {
+    @question == old @question
+      and @stage == :answered(typed)
+      and @marked() is some(shown)
+      and identical(shown.verdict, given)
+  }
+
+  claim if verdict is some(given) { is_counted(given, old @record, @record) }
+
+  claim if move is :answer(typed) and verdict is some(given) {
+    is_listed(@question, typed, given, old @record, @record)
+  }
+
+  claim if verdict is some(wrong) and wrong is :wrong(_, _) {
+    blames_just(wrong.likeliest(), old @record, @record)
+  }
+
+  // An answer with no diagnosis blames no rule, and starts no ladder.
+  claim if verdict is some(:wrong(_, [])) {
+    identical(@record.slips, old @record.slips)
+      and identical(@ladders, old @ladders)
+      and every rule: Rule { @record.strength(rule) == (old @record).strength(rule) }
   }
 
   // A right answer never costs anything.
@@ -116,7 +189,18 @@ fn Session.answer(edit self, edit rng: Rng, typed: Str) fails Unmarked {
       @reward()
     }
     :wrong(_, [diagnosis, ..]) => {
-      @record.add(@question, typed, :traced(diagnosis.map(slip => slip.fault)))
+      faults = diagnosis.map(slip => slip.fault)
+      prove every fault: Fault {
+        faults.count(other => other == fault) == diagnosis.count(slip => slip.fault == fault)
+      }
+
+      prove every rule: Rule {
+        (any fault in faults { fault.rule == rule })
+          == (any slip in diagnosis { slip.fault.rule == rule })
+      }
+
+      @record.add(@question, typed, :traced(faults))
+      prove blames_just(diagnosis, old @record, @record)
       @ladders = with_ladders_for(edit rng, diagnosis, @ladders)
     }
     :wrong(_, []) => @record.add(@question, typed, :untraced)

@@ -25,7 +25,7 @@ pub view Rulebook(record: Record, on.drill: Rule) {
       </div>
       <ul>
         for pitfall in pitfalls(rule) {
-          <Example pitfall={pitfall} times={record.slips.get(pitfall.fault) else 0}/>
+          <Example pitfall={pitfall} times={record.times_made(pitfall.fault)}/>
         }
       </ul>
     </section>

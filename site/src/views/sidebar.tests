@@ -1,5 +1,5 @@
 import test_tabs { BrowserTab, css, open_tab }
-import ../driving { answer, answer_rightly, formula, inner_forgotten, question }
+import ../driving { answer, answer_rightly, ask_own, formula, inner_forgotten, question }
 
 with test_tabs
 
@@ -70,4 +70,27 @@ test "a slip costs a dot of the rule that was slipped on" {
   tab.click("Next rung")
   answer(tab, "6x cos(3x)")
   expect strengths(tab) == [0, 0, 0, 0, 0, 0, 0, 0, 0]
+}
+
+test "a wrong answer costs only what's highlighted, though another slip would give it too" {
+  tab = open_tab("/")
+  for rule in ["Sums and constants", "Chain rule"] {
+    tab.click(css(".picker span", text: rule))
+    answer_rightly(tab)
+  }
+
+  ask_own(tab, "sin(3x)")
+  answer(tab, "x + 10")
+  expect tab.count(css(".question .highlight")) == 0 and tab.count(css(".ladder")) == 0
+  expect strengths(tab) == [1, 0, 0, 0, 0, 0, 0, 1, 0]
+
+  // Dropping the 3 of 3x, which is a slip on the first rule, gives this answer too.
+  tab.click("Try again")
+  answer(tab, "cos(3x)")
+  expect tab.texts(css(".question .highlight")) == ["sin(3x)"]
+  expect tab.has_text(css(".alternative"), "constant factor dropped")
+  expect strengths(tab) == [1, 0, 0, 0, 0, 0, 0, 0, 0]
+  tab.click("Your record")
+  expect tab.texts(css(".progress dl dd")) == ["4", "2", "1", "0"]
+  expect tab.texts(css(".slips li span")) == ["Inner derivative forgotten"]
 }
