@@ -40,7 +40,7 @@ pub type Ladder {
 pub Ladder is Json
 
 pub fn Ladder.new(edit rng: Rng, slip: Slip) -> Ladder {
-  claim identical(result.piece, slip.piece) and result.step == 0
+  claim identical(result.piece, slip.piece) and result.fault == slip.fault and result.step == 0
 
   var kinds = [Kind.factor, Kind.function]
   rng.shuffle(edit kinds)
@@ -51,7 +51,7 @@ pub fn Ladder.new(edit rng: Rng, slip: Slip) -> Ladder {
 }
 
 pub fn Ladder.rungs(self) -> List<Expr> {
-  claim result.size == rung_count and result[0] == @piece
+  claim result.size == 4 and result[0] == @piece
 
   // Each rung is the one below with something more round it.
   claim every i in 1..rung_count { result[i].operands().has(result[i - 1]) }

@@ -6,6 +6,10 @@ import ./diagnosis { Diagnosis }
 import ./faults { Fault }
 import ./ladder { Ladder }
 import ./marking { Marked, Unmarked, Verdict, mark, reading }
+import ./promises {
+  are_slipped_first, blames_just, earns_just, has_ladders_for, is_counted, is_listed,
+  is_one_rung_higher, is_slipped_on, stay_first, unslipped, unslipped_in_turn,
+}
 import ./questions { generate }
 import ./record { Record, full_strength }
 import ./rules { Rule }
@@ -62,48 +66,19 @@ spec fn verdict_on(move: Move, before: Session) -> Verdict? {
   }
 }
 
-spec fn is_counted(verdict: Verdict, before: Record, after: Record) -> Bool {
-  after.answered == before.answered + 1
-    and after.right == before.right + (if verdict is :right { 1 } else { 0 })
-    and after.traced == before.traced + (if verdict.likeliest().is_empty() { 0 } else { 1 })
+// The front ladder, if the question is the rung that it's waiting at.
+spec fn rung_being_asked(session: Session) -> Ladder? {
+  if session.origin is :rung(ladder) and session.ladders.first() == ladder { ladder } else { none }
 }
 
-// The answer is on top of the history, with the 99 before it below.
-spec fn is_listed(
-  question: Expr,
-  typed: Str,
-  verdict: Verdict,
-  before: Record,
-  after: Record,
-) -> Bool {
-  entry = after.history.first() else return false
-  is_described = match entry.outcome {
-    :right => verdict is :right
-    :untraced => verdict is :wrong(_, [])
-    :traced(faults) =>
-      not faults.is_empty() and faults == verdict.likeliest().map(slip => slip.fault)
+// The rule that a right answer to the question would earn a dot for.
+spec fn rule_to_reward(session: Session) -> Rule? {
+  if session.origin is :rule(rule) and session.is_first_try { return rule }
+  if rung_being_asked(session) is some(ladder) and ladder.step == 3 {
+    ladder.fault.rule
+  } else {
+    none
   }
-
-  entry.question == question
-    and entry.typed == typed
-    and is_described
-    and after.history.size == min(100, before.history.size + 1)
-    and every i in 1..after.history.size { after.history[i] == before.history[i - 1] }
-}
-
-// Each slip is counted, each rule that was slipped on loses one dot, and nothing is earned.
-spec fn blames_just(diagnosis: Diagnosis, before: Record, after: Record) -> Bool {
-  are_slips_counted = every fault: Fault {
-    after.times_made(fault)
-      == before.times_made(fault) + diagnosis.count(slip => slip.fault == fault)
-  }
-
-  are_dots_lost = every rule: Rule {
-    lost = if any slip in diagnosis { slip.fault.rule == rule } { 1 } else { 0 }
-    after.strength(rule) == max(0, before.strength(rule) - lost)
-  }
-
-  are_slips_counted and are_dots_lost and after.ladders_climbed == before.ladders_climbed
 }
 
 // The page calls only this, so the drill's rules are claimed here and not on its helpers.
@@ -129,11 +104,11 @@ pub fn Session.play(edit self, move: Move, seed: Int) fails Unmarked {
   }
 
   claim if verdict is some(given) { is_counted(given, old @record, @record) }
-
   claim if move is :answer(typed) and verdict is some(given) {
     is_listed(@question, typed, given, old @record, @record)
   }
 
+  // A wrong answer is blamed on just the diagnosis that's highlighted.
   claim if verdict is some(wrong) and wrong is :wrong(_, _) {
     blames_just(wrong.likeliest(), old @record, @record)
   }
@@ -157,10 +132,48 @@ pub fn Session.play(edit self, move: Move, seed: Int) fails Unmarked {
     @ladders.first() is some(ladder) and ladder.rungs()[ladder.step] == slip.piece
   }
 
-  // Going on always asks the waiting ladder's rung.
-  claim if move is :next and (old @ladders).first() is some(ladder) {
-    @question == ladder.rungs()[ladder.step]
+  claim if verdict is some(wrong) and wrong is :wrong(_, _) {
+    has_ladders_for(wrong.likeliest(), old @ladders, @ladders)
   }
+
+  // A right answer to the front ladder's rung climbs just that rung. Any other leaves them all.
+  spec answered_rung = if verdict is some(:right) { rung_being_asked(old self) } else { none }
+  claim if answered_rung is some(ladder) { is_one_rung_higher(ladder, old @ladders, @ladders) }
+  claim if verdict is some(:right) and answered_rung is none { identical(@ladders, old @ladders) }
+
+  // A dot is earned for a generated question that's right first time, or for a finished ladder.
+  claim if verdict is some(:right) { earns_just(rule_to_reward(old self), old @record, @record) }
+  claim @record.ladders_climbed
+    == old @record.ladders_climbed
+      + if answered_rung is some(ladder) and ladder.step == 3 { 1 } else { 0 }
+
+  // No other move touches a ladder, except to leave the one that's being asked.
+  claim if move is :leave_ladder and old @origin is :rung(left) {
+    @ladders == (old @ladders).filter(ladder => ladder.piece != left.piece)
+  } else {
+    move is :answer(_) or identical(@ladders, old @ladders)
+  }
+
+  // Going on always asks the waiting ladder's rung.
+  claim if move is :next | :leave_ladder and @ladders.first() is some(ladder) {
+    @question == ladder.rungs()[ladder.step] and @origin == :rung(ladder)
+  }
+
+  // A new question is open, and a question that's opened again is no longer on its first try.
+  claim if move is :next | :leave_ladder | :choose(_) | :ask_own(_) {
+    @number == old @number + 1 and @stage is :asking and @is_first_try
+  } else {
+    @number == old @number
+      and @question == old @question
+      and @origin == old @origin
+      and @is_first_try
+        == (old @is_first_try and not (old @stage is not :asking and @stage is :asking))
+  }
+
+  claim if move is :show_solution { @stage is not :asking }
+  claim if move is :try_again { @stage is :asking }
+  claim if move is :ask_own(question) { @question == question and @origin is :own }
+  claim if move is :choose(some(rule)) { @origin == :rule(rule) }
 
   var rng = random.new(seed)
   match move {
@@ -230,9 +243,26 @@ fn with_ladders_for(edit rng: Rng, diagnosis: Diagnosis, waiting: [Ladder]) -> L
     result.first() is some(ladder) and ladder.piece == slip.piece and ladder.step == 0
   }
 
+  claim has_ladders_for(diagnosis, waiting, result)
+
   [slip, ..] = diagnosis else return waiting.list()
   later = with_ladders_for(edit rng, diagnosis[1..].list(), waiting)
-  [Ladder(edit rng, slip)] + later.filter(ladder => ladder.piece != slip.piece)
+  spec others = later.filter(ladder => ladder.piece != slip.piece)
+  ladders = [Ladder(edit rng, slip)] + later.filter(ladder => ladder.piece != slip.piece)
+  proof unslipped_in_turn(diagnosis, later)
+  proof unslipped_in_turn(diagnosis, waiting)
+  proof stay_first(diagnosis, later)
+  prove every s in diagnosis {
+    any ladder in ladders { ladder.piece == s.piece }
+  }
+
+  prove every ladder in ladders {
+    if is_slipped_on(diagnosis, ladder.piece) { ladder.step == 0 }
+  }
+
+  prove are_slipped_first(diagnosis, ladders)
+  prove unslipped(diagnosis, ladders) == unslipped(diagnosis, others)
+  ladders
 }
 
 fn Session.go_on(edit self, edit rng: Rng) {

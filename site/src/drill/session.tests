@@ -1,6 +1,7 @@
 import ../math/compare { compare, domain }
 import ../math/derivative { derivative }
 import ../math/notation { written }
+import ../math/parse { parse }
 import ../math/tidy { tidy }
 
 fn Session.make(edit self, move: Move) { @play(move, @number) }
@@ -68,6 +69,22 @@ test "slipping on another piece puts its ladder first, and the old one waits at 
   )
   expect session.pieces() == [written(term), "sin(3x)"]
   expect session.ladders.map(ladder => ladder.step) == [0, 1]
+}
+
+test "any number of ladders can wait, and each is asked in its turn" {
+  var session = Session()
+  for n in 2..=7 {
+    session.make(:ask_own(parse("sin({n}x)")))
+    session.make(:answer("cos({n}x)"))
+  }
+
+  session.make(:next)
+  for n in reverse 2..=7 {
+    expect written(session.question) == "sin({n}x)"
+    session.make(:leave_ladder)
+  }
+
+  expect session.ladders.is_empty()
 }
 
 test "a rung that's shown, or wrong for no known reason, is asked again" {
