@@ -1,8 +1,9 @@
 // Marks a typed answer, or declines to.
-import ../math/compare { are_both_defined, are_close, compare, differ_at, domain }
+import ../math/compare { are_both_defined, compare, differ_at, domain }
 import ../math/derivative { derivative }
 import ../math/expr { Expr }
 import ../math/parse { Habits, parse }
+import ../math/rounding { has_decimal, looks_rounded }
 import ./diagnosis { Diagnosis, diagnose, reproduces }
 
 // A wrong answer comes with a point where it's wrong, and has no diagnoses if no fault explains it.
@@ -69,7 +70,7 @@ pub fn mark(question: Expr, typed: Str) -> Marked fails Unmarked {
   }
 
   :different(x) = comparison else fail Unmarked.too_few_points
-  if has_decimal(answer) and are_close(answer, slope, points) { fail Unmarked.rounded }
+  if looks_rounded(answer, slope, points) { fail Unmarked.rounded }
   Marked { answer, verdict: :wrong(x, diagnose(question, answer)) }
 }
 
@@ -84,8 +85,4 @@ fn other_readings(typed: Str) -> List<Expr> {
     Habits { wide_divisors: true, wide_exponents: true },
   ]
   habits.filter_map(habit => reading(typed, habits: habit))
-}
-
-fn has_decimal(expr: Expr) -> Bool {
-  expr is :decimal(_) or expr.operands().any(operand => has_decimal(operand))
 }

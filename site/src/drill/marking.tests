@@ -39,6 +39,29 @@ test "a rounded constant isn't marked, but an exact decimal is" {
   expect not is_right("500x", "501")
 }
 
+test "a rounded constant isn't marked, even though it's far off near a zero or a pole" {
+  rounded: List<(Text, Text)> = [
+    ("sin(pi x)", "3.142 cos(3.142x)"),
+    ("x^2/2 - x ln(2)", "x - 0.69"),
+    ("ln(x - ln(2))", "1/(x - 0.693)"),
+    ("x^(1/3)", "0.333x^-0.667"),
+    ("e^(3x)", "3 * 2.718^(3x)"),
+    ("x^3/7 - x", "0.43x^2 - 1"),
+  ]
+  for (question, typed) in rounded { expect mark(parse(question), typed) fails :rounded }
+}
+
+test "a decimal excuses being 1% off, and not 2%" {
+  for typed in ["99.0", "101.0"] { expect mark(parse("100x"), typed) fails :rounded }
+  for typed in ["98.0", "102.0"] { expect not is_right("100x", typed) }
+}
+
+test "a decimal doesn't excuse an answer that's close at most points, and far off at the rest" {
+  expect mark(parse("|x - 5|"), "-1.0").verdict is :wrong(_, _)
+  slips = mark(parse("arcsin(x^4)"), "4x^3 (1 + x^8)^-0.5").verdict.likeliest()
+  expect slips.map(slip => slip.fault) == [:arc_sign_inside]
+}
+
 test "an answer that can't be read or compared isn't marked" {
   expect mark(parse("x^2"), "2x +") fails :unreadable("Something is missing after “+”.")
   expect mark(parse("ln(x)"), "1/sqrt(-x)") fails :too_few_points

@@ -1,0 +1,49 @@
+// Tells an answer with a rounded decimal in it, such as 0.693 for ln(2), from one that's wrong.
+import ./compare { are_close, differ_at, is_close_at }
+import ./evaluate { evaluate }
+import ./expr { Expr }
+
+// Being close at most points isn't enough. The points crowd near 0, where a wrong answer such as
+// 1/sqrt(1 + x^8) can pass for the right one. So any larger gap has to be the decimals' doing.
+pub fn looks_rounded(answer: Expr, truth: Expr, points: [F64]) -> Bool {
+  has_decimal(answer)
+    and are_close(answer, truth, points)
+    and points.all(
+      x => not differ_at(answer, truth, x)
+        or is_close_at(answer, truth, x)
+        or could_decimals_explain(answer, truth, x)
+    )
+}
+
+pub fn has_decimal(expr: Expr) -> Bool {
+  expr is :decimal(_) or expr.operands().any(operand => has_decimal(operand))
+}
+
+// Whether the answer would move by as much as it's off at x, if its decimals were about 1% out.
+pub fn could_decimals_explain(answer: Expr, truth: Expr, x: F64) -> Bool {
+  (some(given), some(wanted)) = (evaluate(answer, x), evaluate(truth, x)) else return false
+  factors: List<Expr> = [:decimal("0.988"), :decimal("1.012")]
+  factors.any(factor => {
+    moved = nudged(answer, factor).filter_map(form => evaluate(form, x)?.value)
+    (given.value - wanted.value).abs() <= moved.sum(value => (value - given.value).abs())
+  })
+}
+
+// One form of the expression for each of its decimals, with just that one multiplied by the factor.
+fn nudged(expr: Expr, factor: Expr) -> List<Expr> {
+  match expr {
+    :x | :e | :pi | :whole(_) | :symbol(_) => []
+    :decimal(_) => [:product(copy factor, expr)]
+    :negation(a) => nudged(a, factor).map(u => :negation(u))
+    :call(function, a) => nudged(a, factor).map(u => :call(function, u))
+    :sum(a, b) => either_nudged(a, b, factor).map(((u, v)) => :sum(u, v))
+    :difference(a, b) => either_nudged(a, b, factor).map(((u, v)) => :difference(u, v))
+    :product(a, b) => either_nudged(a, b, factor).map(((u, v)) => :product(u, v))
+    :quotient(a, b) => either_nudged(a, b, factor).map(((u, v)) => :quotient(u, v))
+    :power(a, b) => either_nudged(a, b, factor).map(((u, v)) => :power(u, v))
+  }
+}
+
+fn either_nudged(a: Expr, b: Expr, factor: Expr) -> List<(Expr, Expr)> {
+  nudged(a, factor).map(u => (u, b)) + nudged(b, factor).map(v => (a, v))
+}
