@@ -62,6 +62,17 @@ test "a decimal doesn't excuse an answer that's close at most points, and far of
   expect slips.map(slip => slip.fault) == [:arc_sign_inside]
 }
 
+test "an answer is marked just as exactly when it's as deep as can be read" {
+  padding = each("+0", "*1", "/1", "^1").repeat(each(20, 27, 56))
+  expect is_right("x^2", "(2x){padding}")
+  expect not is_right("x^2", "(2x + 1/100000000){padding}")
+}
+
+test "an answer with dozens of decimals is told that it's rounded" {
+  typed = "x-.701" + "+.0".repeat(50) + "+(.0+.0)".repeat(8)
+  expect mark(parse("x^2/2 - 0.7x"), typed) fails :rounded
+}
+
 test "an answer that can't be read or compared isn't marked" {
   expect mark(parse("x^2"), "2x +") fails :unreadable("Something is missing after “+”.")
   expect mark(parse("ln(x)"), "1/sqrt(-x)") fails :too_few_points

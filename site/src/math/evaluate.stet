@@ -66,7 +66,8 @@ fn snapped(exponent: Estimate) -> Estimate {
 
 fn apply(a: Estimate, f: fn(F64) -> F64) -> Estimate? { combine(a, exactly(0.0), (u, _) => f(u)) }
 
-// The result's error is how far it moves when each operand is moved by its own.
+// The result's error is how far it moves when each operand is moved by its own. The two directions
+// are averaged, since adding them would double the error at each level of an expression.
 fn combine(a: Estimate, b: Estimate, f: fn(F64, F64) -> F64) -> Estimate? {
   value = f(a.value, b.value)
   var error = 0.0
@@ -75,7 +76,7 @@ fn combine(a: Estimate, b: Estimate, f: fn(F64, F64) -> F64) -> Estimate? {
     error += (f(a.value, b.value + side * b.error) - value).abs()
   }
 
-  trusted(value, error)
+  trusted(value, error / 2.0)
 }
 
 fn trusted(value: F64, inherited_error: F64) -> Estimate? {
