@@ -1,4 +1,6 @@
+import ./derivative { derivative, squared }
 import ./parse { parse }
+import ./samples { sample }
 
 fn compared(a: Str, b: Str) -> Comparison { compare(parse(a), parse(b), sample_points) }
 
@@ -55,4 +57,35 @@ test "a roundabout form of any expression is never found different" (a: Expr, b:
     :power(:call(:sqrt, a), :whole(2)),
   ]
   for form in roundabout { expect compare(a, form, sample_points) is not :different(_) }
+}
+
+test "an exponent that's nearly whole, and roughly known, isn't taken to be exact" {
+  expect compared("e^tanh(x)", "e^(tanh(x) + cosh(x) - cosh(x))") == :same
+  expect compared("(-2)^(x - x + 3)", "-8") == :same
+}
+
+type Detour = added | scaled | multiplied_out | logged | negated | pythagoras
+
+// Another way to write `a`, wherever both are defined.
+fn Detour.taken(self, a: Expr, b: Expr) -> Expr {
+  match self {
+    :added => :difference(:sum(a, b), b)
+    :scaled => :quotient(:product(b, a), b)
+    :multiplied_out => :difference(:product(a, :sum(b, :whole(1))), :product(b, a))
+    :logged => :call(:ln, :power(:e, a))
+    :negated => :difference(:whole(0), :negation(a))
+    :pythagoras => :product(a, :sum(squared(:call(:sin, b)), squared(:call(:cos, b))))
+  }
+}
+
+type Detours = List<(Detour, Int)> where it.size <= 6
+
+test "rounding never makes a derivative differ from itself, however it's rewritten" (
+  seed: Int,
+  detours: Detours,
+) {
+  slope = derivative(sample(seed))
+  var form = copy slope
+  for (detour, other) in detours { form = detour.taken(form, sample(other, depth: 2)) }
+  expect compare(form, slope, sample_points) is not :different(_)
 }

@@ -28,7 +28,7 @@ pub fn evaluate(expr: Expr, x: F64) -> Estimate? {
     :difference(a, b) => combine(try evaluate(a, x), try evaluate(b, x), (u, v) => u - v)
     :product(a, b) => combine(try evaluate(a, x), try evaluate(b, x), (u, v) => u * v)
     :quotient(a, b) => combine(try evaluate(a, x), try evaluate(b, x), (u, v) => u / v)
-    :power(a, b) => combine(try evaluate(a, x), snapped(try evaluate(b, x)), (u, v) => u.pow(v))
+    :power(a, b) => power(try evaluate(a, x), try evaluate(b, x))
   }
 }
 
@@ -58,10 +58,12 @@ fn exactly(value: F64) -> Estimate { Estimate { value, error: 0.0 } }
 
 fn rounded(value: F64) -> Estimate? { trusted(value, 0.0) }
 
-// A negative number has only whole powers, so an exponent such as 3 - 1 has to be exactly 2.
-fn snapped(exponent: Estimate) -> Estimate {
+// A negative number has only whole powers, so an exponent such as 3 - 1 counts as whole if it's
+// within its error of that. It may still be a little off, so its error counts too.
+fn power(base: Estimate, exponent: Estimate) -> Estimate? {
   nearest = exponent.value.round()
-  if (exponent.value - nearest).abs() <= exponent.error { exactly(nearest) } else { exponent }
+  is_whole = (exponent.value - nearest).abs() <= exponent.error
+  combine(base, exponent, (u, v) => if u < 0.0 and is_whole { (-1.0).pow(nearest) * (-u).pow(v) } else { u.pow(v) })
 }
 
 fn apply(a: Estimate, f: fn(F64) -> F64) -> Estimate? { combine(a, exactly(0.0), (u, _) => f(u)) }
