@@ -92,6 +92,10 @@ fn raise(base: [Term], exponent: Ratio) -> List<Term>? {
   if exponent.bottom != 1 { return [alone(write_sum(base), exponent: exponent)] }
 
   var term = as_one_term(base)
+
+  // Sharing out a huge one would make each factor overflow, though their product doesn't.
+  if term.factors.size > 1 and exponent.top.abs() > 30 { return none }
+
   term.coefficient = try term.coefficient.to_the(exponent.top)
   for edit factor in term.factors { factor.exponent = try factor.exponent.times(exponent) }
   add([], [term])

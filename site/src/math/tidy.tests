@@ -25,7 +25,7 @@ test "a tidied derivative looks as it would in a book" {
 }
 
 test "what can't be tidied exactly is left alone" {
-  for text in ["x/(1 - 1)", "999999999 * 999999999 * x", "(2x)^99", "sqrt(x^2)"] {
+  for text in ["x/(1 - 1)", "999999999 * 999999999 * x", "(2x)^99", "(pi/x^x)^4096", "sqrt(x^2)"] {
     expect tidy(parse(text)) == parse(text)
   }
 }
