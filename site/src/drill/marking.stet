@@ -3,7 +3,7 @@ import ../math/compare { are_both_defined, compare, differ_at, domain }
 import ../math/derivative { derivative }
 import ../math/expr { Expr }
 import ../math/parse { Habits, parse }
-import ../math/rounding { has_decimal, looks_rounded }
+import ../math/rounding { is_within_about_a_percent, looks_rounded }
 import ./diagnosis { Diagnosis, diagnose, reproduces }
 
 // A wrong answer comes with a point where it's wrong, and has no diagnoses if no fault explains it.
@@ -47,11 +47,26 @@ pub fn mark(question: Expr, typed: Str) -> Marked fails Unmarked {
     are_both_defined(result.answer, truth, x) and differ_at(result.answer, truth, x)
   }
 
-  // A wrong answer is only let off for a decimal, or for being right when it's read another way.
+  // A wrong answer is only let off for a rounded decimal, or for being right when it's read another
+  // way.
   claim if reading(typed) is some(answer) and compare(answer, truth, within) is :different(_) {
     succeeds
-      or has_decimal(answer)
+      or is_within_about_a_percent(answer, truth, within)
       or any other in other_readings(typed) { compare(other, truth, within) is :same }
+  }
+
+  // The reason that's given for not marking it is the true one.
+  claim (fails :unreadable(_)) == (reading(typed) is none)
+  claim if fails :needs_brackets(meant) {
+    other_readings(typed).has(meant) and compare(meant, truth, within) is :same
+  }
+
+  claim if reading(typed) is some(answer) and fails :rounded {
+    is_within_about_a_percent(answer, truth, within)
+  }
+
+  claim if reading(typed) is some(answer) and fails :too_few_points {
+    within.count(x => are_both_defined(answer, truth, x)) < 6
   }
 
   claim if succeeds and result.verdict is :wrong(_, diagnoses) {

@@ -40,7 +40,7 @@ fn are_apart(u: Estimate, v: Estimate) -> Bool {
 pub fn compare(a: Expr, b: Expr, points: [F64]) -> Comparison {
   spec any_differs = any x in points { differ_at(a, b, x) }
   spec shared = points.count(x => are_both_defined(a, b, x))
-  claim (result is :same) == (not any_differs and shared >= enough_points)
+  claim (result is :same) == (not any_differs and shared >= 6)
   claim (result is :different(_)) == any_differs
 
   // A point where either is undefined never counts against them.

@@ -63,7 +63,11 @@ fn rounded(value: F64) -> Estimate? { trusted(value, 0.0) }
 fn power(base: Estimate, exponent: Estimate) -> Estimate? {
   nearest = exponent.value.round()
   is_whole = (exponent.value - nearest).abs() <= exponent.error
-  combine(base, exponent, (u, v) => if u < 0.0 and is_whole { (-1.0).pow(nearest) * (-u).pow(v) } else { u.pow(v) })
+  combine(base, exponent, (u, v) => if u < 0.0 and is_whole {
+    (-1.0).pow(nearest) * (-u).pow(v)
+  } else {
+    u.pow(v)
+  })
 }
 
 fn apply(a: Estimate, f: fn(F64) -> F64) -> Estimate? { combine(a, exactly(0.0), (u, _) => f(u)) }

@@ -1,11 +1,45 @@
 // Tells an answer with a rounded decimal in it, such as 0.693 for ln(2), from one that's wrong.
-import ./compare { are_close, differ_at, is_close_at }
+import ./compare { are_both_defined, are_close, differ_at, is_close_at }
 import ./evaluate { evaluate }
 import ./expr { Expr }
+
+// What README.md allows to go unmarked. It has its own limits, so that loosening the code's breaks
+// a proof.
+pub spec fn is_within_about_a_percent(answer: Expr, truth: Expr, points: [F64]) -> Bool {
+  shared = points.count(x => are_both_defined(answer, truth, x))
+  decimal_count(answer) > 0
+    and shared >= 6
+    and 4 * points.count(x => is_near(answer, truth, x)) >= 3 * shared
+    and every x in points {
+      if differ_at(answer, truth, x) {
+        is_near(answer, truth, x) or could_decimals_explain(answer, truth, x)
+      }
+    }
+}
+
+spec fn is_near(answer: Expr, truth: Expr, x: F64) -> Bool {
+  evaluate(answer, x) is some(u)
+    and evaluate(truth, x) is some(v)
+    and (u.value - v.value).abs() / max(u.value.abs(), v.value.abs()) <= 0.012
+}
+
+spec fn decimal_count(expr: Expr) -> Int {
+  claim result >= 0
+
+  match expr {
+    :decimal(_) => 1
+    :x | :e | :pi | :whole(_) | :symbol(_) => 0
+    :negation(a) | :call(_, a) => decimal_count(a)
+    :sum(a, b) | :difference(a, b) | :product(a, b) | :quotient(a, b) | :power(a, b) =>
+      decimal_count(a) + decimal_count(b)
+  }
+}
 
 // Being close at most points isn't enough. The points crowd near 0, where a wrong answer such as
 // 1/sqrt(1 + x^8) can pass for the right one. So any larger gap has to be the decimals' doing.
 pub fn looks_rounded(answer: Expr, truth: Expr, points: [F64]) -> Bool {
+  claim result == is_within_about_a_percent(answer, truth, points)
+
   has_decimal(answer)
     and are_close(answer, truth, points)
     and points.all(
@@ -15,12 +49,14 @@ pub fn looks_rounded(answer: Expr, truth: Expr, points: [F64]) -> Bool {
     )
 }
 
-pub fn has_decimal(expr: Expr) -> Bool {
+fn has_decimal(expr: Expr) -> Bool {
+  claim result == (decimal_count(expr) > 0)
+
   expr is :decimal(_) or expr.operands().any(operand => has_decimal(operand))
 }
 
 // Whether the answer would move by as much as it's off at x, if its decimals were about 1% out.
-pub fn could_decimals_explain(answer: Expr, truth: Expr, x: F64) -> Bool {
+fn could_decimals_explain(answer: Expr, truth: Expr, x: F64) -> Bool {
   (some(given), some(wanted)) = (evaluate(answer, x), evaluate(truth, x)) else return false
   factors: List<Expr> = [:decimal("0.988"), :decimal("1.012")]
   factors.any(factor => {
