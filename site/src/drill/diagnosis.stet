@@ -1,5 +1,5 @@
 // Finds where an answer went wrong, by replaying faulty rules at each part of the question.
-import ../math/compare { compare, domain }
+import ../math/compare { are_both_defined, compare, differ_at, domain }
 import ../math/derivative { derivative, shape_with }
 import ../math/expr { Expr, Place }
 import ./faults { Fault, faulty_slope }
@@ -25,12 +25,21 @@ fn replay_at(part: Expr, place: Place, slips: [Slip]) -> Expr? {
 }
 
 pub fn reproduces(question: Expr, slips: [Slip], answer: Expr, points: [F64]) -> Bool {
+  claim result
+    == (replay(question, slips) is some(replayed)
+      and (every x in points { not differ_at(replayed, answer, x) })
+      and points.count(x => are_both_defined(replayed, answer, x)) >= 6)
+
   replay(question, slips) is some(replayed) and compare(replayed, answer, points) is :same
 }
 
 // Whether the slip can be made, and spoils the answer. Forgetting the inner derivative of x + 1
 // doesn't, so it's never blamed.
 pub fn spoils(question: Expr, slip: Slip) -> Bool {
+  claim result
+    == (replay(question, [slip]) is some(replayed)
+      and any x in domain(question) { differ_at(replayed, derivative(question), x) })
+
   replay(question, [slip]) is some(replayed)
     and compare(replayed, derivative(question), domain(question)) is :different(_)
 }
@@ -80,8 +89,24 @@ pub fn diagnose(question: Expr, answer: Expr) -> List<Diagnosis> {
   // If one slip is enough, it's found, and nobody is accused of more.
   claim every slip in candidates {
     if reproduces(question, [slip], answer, within) {
-      not result.is_empty() and every diagnosis in result { diagnosis.size == 1 }
+      result.has([slip]) and every diagnosis in result { diagnosis.size == 1 }
     }
+  }
+
+  // So are any two, and one fault that's made three times.
+  claim every pair in pairs(candidates) {
+    if reproduces(question, pair, answer, within) {
+      not result.is_empty() and every diagnosis in result { diagnosis.size <= 2 }
+    }
+  }
+
+  claim every three in repeats(candidates) {
+    if reproduces(question, three, answer, within) { not result.is_empty() }
+  }
+
+  // The page says "one slip, made three times" of any that has more than two.
+  claim every diagnosis in result {
+    diagnosis.size <= 2 or (diagnosis.size == 3 and is_one_fault(diagnosis))
   }
 
   (points, slips) = (domain(question), possible_slips(question))
@@ -92,6 +117,10 @@ pub fn diagnose(question: Expr, answer: Expr) -> List<Diagnosis> {
   if not doubles.is_empty() { return doubles }
 
   repeats(slips).filter(three => reproduces(question, three, answer, points))
+}
+
+spec fn is_one_fault(slips: [Slip]) -> Bool {
+  every slip in slips { slip.fault == slips[0].fault }
 }
 
 // What one slip makes of the question.
@@ -112,6 +141,10 @@ fn pairs(slips: [Slip]) -> List<Diagnosis> {
     pair.size == 2 and every slip in pair { slips.has(slip) }
   }
 
+  claim every second in 0..slips.size {
+    every first in 0..second { result.has([slips[first], slips[second]]) }
+  }
+
   var found = List<Diagnosis>()
   for second in 0..slips.size {
     for first in 0..second { found.push([slips[first], slips[second]]) }
@@ -122,13 +155,28 @@ fn pairs(slips: [Slip]) -> List<Diagnosis> {
 
 fn repeats(slips: [Slip]) -> List<Diagnosis> {
   claim every three in result {
-    three.size == 3 and every slip in three { slips.has(slip) }
+    three.size == 3 and is_one_fault(three) and every slip in three { slips.has(slip) }
+  }
+
+  claim every third in 0..slips.size {
+    every second in 0..third {
+      every first in 0..second {
+        spec three: Diagnosis = [slips[first], slips[second], slips[third]]
+        if is_one_fault(three) { result.has(three) }
+      }
+    }
   }
 
   var found = List<Diagnosis>()
   for third in 0..slips.size {
+    invariant has_repeats_before((third, 0, 0), slips, found)
+
     for second in 0..third {
+      invariant has_repeats_before((third, second, 0), slips, found)
+
       for first in 0..second {
+        invariant has_repeats_before((third, second, first), slips, found)
+
         if slips[first].fault == slips[second].fault and slips[second].fault == slips[third].fault {
           found.push([slips[first], slips[second], slips[third]])
         }
@@ -137,4 +185,18 @@ fn repeats(slips: [Slip]) -> List<Diagnosis> {
   }
 
   found
+}
+
+spec fn has_repeats_before(next: (Int, Int, Int), slips: [Slip], found: [Diagnosis]) -> Bool {
+  every k in 0..slips.size {
+    every j in 0..k {
+      every i in 0..j {
+        if (k, j, i) < next
+            and slips[i].fault == slips[j].fault
+            and slips[j].fault == slips[k].fault {
+          found.has([slips[i], slips[j], slips[k]])
+        }
+      }
+    }
+  }
 }

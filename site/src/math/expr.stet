@@ -89,11 +89,42 @@ pub fn Expr.depth(self) -> Int {
   }
 }
 
+// Whether each step of the way down finds an operand.
+pub spec fn Expr.has_place(self, place: [Int]) -> Bool {
+  decreases place.size
+
+  position = place.first() else return true
+  @operands().get(position) is some(operand) and operand.has_place(place[1..])
+}
+
 // The place of every part. A part comes before the parts that contain it.
 pub fn Expr.places(self) -> List<Place> {
+  claim every place: Place {
+    if @has_place(place) { result.has(place) }
+  }
+
   var places = List<Place>()
   for position, operand in @operands() {
-    for place in operand.places() { places.push([position] + place) }
+    invariant every place: Place {
+      if place.size > 0 and place[0] < position and @has_place(place) { places.has(place) }
+    }
+
+    spec before = places
+    inner = operand.places()
+    for done, place in inner {
+      invariant every earlier in before { places.has(earlier) }
+      invariant every earlier in inner[..done] { places.has([position] + earlier) }
+
+      places.push([position] + place)
+    }
+
+    prove every place: Place {
+      if place.size > 0 and place[0] == position and @has_place(place) { places.has(place) }
+    } by {
+      prove operand.has_place(place[1..].list())
+      prove inner.has(place[1..].list())
+      prove place == [position] + place[1..].list()
+    }
   }
 
   places.push([])
@@ -101,6 +132,8 @@ pub fn Expr.places(self) -> List<Place> {
 }
 
 pub fn Expr.part_at(self, place: [Int]) -> Expr? {
+  claim (result is not none) == @has_place(place)
+
   [position, ..] = place else return self
   (try @operands().get(position)).part_at(place[1..])
 }
