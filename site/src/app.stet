@@ -14,6 +14,9 @@ const config = site.Config { base: "./" }
 // The record is only ever erased after someone has been asked, and has said yes.
 claim before state.erase() { dialog.confirm returned true }
 
+// Nothing else is saved but by a move.
+claim never uses Storage.set except [state.play, state.erase]
+
 table Screen | label: Str {
   drill      | "Drill"
   rulebook   | "Rulebook"
@@ -45,7 +48,7 @@ view Page() {
       <tabs.Panel id="screens">
         // The drill is only hidden, so that a half-typed answer is still there afterward.
         <div class="drill" hidden={@screen != :drill}>
-          <div><Sheet key={state.session.number}/></div>
+          <div><Sheet key={state.session.question_key()}/></div>
           <Sidebar/>
         </div>
         if @screen == :rulebook {

@@ -61,6 +61,18 @@ test "a tab that missed a change can't answer a question that it isn't showing" 
   expect tab.has_text(css(".empty"), "Nothing is recorded yet.")
 }
 
+test "nor can it after the record was erased, when the questions' numbers start again" {
+  other = open_tab("/", browser: "other")
+  ask_own(other, "x^3")
+  tab = open_tab("/")
+  ask_own(tab, "x^2")
+  tab.store(:local, "derivatives", other.stored(:local, "derivatives"), is_heard: false)
+  answer(tab, "2x")
+  expect question(tab) == "x^3" and tab.is_visible("Check") and tab.value("Your derivative") == ""
+  tab.click("Your record")
+  expect tab.has_text(css(".empty"), "Nothing is recorded yet.")
+}
+
 test "saved text that's damaged is set aside, and the drill starts afresh" {
   tab = open_tab("/")
   tab.store(

@@ -20,10 +20,10 @@ pub live diagnosis: Diagnosis = @marked?.verdict.likeliest() else []
 
 // Returns why, if the move was an answer that couldn't be marked. Then nothing is saved.
 pub fn play(move: Move) -> ignorable Unmarked? {
-  (seed, on_screen) = (Random.below(1 << 48), @session.number)
+  (seed, on_screen) = (Random.below(1 << 48), @session.question_key())
   @saved.change(newest => {
     // If another tab has just gone on to a new question, this move wasn't meant for that one.
-    if newest.number == on_screen { newest.play(move, seed) }
+    if newest.question_key() == on_screen { newest.play(move, seed) }
   }) catch reason {
     return reason
   }

@@ -2,6 +2,7 @@
 import json { Json }
 import random { Rng }
 import ../math/expr { Expr }
+import ../math/notation { written }
 import ./diagnosis { Diagnosis }
 import ./faults { Fault }
 import ./ladder { Ladder }
@@ -44,10 +45,17 @@ pub type Session {
   pub readonly chosen_rule: Rule? = none,
   pub readonly record: Record = Record(),
 }
+  // A method that's added later can't go round `play` and its claims.
+  claim every method except [play, answer, reward] {
+    identical(@record, old @record) and identical(@ladders, old @ladders)
+  }
 
 pub Session is Json
 
 pub fn Session.new() -> Session { Session {} }
+
+// What tells one question from another. The number alone won't do, since erasing starts it again.
+pub fn Session.question_key(self) -> Text { "{@number} {written(@question)}" }
 
 // The verdict is worked out from what was typed, so it needn't be saved.
 pub fn Session.marked(self) -> Marked? {
