@@ -1,5 +1,7 @@
 // Steps and questions that the page tests share.
 import test_tabs { BrowserTab, css }
+import ./drawing { is_drawn_as }
+import ./drill/marking { reading }
 import ./math/derivative { derivative }
 import ./math/notation { written }
 import ./math/parse { parse }
@@ -9,9 +11,12 @@ pub fn answer(tab: BrowserTab, typed: Str) {
   tab.click("Check")
 }
 
-// What a formula shows, as it would be typed.
+// What a formula shows, as it would be typed. That's its label, so this checks that the drawing
+// says the same. A rule's letters can't be read as a function, and formula.tests looks at those.
 pub fn formula(tab: BrowserTab, selector: Str) -> Text {
-  tab.attribute(css(selector), "aria-label") else panic("a formula has a label")
+  label = tab.attribute(css(selector), "aria-label") else panic("a formula has a label")
+  if reading(label.replace("d/dx ", "")) is some(expr) { expect is_drawn_as(tab, selector, expr) }
+  label
 }
 
 pub fn question(tab: BrowserTab) -> Text { formula(tab, ".question").replace("d/dx ", "") }

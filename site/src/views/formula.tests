@@ -1,0 +1,77 @@
+import test_tabs { BrowserTab, css, open_tab }
+import ../drawing { drawn, is_drawn_as }
+import ../driving { answer, ask_own }
+import ../math/expr { Function }
+import ../math/notation { written }
+import ../math/parse { parse }
+import ../math/samples { sample }
+
+with test_tabs
+
+fn previewed(tab: BrowserTab, typed: Str) -> Text {
+  tab.type("Your derivative", "")
+  tab.paste("Your derivative", typed)
+  drawn(tab, ".preview")
+}
+
+test "each kind of notation is drawn as a book prints it" {
+  tab = open_tab("/")
+  forms: List<(Text, Text)> = [
+    ("sqrt(x + 1) + 2", "√(x+1)+2"),
+    ("(x - 1)/(2pi)", "((x−1)/(2π))"),
+    ("e^(x + 0.25) - (x + 1)^3", "e^(x+0.25)−(x+1)^(3)"),
+    ("-abs(x - 3) ln(x)", "−|x−3| ln(x)"),
+    ("2 * 3^x - (x - 1)", "2·3^(x)−(x−1)"),
+    ("sin(2x)^2 + ln(x)^2", "sin^(2)(2x)+(ln(x))^(2)"),
+  ]
+  for (typed, expected) in forms { expect previewed(tab, typed) == expected }
+}
+
+test "each function is drawn as itself" {
+  tab = open_tab("/")
+  for function in Function.all {
+    expect parse(previewed(tab, "{function.name}(x)")) == :call(function, :x)
+  }
+}
+
+test "any expression is drawn as the function that it is" {
+  set_time_limit(120s)
+  tab = open_tab("/")
+  for seed in 0..40 {
+    _ = previewed(tab, written(sample(seed)))
+    expect is_drawn_as(tab, ".preview", sample(seed))
+  }
+}
+
+test "the question and the answer are drawn as they're marked, with a highlight or without" {
+  tab = open_tab("/")
+  ask_own(tab, "sqrt(1 + sin(3x)^2)/x")
+  expect drawn(tab, ".question") == "((d)/(dx))[((√(1+sin^(2)(3x)))/(x))]"
+  answer(tab, "sin(3x) cos(3x)/(x sqrt(1 + sin(3x)^2)) - sqrt(1 + sin(3x)^2)/x^2")
+  expect drawn(tab, ".question") == "((d)/(dx))[((√(1+(sin(3x))^(2)))/(x))]"
+  expect drawn(tab, ".question .highlight") == "sin(3x)"
+  expect drawn(tab, ".given .formula")
+    == "((sin(3x) cos(3x))/(x √(1+sin^(2)(3x))))−((√(1+sin^(2)(3x)))/(x^(2)))"
+}
+
+test "a rule is drawn with its primes, and on the right sides of its equals sign" {
+  tab = open_tab("/")
+  tab.click("Rulebook")
+  rule = "#about-quotient .truths .equation"
+  expect drawn(tab, "{rule} > :nth-child(1)") == "((d)/(dx))[((u)/(v))]"
+  expect drawn(tab, "{rule} > :nth-child(2)") == "="
+  expect drawn(tab, "{rule} > :nth-child(3)") == "((u′ v−u v′)/(v^(2)))"
+}
+
+test "the styles leave a fraction stacked, an exponent raised and a root's sign showing" {
+  tab = open_tab("/")
+  tab.type("Your derivative", "sqrt(x)/2^3")
+  [root, inside, base, exponent] = ["msqrt", "mi", "mn:first-child", "mn:last-child"].map(
+    part => tab.bounding_box(css(".preview {part}"))
+  )[..] else panic("there are four")
+  expect root.y + root.height <= exponent.y
+  expect exponent.y < base.y
+    and exponent.x >= base.x + base.width - 1.0
+    and exponent.height < base.height
+  expect inside.x > root.x + 5.0
+}
