@@ -50,7 +50,8 @@ fn arrange(expr: Expr, highlights: [Place]) -> Notation {
     :quotient(a, b) => :fraction(lay_out(a, highlights: first), lay_out(b, highlights: second))
     :power(a, b) => power(a, lay_out(b, highlights: second), first)
     :call(:sqrt, a) => :root(lay_out(a, highlights: first))
-    :call(:abs, a) => :bars(lay_out(a, highlights: first))
+    // Bars inside bars could be read as two pairs side by side, so the outer pair is spelled out.
+    :call(:abs, a) if not has_bars(a) => :bars(lay_out(a, highlights: first))
     :call(function, a) => :call(:name(function.name), lay_out(a, highlights: first))
   }
 }
@@ -61,6 +62,10 @@ fn within(places: [Place], position: Int) -> List<Place> {
 }
 
 fn is_a_sum(expr: Expr) -> Bool { expr is :sum(_, _) | :difference(_, _) }
+
+fn has_bars(expr: Expr) -> Bool {
+  expr is :call(:abs, _) or expr.operands().any(operand => has_bars(operand))
+}
 
 // Something that comes after a sign or a factor.
 fn follower(expr: Expr, highlights: [Place]) -> Notation {

@@ -27,6 +27,12 @@ test "each kind of notation is drawn as a book prints it" {
   for (typed, expected) in forms { expect previewed(tab, typed) == expected }
 }
 
+test "bars inside bars aren't drawn like two pairs side by side" {
+  tab = open_tab("/")
+  expect previewed(tab, "abs(x) e abs(x)") == "|x| e |x|"
+  expect previewed(tab, "abs(x abs(e) pi)") == "abs(x |e| π)"
+}
+
 test "each function is drawn as itself" {
   tab = open_tab("/")
   for function in Function.all {
