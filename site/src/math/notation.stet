@@ -1,6 +1,7 @@
 // Lays an expression out as it's printed in a book. The page draws a Notation as MathML, and `text`
 // writes the same one on a line, so that a test can read back what's shown.
 import ./expr { Expr, Function, Place }
+import ./meaning { can_follow_a_sign, is_bare_sum, is_lone_symbol, leftmost, shows }
 
 pub type Notation =
   | number(Text)
@@ -28,11 +29,17 @@ pub table Sign | glyph: Str | typed: Str {
 pub fn written(expr: Expr) -> Text { lay_out(expr).text() }
 
 pub fn lay_out(expr: Expr, highlights: [Place] = []) -> Notation {
+  // Whatever is highlighted, it's this very expression, with every bracket that it needs.
+  claim shows(result, expr)
+  claim is_bare_sum(result) == is_a_sum(expr)
+
   plain = arrange(expr, highlights)
   if highlights.has([]) { :highlight(plain) } else { plain }
 }
 
 fn arrange(expr: Expr, highlights: [Place]) -> Notation {
+  claim shows(result, expr) and is_bare_sum(result) == is_a_sum(expr)
+
   (first, second) = (within(highlights, 0), within(highlights, 1))
   match expr {
     :x => :letter("x")
@@ -69,11 +76,15 @@ fn has_bars(expr: Expr) -> Bool {
 
 // Something that comes after a sign or a factor.
 fn follower(expr: Expr, highlights: [Place]) -> Notation {
+  claim shows(result, expr) and can_follow_a_sign(result)
+
   plain = lay_out(expr, highlights: highlights)
   if is_a_sum(expr) or plain.start() is :sign(_) { :brackets(plain) } else { plain }
 }
 
 fn product(a: Expr, b: Expr, in_a: [Place], in_b: [Place]) -> Notation {
+  claim shows(result, :product(a, b)) and not is_bare_sum(result)
+
   plain = lay_out(a, highlights: in_a)
   left: Notation = if is_a_sum(a) { :brackets(plain) } else { plain }
   right = follower(b, in_b)
@@ -91,6 +102,12 @@ const powered_by_name: List<Function> = [
 ]
 
 fn power(base: Expr, exponent: Notation, highlights: [Place]) -> Notation {
+  claim every v: Expr {
+    if shows(exponent, v) { shows(result, :power(base, v)) }
+  }
+
+  claim not is_bare_sum(result)
+
   plain = lay_out(base, highlights: highlights)
 
   // A highlight can't go round sin(x) alone in sin²(x), so then it's written in brackets.
@@ -103,6 +120,8 @@ fn power(base: Expr, exponent: Notation, highlights: [Place]) -> Notation {
 
 // What a reader meets first.
 fn Notation.start(self) -> Notation {
+  claim result == leftmost(self)
+
   match self {
     :row([first, ..]) | :raised(first, _) | :highlight(first) => first.start()
     else => self
@@ -110,6 +129,8 @@ fn Notation.start(self) -> Notation {
 }
 
 fn Notation.is_one_symbol(self) -> Bool {
+  claim result == is_lone_symbol(self)
+
   match self {
     :number(_) | :letter(_) => true
     :highlight(inside) => inside.is_one_symbol()
