@@ -17,6 +17,15 @@ test "a slip is traced to its part, however deep" {
   expect diagnoses("ln(1 + e^(x^2))", "e^(x^2)/(1 + e^(x^2))") == ["inner_forgotten at e^(x^2)"]
 }
 
+test "a slip is replayed at just its own part, at every depth that a question can have" {
+  depth = each(0..=10)
+  question = parse("arctan ".repeat(depth) + "x^3")
+  slip = Slip { fault: :exponent_left_up, place: List.filled(depth, 0), piece: parse("x^3") }
+
+  // Each outer function multiplies by the inner derivative, so the missing 3 carries through.
+  expect diagnose(question, :quotient(derivative(question), :whole(3))) == [[slip]]
+}
+
 test "of two equal parts, the one that was slipped on is found" {
   question = parse("cos(x) + x^2/cos(x)")
   first = diagnose(question, parse("sin x + (2x cos x + x^2 sin x)/cos^2 x"))

@@ -83,3 +83,71 @@ test "a fault can't be made where its rule doesn't apply" {
   expect faulty_slope(shape_of(parse("cos(3x)")), [:inner_forgotten, :inner_divided]) is none
   expect Fault.all.all(fault => faulty_slope(shape_of(parse("e^2")), [fault]) is none)
 }
+
+// Worked by hand: each wrong derivative that a function of a plain x can be given, and no others.
+test "each function can go wrong in just its own ways" {
+  worked: List<(Text, List<(Fault, Text)>)> = [
+    ("sin x", [(:sine_sign, "-cos x")]),
+    ("cos x", [(:cosine_sign, "sin x")]),
+    ("tan x", [(:secant_not_squared, "sec x"), (:tangent_for_secant, "sec x tan x")]),
+    ("sec x", [(:tangent_for_secant, "tan^2 x")]),
+    ("csc x", [(:cosine_sign, "csc x cot x")]),
+    ("cot x", [(:cosine_sign, "csc^2 x"), (:secant_not_squared, "-csc x")]),
+    (
+      "arcsin x",
+      [
+        (:arc_sign_inside, "1/sqrt(1 + x^2)"), (:arc_root, "1/(1 - x^2)"),
+        (:arcs_swapped, "-1/sqrt(1 - x^2)"),
+      ],
+    ),
+    (
+      "arccos x",
+      [
+        (:arc_sign_inside, "-1/sqrt(1 + x^2)"), (:arc_root, "-1/(1 - x^2)"),
+        (:arcs_swapped, "1/sqrt(1 - x^2)"),
+      ],
+    ),
+    ("arctan x", [(:arc_sign_inside, "1/(1 - x^2)"), (:arc_root, "1/sqrt(1 + x^2)")]),
+    ("ln x", [(:log_inverted, "1/ln x"), (:log_integrated, "x ln x - x")]),
+    ("e^x", [(:exponential_as_power, "x e^(x - 1)")]),
+    (
+      "3^x",
+      [
+        (:exponential_as_power, "x 3^(x - 1)"), (:base_log_lost, "3^x"),
+        (:base_log_divided, "3^x/ln 3"),
+      ],
+    ),
+    ("5/x", [(:reciprocal_sign, "5/x^2"), (:reciprocal_to_log, "5 ln x")]),
+    (
+      "sqrt x",
+      [
+        (:exponent_not_lowered, "sqrt(x)/2"), (:exponent_left_up, "1/sqrt x"),
+        (:exponent_raised, "x^1.5/2"), (:power_integrated, "2x^1.5/3"),
+      ],
+    ),
+  ]
+  for (question, slips) in worked {
+    possible =
+      Fault.all.filter(fault => faulty_slope(shape_of(parse(question)), [fault]) is not none)
+    expect possible == slips.map(((fault, _)) => fault)
+    for (fault, answer) in slips { expect gives([fault], question, answer) }
+  }
+}
+
+// A slip costs its rule a dot, so the rule has to be the one that's at the top of its example.
+test "each fault is blamed on the rule that it gets wrong" {
+  fault = each(Fault.all)
+  expected: Rule = match shape_of(parse(fault.example)) {
+    :nested(_, u) if u.value != :x => :chain
+    :nested(:power(_) | :reciprocal(_) | :function(:sqrt), _) => :powers
+    :nested(:exponential(_), _) | :tower(_, _) => :exponentials
+    :nested(:function(:ln), _) => :logarithms
+    :nested(:function(:arcsin | :arccos | :arctan), _) => :inverse_trig
+    :nested(:function(_), _) => :trigonometry
+    :product(_, _) => :product
+    :quotient(_, _) => :quotient
+    else => :sums
+  }
+
+  expect fault.rule == expected
+}

@@ -24,6 +24,12 @@ test "each rung is fair, has the piece, and would show the fault" (
   }
 }
 
+test "a piece that's nearly always negative isn't put where it's hardly ever defined" {
+  var rng = random.new(each(0..100))
+  ladder = Ladder(edit rng, Slip { fault: :factor_dropped, place: [], piece: parse("-7x^2") })
+  expect ladder.rungs().all(rung => is_fair(rung))
+}
+
 test "a ladder is climbed a rung at a time, and ends at the top" {
   var rng = random.new(1)
   var ladder = Ladder(edit rng, Slip { fault: :sine_sign, place: [], piece: parse("sin x") })

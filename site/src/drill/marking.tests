@@ -29,6 +29,7 @@ test "an answer that only lacks brackets isn't marked, until it has them" {
   expect mark(parse("sqrt(x)"), "1/2sqrt(x)") fails :needs_brackets(_)
   expect mark(parse("e^(2x)"), "2e^2x") fails :needs_brackets(_)
   expect mark(parse("sqrt(x)"), "1/2x^1/2") fails :needs_brackets(_)
+  expect mark(parse("sqrt(x)"), "1/2x^-1/2") fails :needs_brackets(_)
   expect not is_right("sqrt(x)", "(1/2)sqrt(x)")
 }
 

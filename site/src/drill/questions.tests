@@ -33,3 +33,10 @@ test "a question gives its rule a chance to go wrong" (seed: Int, rule: Rule, le
 test "a constant, or an expression that's hardly ever defined, isn't fair" {
   for text in ["pi^2", "sqrt(-1 - x^2)", "ln(x - 8)", "x/0"] { expect not is_fair(parse(text)) }
 }
+
+test "an expression of one's own can have just 30 parts, in 12 levels" {
+  expect read_own("-(" + "3x^2+".repeat(4) + "3x^2)").size() == 30
+  expect read_own("--(" + "3x^2+".repeat(4) + "3x^2)") fails _
+  expect read_own("sin ".repeat(11) + "x").depth() == 12
+  expect read_own("sin ".repeat(12) + "x") fails _
+}

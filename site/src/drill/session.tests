@@ -151,6 +151,17 @@ test "the mix favors weak rules, and never repeats a question at once" {
   expect counts.size == Rule.all.size and 3 * counts[:sums] < counts[:chain]
 }
 
+test "in the mix, each question is as hard as its own rule's dots say" {
+  var session = Session(), sizes = List<Int>()
+  for _ in 0..5 { session.record.strengthen(:product) }
+  for _ in 0..300 {
+    session.make(:next)
+    if session.origin == :rule(:product) { sizes.push(session.question.size()) }
+  }
+
+  expect not sizes.is_empty() and sizes.all(size => size >= 10)
+}
+
 type Act = right | slip(u8) | nonsense | unreadable | move_on | leave | choose(Rule)
 
 test "a learner who slips at random is always diagnosed, counted and saved" (acts: List<Act>) {

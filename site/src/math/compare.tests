@@ -33,7 +33,14 @@ test "a difference is found, however small or local" {
   expect compared("e^(9x^2)", "e^(9x^2) + 1") == :different(0.7)
   expect compared("e^(-40 - x^2)", "0") == :different(0.7)
   expect compared("x", "1.000000001x") == :different(0.7)
+  expect compared("x", "1.000000000001x") == :different(0.7)
   expect compared("0", "sin(pi x)") == :different(0.7)
+}
+
+test "there are 66 different sample points, from -18.4 to 17.9, and none is whole" {
+  expect Set.of(sample_points.map(x => "{x}")).size == 66 and sample_points.size == 66
+  expect sample_points.min() == -18.4 and sample_points.max() == 17.9
+  expect sample_points.all(x => x != x.round())
 }
 
 test "it takes six shared points to be the same" {

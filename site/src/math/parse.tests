@@ -37,6 +37,22 @@ test "an everyday form is read as its fully bracketed one" {
   for (everyday, bracketed) in forms { expect parse(everyday) == parse(bracketed) }
 }
 
+test "each other spelling means what it should" {
+  spellings: List<(Text, Text)> = [
+    ("asin x + acos x + atan x", "arcsin(x) + arccos(x) + arctan(x)"),
+    ("cos^-1 x", "arccos(x)"),
+    ("cosec x", "csc(x)"),
+    ("x ÷ 2 – x · 3 + x ⋅ 4", "x/2 - x*3 + x*4"),
+    ("x¹²³⁴⁵⁶⁷⁸⁹⁰", "x^1234567890"),
+    ("√2(x + 1)", "sqrt(2)*(x + 1)"),
+    ("sin 2πx", "sin(2*pi*x)"),
+  ]
+  for (other, plain) in spellings { expect parse(other) == parse(plain) }
+  for label in ["", "y", "f", "f(x)", "y'", "Y′", "f’", "f' (x)", "dy/dx", "df/dx", "d/dx"] {
+    expect parse("{label} = 2x") == parse("2x")
+  }
+}
+
 test "a habit takes more into a divisor or an exponent" {
   expect parse("1/2sqrt(x) + x", habits: Habits { wide_divisors: true })
     == parse("1/(2sqrt(x)) + x")
@@ -71,6 +87,13 @@ test "text that's too long or too deep is refused" {
   for opener in ["(", "-", "x^", "ln", "x/", "ln^"] {
     expect advice_for(opener.repeat(190) + "x") == too_deep
   }
+}
+
+test "an answer can be just 600 bytes long, and 60 levels deep" {
+  expect parse("x".pad_end(600)) == :x
+  expect advice_for("x".pad_end(601)) == "That's too long for me to read."
+  expect parse("x" + "+x".repeat(59)).depth() == 60
+  expect advice_for("x" + "+x".repeat(60)) == too_deep
 }
 
 const scraps: List<Text> = [
