@@ -27,6 +27,12 @@ test "each kind of notation is drawn as a book prints it" {
   for (typed, expected) in forms { expect previewed(tab, typed) == expected }
 }
 
+test "the longest sum is drawn with every one of its terms" {
+  tab = open_tab("/")
+  sum = List.filled_by(60, i => "{i + 1}").join("+")
+  expect previewed(tab, sum) == sum
+}
+
 test "bars inside bars aren't drawn like two pairs side by side" {
   tab = open_tab("/")
   expect previewed(tab, "abs(x) e abs(x)") == "|x| e |x|"

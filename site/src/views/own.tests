@@ -1,5 +1,5 @@
 import test_tabs { css, open_tab, role }
-import ../driving { answer, ask_own, question }
+import ../driving { answer, ask_own, formula, question }
 
 with test_tabs
 
@@ -9,6 +9,13 @@ test "an expression of one's own is marked and diagnosed like any other" {
   expect question(tab) == "x^2/cosh(x)" and tab.is_focused("Your derivative")
   answer(tab, "2x/sinh x")
   expect tab.has_text(css(".slip h3"), "Top and bottom taken separately")
+}
+
+test "the dialog shows how the expression is being read" {
+  tab = open_tab("/")
+  tab.click("An expression of your own…")
+  tab.type("Expression in x", "√x e^2x")
+  expect formula(tab, ".asked .formula") == "d/dx sqrt(x) e^2 * x"
 }
 
 test "a right answer to one's own expression earns no dot" {

@@ -5,7 +5,12 @@ with test_tabs
 
 // The dots of each rule, in order.
 fn strengths(tab: BrowserTab) -> List<Int> {
-  List.filled_by(9, i => tab.count(css(".picker button:nth-of-type({i + 2}) .lit")))
+  List.filled_by(9, i => {
+    pips = ".picker button:nth-of-type({i + 2}) .pips"
+    lit = tab.count(css("{pips} .lit"))
+    expect tab.attribute(css(pips), "aria-label") == "{lit} of 5"
+    lit
+  })
 }
 
 test "a slipped piece is asked alone, and then inside each larger rung that the ladder shows" {
@@ -23,7 +28,7 @@ test "a slipped piece is asked alone, and then inside each larger rung that the 
     expect question(tab).contains(below) and question(tab).size > below.size
     expect formula(tab, ".ladder [aria-current] .formula") == question(tab)
     expect tab.count(css(".ladder .climbed")) == rung - 1
-    expect tab.texts(css(".question .highlight")) == ["sin(3x)"]
+    expect tab.texts(css(".question.faint .highlight")) == ["sin(3x)"]
   }
 
   answer_rightly(tab)

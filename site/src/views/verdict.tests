@@ -11,6 +11,8 @@ test "a slip is highlighted in the question, beside its rule and its replay" {
   expect tab.texts(css(".question .highlight")) == ["sin(3x)"]
   expect formula(tab, ".given .formula") == "x (2 sin(3x) + x cos(3x))"
   expect tab.has_text(css(".slip h3"), "Inner derivative forgotten")
+  expect formula(tab, ".slip .piece") == "sin(3x)" and tab.count(css(".question.faint")) == 0
+  expect tab.texts(css(".slip > p")) == ["The inside changes too, so multiply by its derivative."]
   expect formula(tab, ".faulty .slope") == "cos(u)"
   expect formula(tab, ".true .slope") == "cos(u) u′"
   expect formula(tab, ".replayed .formula") == "2x sin(3x) + x^2 cos(3x)"
@@ -25,6 +27,19 @@ test "two slips are both shown" {
   answer(tab, "-6x cos(3x)")
   expect tab.is_visible("Two slips explain it") and tab.count(css(".slip")) == 2
   expect tab.texts(css(".question .highlight")) == ["x2sin(3x)", "sin(3x)"]
+  tab.click("Your record")
+  expect tab.texts(css(".history .outcome"))
+    == ["Product taken factor by factor; Minus sign given to sine"]
+}
+
+test "of four slips that give the answer, the likeliest is highlighted and two more are named" {
+  tab = open_tab("/")
+  ask_own(tab, "sin(sin(sin(sin(x))))")
+  answer(tab, "-cos(sin sin sin x) cos(sin sin x) cos(sin x) cos(x)")
+  expect tab.texts(css(".question .highlight")) == ["sin(x)"]
+  expect tab.count(css(".alternative")) == 2
+  expect formula(tab, ".replayed + .alternative .formula") == "sin(sin(x))"
+  expect formula(tab, ".alternative + .alternative .formula") == "sin(sin(sin(x)))"
 }
 
 test "a habit is shown at each place where it struck" {
