@@ -169,11 +169,7 @@ fn repeats(slips: [Slip]) -> List<Diagnosis> {
 
   var found = List<Diagnosis>()
   for third in 0..slips.size {
-    invariant has_repeats_before((third, 0, 0), slips, found)
-
     for second in 0..third {
-      invariant has_repeats_before((third, second, 0), slips, found)
-
       for first in 0..second {
         invariant has_repeats_before((third, second, first), slips, found)
 

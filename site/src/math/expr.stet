@@ -117,14 +117,6 @@ pub fn Expr.places(self) -> List<Place> {
 
       places.push([position] + place)
     }
-
-    prove every place: Place {
-      if place.size > 0 and place[0] == position and @has_place(place) { places.has(place) }
-    } by {
-      prove operand.has_place(place[1..].list())
-      prove inner.has(place[1..].list())
-      prove place == [position] + place[1..].list()
-    }
   }
 
   places.push([])
