@@ -56,6 +56,12 @@ pub fn mark(question: Expr, typed: Str) -> Marked fails Unmarked {
       or any other in other_readings(typed) { compare(other, truth, within) is :same }
   }
 
+  // And such an answer is always let off.
+  claim if succeeds and result.verdict is :wrong(_, _) {
+    not is_within_about_a_percent(result.answer, truth, within)
+      and every other in other_readings(typed) { compare(other, truth, within) is not :same }
+  }
+
   // The reason that's given for not marking it is the true one.
   claim (fails :unreadable(_)) == (reading(typed) is none)
   claim if fails :needs_brackets(meant) {

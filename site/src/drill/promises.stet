@@ -81,6 +81,15 @@ pub spec fn has_ladders_for(diagnosis: Diagnosis, before: [Ladder], after: [Ladd
     and unslipped(diagnosis, after) == unslipped(diagnosis, before)
 }
 
+// A ladder's fault decides which rule gets a dot when it's finished.
+pub spec fn drills_its_faults(diagnosis: Diagnosis, ladders: [Ladder]) -> Bool {
+  every ladder in ladders {
+    if is_slipped_on(diagnosis, ladder.piece) {
+      any slip in diagnosis { slip.piece == ladder.piece and slip.fault == ladder.fault }
+    }
+  }
+}
+
 pub spec fn is_slipped_on(diagnosis: [Slip], piece: Expr) -> Bool {
   any slip in diagnosis { slip.piece == piece }
 }

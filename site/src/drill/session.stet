@@ -8,8 +8,8 @@ import ./faults { Fault }
 import ./ladder { Ladder }
 import ./marking { Marked, Unmarked, Verdict, mark, reading }
 import ./promises {
-  are_slipped_first, blames_just, earns_just, has_ladders_for, is_counted, is_listed,
-  is_one_rung_higher, is_slipped_on, stay_first, unslipped, unslipped_in_turn,
+  are_slipped_first, blames_just, drills_its_faults, earns_just, has_ladders_for, is_counted,
+  is_listed, is_one_rung_higher, is_slipped_on, stay_first, unslipped, unslipped_in_turn,
 }
 import ./questions { generate }
 import ./record { Record, full_strength }
@@ -142,6 +142,7 @@ pub fn Session.play(edit self, move: Move, seed: Int) fails Unmarked {
 
   claim if verdict is some(wrong) and wrong is :wrong(_, _) {
     has_ladders_for(wrong.likeliest(), old @ladders, @ladders)
+      and drills_its_faults(wrong.likeliest(), @ladders)
   }
 
   // A right answer to the front ladder's rung climbs just that rung. Any other leaves them all.
@@ -252,6 +253,7 @@ fn with_ladders_for(edit rng: Rng, diagnosis: Diagnosis, waiting: [Ladder]) -> L
   }
 
   claim has_ladders_for(diagnosis, waiting, result)
+  claim drills_its_faults(diagnosis, result)
 
   [slip, ..] = diagnosis else return waiting.list()
   later = with_ladders_for(edit rng, diagnosis[1..].list(), waiting)
@@ -260,8 +262,8 @@ fn with_ladders_for(edit rng: Rng, diagnosis: Diagnosis, waiting: [Ladder]) -> L
   proof unslipped_in_turn(diagnosis, later)
   proof unslipped_in_turn(diagnosis, waiting)
   proof stay_first(diagnosis, later)
-  prove every s in diagnosis {
-    any ladder in ladders { ladder.piece == s.piece }
+  prove every other in diagnosis {
+    any ladder in ladders { ladder.piece == other.piece }
   }
 
   prove every ladder in ladders {
