@@ -19,19 +19,23 @@ You can drill one rule, a mix that leans to your weak ones, or an expression of 
 
 | Rule | Proved | Only tested |
 |-|-|-|
-| **An unsimplified form is never penalized.** | A readable answer is right exactly when it agrees with the derivative at every sample point where the question and both of them are defined, and there are at least six. An answer is only marked wrong with a point where both are defined and they differ. A right answer never costs a dot or adds a slip. | Reading the text, working out values, and the allowance for rounding. The derivative itself, which is checked against slopes measured from the graph. |
-| **A diagnosis is given only when it reproduces the answer.** | Replaying any diagnosis agrees with the answer, by that same comparison. Each slip that it names is at a real part of the question, and would spoil the answer by itself. | That the replay makes the fault that it's named for. Each one is checked against an answer worked by hand. |
-| **Likely faults are tried at each part.** | Every fault is tried at each of the question's listed parts where it would spoil the answer. If one slip is enough, the diagnosis has just one. | Listing the parts, and finding two or three slips. |
-| **The piece is asked alone, and then nested.** | After a diagnosis, the first slip's piece is at the front of the waiting ladders, on its bottom rung. Going on asks the front ladder's rung. The bottom rung is the piece, and each other rung has the one below as a part. | That a right answer climbs one rung, that a second slip gets its ladder, and that the fault would show on every rung. |
-| **Unreadable input changes nothing.** | It leaves the whole session as it was, and so does any other answer that isn't marked. No move changes the record but an answer to an open question. Erasing it isn't a move, and is only done after a yes. | That the page saves nothing then, and that two tabs can't both answer one question. |
+| **An unsimplified form is never penalized.** | A readable answer is right exactly when it agrees with the derivative at every sample point where the question and both of them are defined, and there are at least six. An answer is only marked wrong with a point where both are defined and they differ. A right answer never costs a dot or adds a slip. | Reading the text, working out values, and the allowance for rounding, which is tried on randomly rewritten derivatives. The derivative itself, which is checked against slopes measured from the graph. |
+| **A wrong answer is marked.** | It's let off exactly when another reading of it is right, or when it has a decimal and is within about 1%, as defined below. The reason that's given for not marking an answer is true of it. | What the other readings are, and working out how far an answer's decimals could move it. |
+| **A diagnosis is given only when it reproduces the answer.** | Replaying any diagnosis agrees with the answer, by that same comparison. Each slip that it names is at a real part of the question, and would spoil the answer by itself. | That the replay makes the fault that it's named for, at that part alone. Each fault is checked against an answer worked by hand. |
+| **Likely faults are tried at each part.** | Every fault is tried at every part of the question where it would spoil the answer. If one of those slips gives the answer, or any two, or one fault made three times, there's a diagnosis, with no more slips than that. | Which faults can be made where, and which diagnosis is the likeliest. |
+| **The record agrees with the verdict.** | A marked answer is counted once, as right only if it's right, and goes on top of the history. The slips that are counted and the dots that are lost are just those of the likeliest diagnosis. An answer with no diagnosis blames no rule. Dots are earned just as said below. The verdict that's worked out again for the screen is the one that was recorded. | That the page highlights that diagnosis, and shows those totals. Which rule each fault belongs to. |
+| **The piece is asked alone, and then nested.** | After a diagnosis, each slip's piece has a ladder on its bottom rung, ahead of the other ladders, and the first slip's is at the front. Going on asks the front ladder's rung, and a right answer to that climbs just one. Any other ladder waits as it was, until it's left. The bottom rung is the piece, and each of the three others has the one below as a part. | That each rung can be marked, and that the fault would show on it. Which question comes when no ladder is waiting. |
+| **The formula that's drawn is the one that's marked.** | A formula's layout is that very expression, with the brackets and dots that it needs, whatever is highlighted. | Turning the layout into MathML, which the page tests read back element by element. That a highlight covers just its part, and that a tidied form has the same values. |
+| **Unreadable input changes nothing.** | It leaves the whole session as it was, and so does any other answer that isn't marked. No move changes the record but an answer to an open question. Erasing it isn't a move, and is only done after a yes. The page saves only in those two ways. | That the page saves nothing then, that two tabs can't both answer one question, and that a tab can't answer one that it isn't showing. |
 
-The proofs are about calls that return. Nothing that's drawn is proved, and page tests read back the formulas, highlights, graph and totals.
+The rules about the record and the ladders are claimed on `Session.play`, which makes every move, and a further claim stops a new method from going round it. The proofs are about calls that return, and they stop at state.stet, which passes a move to `play` and saves the result. They don't cover the views, and page tests read back the formulas, highlights, graph and totals. No test looks at colors, including a highlight's. The only rule that's checked at run time is that a saved session is well formed, and one that isn't is set aside.
 
 Agreement at 66 fixed points from −18.4 to 17.9 is strong evidence, and not a proof, that two functions are equal. An answer that only goes wrong outside that range, or by less than rounding, is marked right.
 
 ## Where the brief was silent
 
 - **Some readable answers aren't marked,** and get advice in place of a verdict. They are one that would be right with brackets that were probably meant (`1/2sqrt(x)`, `e^2x`), one with a decimal that's within about 1% (`0.693 * 2^x`), and one that shares too few points with the question.
+- **Within about 1%** means within 1.2% at three quarters of the points that are compared. Near a zero or a pole a rounded decimal can be further off than that, so at the other points the gap may be as large as changing each decimal by 1.2% could make it, and no larger.
 - **If different slips give the same answer,** the likeliest is highlighted and recorded, and up to two others are named. If none does, the page shows a point where the answer is wrong, and blames no rule.
 - **A slip on a ladder** starts that piece's ladder from the bottom. Any other ladder waits at its rung, until it's finished or left. A rung whose solution was shown still has to be answered.
 - **Each rule has up to five dots,** which set how hard its questions are. It earns one for a generated question that's right first time, and one for a finished ladder. A diagnosed answer costs each rule that it slipped on one. Skipping or showing a solution isn't recorded.
@@ -40,6 +44,6 @@ Agreement at 66 fixed points from −18.4 to 17.9 is strong evidence, and not a 
 
 ## The code
 
-site/src/math has expressions: reading, evaluating, comparing, differentiating, tidying and laying them out. site/src/drill has the faults, the diagnosis, the questions, the ladders and the record. Neither knows about the page. state.stet saves the session, and site/src/views draws it.
+site/src/math has expressions: reading, evaluating, comparing, differentiating, tidying and laying them out. site/src/drill has the faults, the diagnosis, the questions, the ladders and the record. Neither knows about the page. math/meaning.stet and drill/promises.stet only define words for claims, and never run. state.stet saves the session, and site/src/views draws it.
 
 The page uses Stet's look, icons, tabs, dialogs and data table. It leaves out code_view's field, since an answer is one line that Enter submits, and zoomable, since the graph is worked out for one scale. It leaves out shortcuts too, as Enter is the only key that the drill needs. The worked solution and the slips that were tried are lists and not data tables, because their order is their meaning and their formulas have to wrap.
