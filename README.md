@@ -21,14 +21,14 @@ You can drill one rule, a mix that leans to your weak ones, or an expression of 
 |-|-|-|
 | **An unsimplified form is never penalized.** | A readable answer is right exactly when it agrees with the derivative at every sample point where the question and both of them are defined, and there are at least six. An answer is only marked wrong with a point where both are defined and they differ. A right answer never costs a dot or adds a slip. | Reading the text, working out values, and the allowance for rounding, which is tried on randomly rewritten derivatives. The derivative itself, which is checked against slopes measured from the graph. |
 | **A wrong answer is marked.** | It's let off exactly when another reading of it is right, or when it has a decimal and is within about 1%, as defined below. The reason that's given for not marking an answer is true of it. | What the other readings are, and working out how far an answer's decimals could move it. |
-| **A diagnosis is given only when it reproduces the answer.** | Replaying any diagnosis agrees with the answer, by that same comparison. Each slip that it names is at a real part of the question, and would spoil the answer by itself. | That the replay makes the fault that it's named for, at that part alone. Each fault is checked against an answer worked by hand. |
+| **A diagnosis is given only when it reproduces the answer.** | Replaying any diagnosis agrees with the answer, by that same comparison, which the search makes on every call. Each slip that it names is at a real part of the question, and would spoil the answer by itself. | That the replay makes the fault that it's named for, at that part alone. Each fault is checked against an answer worked by hand. |
 | **Likely faults are tried at each part.** | Every fault is tried at every part of the question where it would spoil the answer. If one of those slips gives the answer, or any two, or one fault made three times, there's a diagnosis, with no more slips than that. | Which faults can be made where, and which diagnosis is the likeliest. |
 | **The record agrees with the verdict.** | A marked answer is counted once, as right only if it's right, and goes on top of the history. The slips that are counted and the dots that are lost are just those of the likeliest diagnosis. An answer with no diagnosis blames no rule. Dots are earned just as said below. The verdict that's worked out again for the screen is the one that was recorded. | That the page highlights that diagnosis, and shows those totals. Which rule each fault belongs to. |
 | **The piece is asked alone, and then nested.** | After a diagnosis, each slip's piece has a ladder on its bottom rung, ahead of the other ladders, and the first slip's is at the front. Going on asks the front ladder's rung, and a right answer to that climbs just one. Any other ladder waits as it was, until it's left. The bottom rung is the piece, and each of the three others has the one below as a part. | That each rung can be marked, and that the fault would show on it. Which question comes when no ladder is waiting. |
 | **The formula that's drawn is the one that's marked.** | A formula's layout is that very expression, with the brackets and dots that it needs, whatever is highlighted. | Turning the layout into MathML, which the page tests read back element by element. That a highlight covers just its part, and that a tidied form has the same values. |
 | **Unreadable input changes nothing.** | It leaves the whole session as it was, and so does any other answer that isn't marked. No move changes the record but an answer to an open question. Erasing it isn't a move, and is only done after a yes. The page saves only in those two ways. | That the page saves nothing then, that two tabs can't both answer one question, and that a tab can't answer one that it isn't showing. |
 
-The rules about the record and the ladders are claimed on `Session.play`, which makes every move, and a further claim stops a new method from going round it. The proofs are about calls that return, and they stop at state.stet, which passes a move to `play` and saves the result. They don't cover the views, and page tests read back the formulas, highlights, graph and totals. No test looks at colors, including a highlight's. The only rule that's checked at run time is that a saved session is well formed, and one that isn't is set aside.
+The rules about the record and the ladders are claimed on `Session.play`, which makes every move, and a further claim stops a new method from going round it. The proofs are about calls that return, and they stop at state.stet, which passes a move to `play` and saves the result. They don't cover the views, and page tests read back the formulas, highlights, graph and totals. No test looks at colors, including a highlight's. A saved session is checked as it's read, and one that's malformed is set aside.
 
 Agreement at 66 fixed points from −18.4 to 17.9 is strong evidence, and not a proof, that two functions are equal. An answer that only goes wrong outside that range, or by less than rounding, is marked right.
 
