@@ -14,6 +14,14 @@ test "any form of the derivative is right" {
   expect is_right("ln(x^2)", "2/x")
 }
 
+test "a right answer is right even where two of its parts are lost in rounding" {
+  expect is_right("sech(3x)^4", "-12 (1 - tanh^2(3x)) (1 - tanh^2(3x)) tanh(3x)")
+  expect is_right(
+    "1/(1 + e^(3x))^2",
+    "-6 (1 - 1/(1 + e^(-3x))) (1 - 1/(1 + e^(-3x)))/(1 + e^(-3x))",
+  )
+}
+
 test "points where the question is undefined don't count" {
   expect is_right("ln(x)", "1/|x|")
   expect not is_right("ln|x|", "1/|x|")
