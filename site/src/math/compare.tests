@@ -1,4 +1,5 @@
 import ./derivative { derivative, squared }
+import ./expr { Function }
 import ./parse { parse }
 import ./samples { sample }
 
@@ -95,4 +96,27 @@ test "rounding never makes a derivative differ from itself, however it's rewritt
   var form = copy slope
   for (detour, other) in detours { form = detour.taken(form, sample(other, depth: 2)) }
   expect compare(form, slope, sample_points) is not :different(_)
+}
+
+// Ways to write `a` that lose its digits when it's small. They give 0, or a little to either side.
+fn blurred(a: Str) -> List<Text> {
+  ["({a})", "({a} + 1 - 1)", "({a} + 0.1 + 0.2 - 0.3)", "({a} + 0.3 - 0.1 - 0.2)"]
+}
+
+const sizes: List<Text> = ["x/10^40", "x/10^20", "x/10^15", "x/10^8", "x", "1 + x/10^15", "-2"]
+
+test "no operation turns its operands' rounding into a difference" {
+  (sign, a, b) = (each("+", "-", "*", "/", "^"), each(sizes), each(sizes))
+  for left in blurred(a) {
+    for right in blurred(b) {
+      expect compared("{left} {sign} {right}", "({a}) {sign} ({b})") is not :different(_)
+    }
+  }
+}
+
+test "no function turns its argument's rounding into a difference" {
+  (name, a) = (each(Function.all).name, each(sizes))
+  for argument in blurred(a) {
+    expect compared("{name}{argument}", "{name}({a})") is not :different(_)
+  }
 }
