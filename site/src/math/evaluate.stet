@@ -27,7 +27,7 @@ pub fn evaluate(expr: Expr, x: F64) -> Estimate? {
     :sum(a, b) => combine(try evaluate(a, x), try evaluate(b, x), (u, v) => u + v)
     :difference(a, b) => combine(try evaluate(a, x), try evaluate(b, x), (u, v) => u - v)
     :product(a, b) => combine(try evaluate(a, x), try evaluate(b, x), (u, v) => u * v)
-    :quotient(a, b) => combine(try evaluate(a, x), try evaluate(b, x), (u, v) => u / v)
+    :quotient(a, b) => quotient(try evaluate(a, x), try evaluate(b, x))
     :power(a, b) => power(try evaluate(a, x), try evaluate(b, x))
   }
 }
@@ -58,6 +58,12 @@ fn exactly(value: F64) -> Estimate { Estimate { value, error: 0.0 } }
 
 fn rounded(value: F64) -> Estimate? { trusted(value, 0.0) }
 
+// If the bottom could be 0, the quotient could be anything, however small it came out.
+fn quotient(top: Estimate, bottom: Estimate) -> Estimate? {
+  if bottom.value.abs() <= bottom.error { return none }
+  combine(top, bottom, (u, v) => u / v)
+}
+
 // A negative number has only whole powers, so an exponent such as 3 - 1 counts as whole if it's
 // within its error of that. It may still be a little off, so its error counts too.
 fn power(base: Estimate, exponent: Estimate) -> Estimate? {
@@ -72,17 +78,20 @@ fn power(base: Estimate, exponent: Estimate) -> Estimate? {
 
 fn apply(a: Estimate, f: fn(F64) -> F64) -> Estimate? { combine(a, exactly(0.0), (u, _) => f(u)) }
 
-// The result's error is how far it moves when each operand is moved by its own. The two directions
-// are averaged, since adding them would double the error at each level of an expression.
+// The result's error is the furthest that it moves when the operands are moved by their own. They
+// move together, since a product of two that were rounded to 0 stays 0 if only one does.
 fn combine(a: Estimate, b: Estimate, f: fn(F64, F64) -> F64) -> Estimate? {
   value = f(a.value, b.value)
   var error = 0.0
-  for side in [-1.0, 1.0] {
-    error += (f(a.value + side * a.error, b.value) - value).abs()
-    error += (f(a.value, b.value + side * b.error) - value).abs()
+  for u in [a.value - a.error, a.value + a.error] {
+    for v in [b.value - b.error, b.value + b.error] {
+      moved = (f(u, v) - value).abs()
+      if not moved.is_finite() { return none }
+      error = max(error, moved)
+    }
   }
 
-  trusted(value, error / 2.0)
+  trusted(value, error)
 }
 
 fn trusted(value: F64, inherited_error: F64) -> Estimate? {
