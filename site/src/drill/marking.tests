@@ -27,6 +27,12 @@ test "points where the question is undefined don't count" {
   expect not is_right("ln|x|", "1/|x|")
 }
 
+test "a wrong answer is marked wrong for a 50 Hz wave too" {
+  expect not is_right("cos(100 pi x)", "0")
+  slips = mark(parse("cos(100 pi x)"), "100 pi sin(100 pi x)").verdict.likeliest()
+  expect slips.map(slip => slip.fault) == [:cosine_sign]
+}
+
 test "a wrong answer has a point where it's wrong, and a diagnosis only if one fits" {
   expect mark(parse("x^3"), "x^2").verdict
     == :wrong(0.7, [[diagnosis.Slip { fault: :exponent_left_up, place: [], piece: parse("x^3") }]])
