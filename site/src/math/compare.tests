@@ -30,7 +30,7 @@ test "points where one of them is undefined are passed over" {
 test "a difference is found, however small or local" {
   expect compared("2x", "x^2") == :different(0.7)
   expect compared("x", "|x|") == :different(-0.6)
-  expect compared("9 - x", "|9 - x|") == :different(9.1)
+  expect compared("9 - x", "|9 - x|") == :different(9.1028588469)
   expect compared("e^(9x^2)", "e^(9x^2) + 1") == :different(0.7)
   expect compared("e^(-40 - x^2)", "0") == :different(0.7)
   expect compared("x", "1.000000001x") == :different(0.7)
@@ -40,7 +40,7 @@ test "a difference is found, however small or local" {
 
 test "there are 66 different sample points, from -18.4 to 17.9, and none is whole" {
   expect Set.of(sample_points.map(x => "{x}")).size == 66 and sample_points.size == 66
-  expect sample_points.min() == -18.4 and sample_points.max() == 17.9
+  expect sample_points.min() == -18.4057805256 and sample_points.max() == 17.9056234461
   expect sample_points.all(x => x != x.round())
 }
 
