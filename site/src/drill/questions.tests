@@ -40,3 +40,16 @@ test "an expression of one's own can have just 30 parts, in 12 levels" {
   expect read_own("sin ".repeat(11) + "x").depth() == 12
   expect read_own("sin ".repeat(12) + "x") fails _
 }
+
+// Whether the expression can be asked, and the answer is then marked right.
+fn passes(own: Str, typed: Str) -> Bool {
+  question = read_own(own) catch _ { return false }
+  marked = mark(question, typed) catch _ { return false }
+  marked.verdict is :right
+}
+
+test "a bell curve that's far from 0 doesn't pass a wrong answer" {
+  expect not passes("e^(-(x - 50)^2)", "e^(-(x - 50)^2)")
+  expect not passes("x + e^(-(x - 30)^2)", "1")
+  expect passes("e^(-(x - 30)^2)", "-2(x - 30) e^(-(x - 30)^2)")
+}
