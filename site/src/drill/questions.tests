@@ -1,3 +1,4 @@
+import ../math/expr { Function }
 import ../math/notation { written }
 import ../math/tidy { tidy }
 import ./diagnosis { possible_slips }
@@ -52,4 +53,26 @@ test "a bell curve that's far from 0 doesn't pass a wrong answer" {
   expect not passes("e^(-(x - 50)^2)", "e^(-(x - 50)^2)")
   expect not passes("x + e^(-(x - 30)^2)", "1")
   expect passes("e^(-(x - 30)^2)", "-2(x - 30) e^(-(x - 30)^2)")
+}
+
+type Distance = Int where -1000 <= it <= 1000
+
+test "no expression of one's own lets a part that changes be taken for a constant" (
+  center: Distance,
+  function: Function,
+) {
+  part = each("{function.name}(u)", "e^u", "e^(-u^2)", "u^-40").replace("u", "(x - {center})")
+  expect not passes(part, "0")
+  expect not passes("x^2 + {part}", "2x")
+  expect not passes("x (1 + {part})", "1 + {part}")
+}
+
+test "an expression that's constant only as a whole, or any generated one, can be asked" (
+  seed: Int,
+  rule: Rule,
+  level: Level,
+) {
+  for own in ["sin^2 x + cos^2 x", "arcsin x + arccos x", "x - x"] { expect passes(own, "0") }
+  var rng = random.new(seed)
+  expect read_own(written(generate(edit rng, rule, level))) succeeds
 }
