@@ -1,7 +1,7 @@
 // Makes up questions, by filling in patterns.
 import random { Rng }
-import ../math/compare { are_both_defined, sample_points }
-import ../math/derivative { derivative }
+import ../math/compare { are_both_defined, compare, domain, sample_points }
+import ../math/derivative { derivative, shape_with }
 import ../math/expr { Expr }
 import ../math/parse { parse }
 import ../math/tokens { Unreadable }
@@ -60,6 +60,29 @@ pub fn is_fair(question: Expr) -> Bool {
   question.varies() and sample_points.count(x => are_both_defined(question, slope, x)) >= 10
 }
 
+// Whether taking any one x for a constant would be marked wrong. It wouldn't in e^(-(x - 50)^2),
+// whose slope is too small to see at any sample point.
+fn does_every_x_show(question: Expr) -> Bool {
+  (slope, points) = (derivative(question), domain(question))
+  slopes_with_an_x_held(question).all(held => compare(held, slope, points) is :different(_))
+}
+
+// One derivative for each x in the expression, with just that one held still.
+fn slopes_with_an_x_held(expr: Expr) -> List<Expr> {
+  if expr == :x { return [:whole(0)] }
+
+  var found = List<Expr>()
+  for position, operand in expr.operands() {
+    var slopes = expr.operands().map(other => derivative(other))
+    for held in slopes_with_an_x_held(operand) {
+      slopes[position] = held
+      found.push(shape_with(expr, slopes).slope())
+    }
+  }
+
+  found
+}
+
 // Beyond these, an expression has too many pairs of slips to try while someone waits.
 const largest_own = 30
 const deepest_own = 12
@@ -76,6 +99,12 @@ pub fn read_own(text: Str) -> Expr fails Unreadable {
   if not is_fair(question) {
     fail Unreadable {
       advice: "That's defined at too few of the points where answers are compared.",
+    }
+  }
+
+  if not does_every_x_show(question) {
+    fail Unreadable {
+      advice: "An x in it makes no difference from −18 to 18, where answers are compared.",
     }
   }
 
