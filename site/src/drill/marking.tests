@@ -77,6 +77,14 @@ test "a decimal doesn't excuse an answer that's close at most points, and far of
   expect slips.map(slip => slip.fault) == [:arc_sign_inside]
 }
 
+test "a slip that's small, and has an exact decimal in it, is diagnosed and not called rounded" {
+  rung = parse("sqrt(x)/(x^3 + 7) + x^4")
+  slips = mark(rung, "((x^3 + 7)/(2sqrt(x)) - 3x^3.5)/(x^3 + 7)^2 + 4x^3").verdict.likeliest()
+  expect slips.map(slip => slip.fault) == [:exponent_not_lowered]
+  dropped = mark(parse("1.01 sqrt(x)"), "0.5/sqrt(x)").verdict.likeliest()
+  expect dropped.map(slip => slip.fault) == [:factor_dropped]
+}
+
 test "an answer is marked just as exactly when it's as deep as can be read" {
   padding = each("+0", "*1", "/1", "^1").repeat(each(20, 27, 56))
   expect is_right("x^2", "(2x){padding}")
