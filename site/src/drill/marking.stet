@@ -62,6 +62,13 @@ pub fn mark(question: Expr, typed: Str) -> Marked fails Unmarked {
       and every other in other_readings(typed) { compare(other, truth, within) is not :same }
   }
 
+  // A wrong answer that slips would give is told so, unless it's right when it's read another way.
+  claim if reading(typed) is some(answer) and compare(answer, truth, within) is :different(_) {
+    succeeds
+      or diagnose(question, answer).is_empty()
+      or any other in other_readings(typed) { compare(other, truth, within) is :same }
+  }
+
   // The reason that's given for not marking it is the true one.
   claim (fails :unreadable(_)) == (reading(typed) is none)
   claim if fails :needs_brackets(meant) {
