@@ -56,9 +56,9 @@ pub fn mark(question: Expr, typed: Str) -> Marked fails Unmarked {
       or any other in other_readings(typed) { compare(other, truth, within) is :same }
   }
 
-  // And such an answer is always let off.
-  claim if succeeds and result.verdict is :wrong(_, _) {
-    not is_within_about_a_percent(result.answer, truth, within)
+  // And such an answer is always let off, though a decimal doesn't excuse what slips give exactly.
+  claim if succeeds and result.verdict is :wrong(_, diagnoses) {
+    (not diagnoses.is_empty() or not is_within_about_a_percent(result.answer, truth, within))
       and every other in other_readings(typed) { compare(other, truth, within) is not :same }
   }
 
@@ -99,8 +99,9 @@ pub fn mark(question: Expr, typed: Str) -> Marked fails Unmarked {
   }
 
   :different(x) = comparison else fail Unmarked.too_few_points
-  if looks_rounded(answer, slope, points) { fail Unmarked.rounded }
-  Marked { answer, verdict: :wrong(x, diagnose(question, answer)) }
+  diagnoses = diagnose(question, answer)
+  if diagnoses.is_empty() and looks_rounded(answer, slope, points) { fail Unmarked.rounded }
+  Marked { answer, verdict: :wrong(x, diagnoses) }
 }
 
 pub fn reading(typed: Str, habits: Habits = Habits {}) -> Expr? {
