@@ -86,6 +86,16 @@ test "saved text that's damaged is set aside, and the drill starts afresh" {
   expect tab.is_visible("Right") and tab.stored(:local, "derivatives.unread") is not none
 }
 
+test "a saved answer that this version wouldn't mark doesn't leave a field that does nothing" {
+  tab = open_tab("/")
+  tab.store(:local, "derivatives", `{"stage": {"answered": "2x sin(3x) + 2.999x^2 cos(3x)"}}`)
+  tab.reload()
+  expect question(tab) == "x^2 sin(3x)" and not tab.is_visible("Check")
+  tab.click("Next question")
+  answer_rightly(tab)
+  expect tab.is_visible("Right")
+}
+
 test "the drill goes on when nothing can be saved" {
   tab = open_tab("/")
   tab.set_storage_full(true)
