@@ -96,6 +96,29 @@ test "a saved answer that this version wouldn't mark doesn't leave a field that 
   expect tab.is_visible("Right")
 }
 
+test "whatever answer was saved, each button under the question does something" {
+  set_time_limit(120s)
+  tab = open_tab("/")
+  answer(tab, inner_forgotten)
+  tab.click("Try that piece alone")
+  if each(true, false) { ask_own(tab, "sin(3x)") }
+  asking = tab.stored(:local, "derivatives") else panic("the moves were saved")
+
+  // These are right, diagnosed, undiagnosed, and unmarked for each of the four reasons.
+  for typed in ["3cos(3x)", "cos(3x)", "7", "3 +", "3x cos(3x)/1x", "2.999cos(3x)", "1/0"] {
+    saved = asking.replace(`"asking"`, `{"answered":"` + typed + `"}`)
+    tab.store(:local, "derivatives", saved)
+    buttons = tab.texts(css(".work :is(form, footer, .outcome) button"))
+    expect saved != asking and not buttons.is_empty()
+    for button in buttons {
+      tab.store(:local, "derivatives", saved)
+      if button == "Check" { tab.type("Your derivative", "3cos(3x)") }
+      tab.click(button)
+      expect tab.stored(:local, "derivatives") != saved
+    }
+  }
+}
+
 test "the drill goes on when nothing can be saved" {
   tab = open_tab("/")
   tab.set_storage_full(true)
