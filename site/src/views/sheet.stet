@@ -35,7 +35,8 @@ pub view Sheet() {
     <div class="work">
       if state.marked is some(marked) {
         <Outcome marked={marked}/>
-      } else if state.session.stage is :shown {
+      } else if state.session.stage is not :asking {
+        // An answer that an earlier version marked may get no verdict now, and comes here too.
         <Shown/>
       } else {
         <AnswerForm draft={edit @draft}/>
