@@ -47,6 +47,13 @@ test "an answer that only lacks brackets isn't marked, until it has them" {
   expect not is_right("sqrt(x)", "(1/2)sqrt(x)")
 }
 
+test "nor is one that leaves the brackets off an argument, as a book does" {
+  expect mark(parse("sin(x/2)"), "1/2 cos x/2") fails :needs_brackets(_)
+  expect mark(parse("sin(2(x + 1))"), "2 cos 2(x + 1)") fails :needs_brackets(_)
+  expect mark(parse("e^(-x^2/2)"), "-x e^-x^2/2") fails :needs_brackets(_)
+  expect not is_right("sin(x/2)", "1/2 cos(x)/2")
+}
+
 test "a rounded constant isn't marked, but an exact decimal is" {
   expect mark(parse("2^x"), "0.693 * 2^x") fails :rounded
   expect is_right("sqrt(x)", "0.5x^-0.5")
