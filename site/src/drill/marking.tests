@@ -54,6 +54,21 @@ test "nor is one that leaves the brackets off an argument, as a book does" {
   expect not is_right("sin(x/2)", "1/2 cos(x)/2")
 }
 
+const one_term_arguments: List<Text> = [
+  "2x", "2*x", "x/2", "3x/2", "-x^2/2", "1/x", "pi x", "pi*x/2", "2(x + 1)", "x(x + 1)", "2e^x",
+  "xe^x",
+]
+
+test "leaving the brackets off an argument of one term never makes a right answer wrong" {
+  inside = each(one_term_arguments)
+  (outer, slope) =
+    each(("sin ", "cos "), ("cosh ", "sinh "), ("tan ", "sec^2 "), ("e^", "e^"), ("2^", "ln(2) 2^"))
+  factor = "({written(derivative(parse(inside)))})"
+  typed = each("{factor} {slope}{inside} + 1", "1 + {slope}{inside} * {factor}")
+  marked = mark(parse("{outer}({inside}) + x"), typed) catch :needs_brackets(_) { return }
+  expect marked.verdict is :right
+}
+
 test "a rounded constant isn't marked, but an exact decimal is" {
   expect mark(parse("2^x"), "0.693 * 2^x") fails :rounded
   expect is_right("sqrt(x)", "0.5x^-0.5")
