@@ -113,6 +113,10 @@ fn other_readings(typed: Str) -> List<Expr> {
     Habits { wide_exponents: true },
     Habits { wide_divisors: true },
     Habits { wide_divisors: true, wide_exponents: true },
+    Habits { wide_arguments: true },
+    Habits { wide_arguments: true, wide_exponents: true },
+    Habits { wide_arguments: true, wide_divisors: true },
+    Habits { wide_arguments: true, wide_divisors: true, wide_exponents: true },
   ]
   habits.filter_map(habit => reading(typed, habits: habit))
 }

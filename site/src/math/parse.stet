@@ -5,9 +5,13 @@ import ./tokens { Token, Unreadable, Word }
 const longest_text = 600
 const deepest_expression = 60
 
-// By convention, 1/2x is half of x and e^2x is e² times x. People often mean more of what follows
-// to be included, and these settings read it their way.
-pub data Habits { wide_divisors: Bool = false, wide_exponents: Bool = false }
+// By convention, 1/2x is half of x, e^2x is e² times x and cos x/2 is half of cos(x). People often
+// mean more of what follows to be included, and these settings read it their way.
+pub data Habits {
+  wide_divisors: Bool = false,
+  wide_exponents: Bool = false,
+  wide_arguments: Bool = false,
+}
 
 pub fn parse(text: Str, habits: Habits = Habits {}) -> Expr fails Unreadable {
   if text.size > longest_text { refuse("That's too long for me to read.") }
@@ -123,7 +127,12 @@ fn Reader.factor(edit self) -> Expr {
   if @eat(:minus) { return :negation(@factor()) }
   if @eat(:plus) { return @factor() }
   base = @atom()
-  if @eat(:caret) { :power(base, @exponent()) } else { base }
+  if not @eat(:caret) { return base }
+
+  // The exponent of a constant is an argument too, as in e^x/2.
+  is_bare_argument = not base.varies() and @peek() != :open
+  exponent = @exponent()
+  :power(base, if is_bare_argument { @widened(exponent) } else { exponent })
 }
 
 fn Reader.exponent(edit self) -> Expr {
@@ -203,6 +212,24 @@ fn Reader.argument(edit self) -> Expr {
 
   while not argument.varies() and @peek() is some(:value(:x | :pi)) {
     argument = :product(argument, @factor())
+  }
+
+  @widened(argument)
+}
+
+// A wide argument runs to its first x, and then on to a space, a +, - or *, or another function.
+fn Reader.widened(edit self, take start: Expr) -> Expr {
+  var argument = start
+  while @habits.wide_arguments and (@is_attached() or not argument.varies()) {
+    if @eat(:slash) {
+      argument = :quotient(argument, @factor())
+    } else if not argument.varies() and @eat(:times) {
+      argument = :product(argument, @factor())
+    } else if @peek() is some(:value(_) | :open) {
+      argument = :product(argument, @adjacent_factor(argument))
+    } else {
+      break
+    }
   }
 
   argument

@@ -62,6 +62,18 @@ test "a habit takes more into a divisor or an exponent" {
   expect parse("x^2 x + x^2/x", habits: wide) == parse("x^2 x + x^2/x")
 }
 
+test "a wide argument stops at a space, a sign or a function, and leaves brackets as they are" {
+  forms: List<(Text, Text)> = [
+    ("cos 2 * x/3 e^x/2", "cos(2x/3) e^(x/2)"),
+    ("cos x*2 + cos x-1", "cos(x)*2 + cos(x) - 1"),
+    ("cosxsinx", "cos(x) sin(x)"),
+    ("cos(x)/2 + e^(x)/2 + x^2/2", "cos(x)/2 + (e^x)/2 + (x^2)/2"),
+  ]
+  for (bare, bracketed) in forms {
+    expect parse(bare, habits: Habits { wide_arguments: true }) == parse(bracketed)
+  }
+}
+
 test "unreadable text gets advice" {
   expect advice_for("  ") == "Type an expression first."
   expect advice_for("2x +") == "Something is missing after “+”."
