@@ -1,8 +1,8 @@
 #!/usr/bin/env python3
 """Checks that what the page shows by color can be seen, which a page test can't tell.
 
-It takes a picture of the built page in Chromium, and another with one class taken away and the
-layout kept. If the two are the same, the class shows nothing.
+It takes a picture of the built page in Chromium, and another with one mark taken away and the
+layout kept. If the two are the same, the mark shows nothing.
 """
 import functools
 import http.server
@@ -21,13 +21,21 @@ SCHEMES = {
     "high contrast": (["--force-high-contrast"], "(forced-colors: active)"),
 }
 
-# Each is a selector, and the class that colors it.
+# Everything that's told by its color. Each is a selector and the class that colors it, or None if
+# the element is nothing but color.
 MARKS = {
     "the slip's highlight": (".question .highlight", "highlight"),
+    "a slip inside another": (".question .highlight .highlight", "highlight"),
+    "the ladder's piece": (".ladder .highlight", "highlight"),
+    "the dots that were earned": (".pips .lit", "lit"),
+    "the derivative's key": (".key-truth", None),
+    "the answer's key": (".key-answer", None),
+    "the sample points' key": (".key-dot", None),
 }
 
 SESSION = {
-    "stage": {"answered": "2x sin(3x) + x^2 cos(3x)"},
+    "stage": {"answered": "2x cos(3x)"},
+    "ladders": [{"fault": "sine_sign", "piece": {"call": ["sin", "x"]}, "wraps": ["exponent_of_e"] * 3}],
     "record": {"strengths": [["product", 2]]},
 }
 
@@ -39,7 +47,8 @@ FRAME = """<!doctype html>
     const found = page.querySelectorAll(mark ? mark[0] : ".question");
     for (const element of mark ? found : []) {
       element.style.padding = getComputedStyle(element).padding;
-      element.classList.remove(mark[1]);
+      if (mark[1]) element.classList.remove(mark[1]);
+      else element.style.visibility = "hidden";
     }
     if (found.length > 0 && matchMedia(query).matches) fetch("ready");
   }
