@@ -21,13 +21,14 @@ SCHEMES = {
     "high contrast": (["--force-high-contrast"], "(forced-colors: active)"),
 }
 
-# Everything that's told by its color. Each is a selector and the class that colors it, or None if
-# the element is nothing but color.
+# Everything that's told by its color. Each is a selector and the class that colors it, or None to
+# hide the whole element.
 MARKS = {
     "the slip's highlight": (".question .highlight", "highlight"),
     "a slip inside another": (".question .highlight .highlight", "highlight"),
     "the ladder's piece": (".ladder .highlight", "highlight"),
     "the dots that were earned": (".pips .lit", "lit"),
+    "the chosen rule's name": ("[aria-pressed=true] > :first-child", None),
     "the derivative's key": (".key-truth", None),
     "the answer's key": (".key-answer", None),
     "the sample points' key": (".key-dot", None),
@@ -36,6 +37,7 @@ MARKS = {
 SESSION = {
     "stage": {"answered": "2x cos(3x)"},
     "ladders": [{"fault": "sine_sign", "piece": {"call": ["sin", "x"]}, "wraps": ["exponent_of_e"] * 3}],
+    "chosen_rule": "chain",
     "record": {"strengths": [["product", 2]]},
 }
 

@@ -28,4 +28,9 @@ msqrt > * { padding-top: 0.12em }
 /* A slip inside another slip's piece needs a second color to be seen. */
 .highlight .highlight { background: var(--marker-deep) }
 
+/* A high-contrast theme takes backgrounds away. */
+@media (forced-colors: active) {
+  .highlight { outline: 2px solid Highlight; outline-offset: -2px }
+}
+
 .equation { display: inline-flex; flex-wrap: wrap; align-items: baseline; max-width: 100% }

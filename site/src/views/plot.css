@@ -14,7 +14,8 @@ circle { fill: var(--pen) }
 
 figcaption { display: flex; flex-wrap: wrap; gap: 0.25rem 1.5rem; margin-top: 0.6rem; font-size: 0.85rem }
 span { display: flex; align-items: center; gap: 0.5rem }
-i { width: 1.5rem; border-radius: 1rem; background: var(--pen) }
+/* The curves keep their colors in a high-contrast theme, so their keys do too. */
+i { width: 1.5rem; border-radius: 1rem; background: var(--pen); forced-color-adjust: none }
 .key-truth { height: 8px; background: var(--band) }
 .key-answer { height: 2px }
 .key-dot { width: 6px; height: 6px }

@@ -57,3 +57,8 @@ button[aria-pressed="true"] { background: var(--card); box-shadow: 0 0 0 1px var
 .pips { display: flex; gap: 0.25rem }
 i { width: 0.55rem; height: 0.55rem; border: 1px solid var(--input); border-radius: 50%; transition: background 0.4s }
 i.lit { border-color: var(--right); background: var(--right) }
+
+@media (forced-colors: active) {
+  button[aria-pressed="true"] { background: Highlight }
+  i.lit { background: CanvasText }
+}
