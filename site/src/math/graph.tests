@@ -45,6 +45,11 @@ test "a question that's only defined far from 0 is drawn there" {
   expect Graph(parse("ln(x - 4)"), parse("1")).x_ticks.map(tick => tick.label).has("10")
 }
 
+test "the largest slope that can be marked has a graph with numbers on its axis" {
+  graph = Graph(parse("10^308 sin(x)"), parse("1"))
+  expect graph.y_ticks.any(tick => tick.label == "0")
+}
+
 expect label(0.30000000000000004) == "0.3" and label(-2.5e7) == "−2.5e7"
 
 test "any graph can be drawn" (seed: Int) {
