@@ -57,3 +57,12 @@ test "any graph can be drawn" (seed: Int) {
   expect graph.y_ticks.size <= 8
   for stroke in graph.truth + graph.answer { expect stroke.all(point => point.y.is_finite()) }
 }
+
+test "a graph of any scale has an axis that can be read, and curves that can be drawn" {
+  scale = each(-308, -100, -10, -9, -8, 0, 9, 100, 300, 307, 308)
+  shape = each("x", "sin(x)", "x^2", "ln(x)")
+  graph = Graph(parse("10^{scale} {shape}"), parse(each("0", "10^308", "-10^308")))
+  expect 2 <= graph.y_ticks.size <= 8
+  expect graph.y_ticks.all(tick => tick.label.replace("−", "-").to_float()?.is_finite() == true)
+  for stroke in graph.truth + graph.answer { expect stroke.all(point => point.y.is_finite()) }
+}
