@@ -9,6 +9,9 @@ pub const width = 640.0
 pub const height = 280.0
 const steps = 320
 
+// A view that reached further from 0 would be too tall for a float to measure.
+const furthest = 1e307
+
 // These are in the drawing's units, with y going down.
 pub data Point { x: F64, y: F64 }
 pub data Tick { at: F64, label: Text }
@@ -76,7 +79,7 @@ fn values(expr: Expr, question: Expr, inputs: [F64]) -> List<F64?> {
 // It takes in 0, most of the true curve and the middle of the answer. A pole or a steep end is left
 // out, since it would flatten the rest.
 fn y_span(slopes: [F64?], answers: [F64?]) -> Span {
-  reach = max(10.0, 40.0 * quantile(slopes.map(slope => slope?.abs()), 0.25))
+  reach = (40.0 * quantile(slopes.map(slope => slope?.abs()), 0.25)).clamp(10.0, furthest)
   low = max(-reach, min(0.0, quantile(slopes, 0.1)))
   high = min(reach, max(0.0, quantile(slopes, 0.9)))
   middle = quantile(answers, 0.5).clamp(-reach, reach)
