@@ -1,3 +1,4 @@
+import tasks
 import ../math/notation { written }
 import ../math/parse { parse }
 import ../math/samples { sample }
@@ -54,6 +55,18 @@ test "an answer that's only near a faulty rule's gets no diagnosis" {
   expect diagnoses("x^2 sin(3x)", "6x cos(3x) + 0.000001") == []
   expect diagnoses("x^2 sin(3x)", "7x cos(3x)") == []
   expect diagnoses("x^2 sin(3x)", "1/0") == []
+}
+
+// It's nearly as large as one's own can be, and has some 9,000 pairs of slips.
+const large_question = "cos cos cos cos(cos(cos(x^2)^2)^2) * tan tan tan(tan(tan(x^2)^2)^2)"
+
+// These take under a second, so the limit leaves room for a slow machine.
+fn quick_diagnoses(answer: Str) -> List<Text> {
+  tasks.isolated(limits: tasks.Limits { cpu: :total(6s) }, () => diagnoses(large_question, answer))
+}
+
+test "the search is quick for a large question, and an answer that's hardly ever defined" {
+  expect quick_diagnoses("sin(2x) + ".repeat(55) + "ln(-x - 15)") == []
 }
 
 test "a fault that changes nothing isn't tried" {
