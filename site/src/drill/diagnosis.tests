@@ -60,13 +60,19 @@ test "an answer that's only near a faulty rule's gets no diagnosis" {
 // It's nearly as large as one's own can be, and has some 9,000 pairs of slips.
 const large_question = "cos cos cos cos(cos(cos(x^2)^2)^2) * tan tan tan(tan(tan(x^2)^2)^2)"
 
-// These take under a second, so the limit leaves room for a slow machine.
+// A test measures this time in steps, so it's the same on any machine.
 fn quick_diagnoses(answer: Str) -> List<Text> {
   tasks.isolated(limits: tasks.Limits { cpu: :total(6s) }, () => diagnoses(large_question, answer))
 }
 
 test "the search is quick for a large question, and an answer that's hardly ever defined" {
   expect quick_diagnoses("sin(2x) + ".repeat(55) + "ln(-x - 15)") == []
+}
+
+test "it's quick wherever the answer is defined" {
+  expect quick_diagnoses(
+    "sin(2x) + ".repeat(55) + each("1", "ln(x - 5)", "ln(-x)", "arcsin(20x)", "1/0")
+  ) == []
 }
 
 test "a fault that changes nothing isn't tried" {
