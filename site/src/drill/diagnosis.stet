@@ -1,6 +1,7 @@
 // Finds where an answer went wrong, by replaying faulty rules at each part of the question.
 import ../math/compare { are_both_defined, compare, differ_at, domain }
 import ../math/derivative { derivative, shape_with }
+import ../math/evaluate { evaluate }
 import ../math/expr { Expr, Place }
 import ./faults { Fault, faulty_slope }
 
@@ -109,7 +110,7 @@ pub fn diagnose(question: Expr, answer: Expr) -> List<Diagnosis> {
     diagnosis.size <= 2 or (diagnosis.size == 3 and is_one_fault(diagnosis))
   }
 
-  (points, slips) = (domain(question), possible_slips(question))
+  (points, slips) = (points_to_try(question, answer), possible_slips(question))
   singles = slips.filter(slip => reproduces(question, [slip], answer, points))
   if not singles.is_empty() { return singles.map(slip => [slip]) }
 
@@ -117,6 +118,16 @@ pub fn diagnose(question: Expr, answer: Expr) -> List<Diagnosis> {
   if not doubles.is_empty() { return doubles }
 
   repeats(slips).filter(three => reproduces(question, three, answer, points))
+}
+
+// Leaving out the points where the answer is undefined saves trying thousands of replays at each.
+fn points_to_try(question: Expr, answer: Expr) -> List<F64> {
+  claim every slips: Diagnosis {
+    reproduces(question, slips, answer, result)
+      == reproduces(question, slips, answer, domain(question))
+  }
+
+  domain(question).filter(x => evaluate(answer, x) is not none)
 }
 
 spec fn is_one_fault(slips: [Slip]) -> Bool {
