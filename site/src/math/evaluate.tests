@@ -33,3 +33,9 @@ test "a value that's all rounding counts as undefined" {
   expect evaluate(:call(:sin, huge), 60.0) is none
   expect is_about(:call(:ln, huge), 60.0, 60.0)
 }
+
+test "what may be 0 to the power 0 counts as undefined" {
+  nothing: Expr = :difference(:x, :x)
+  expect evaluate(:power(nothing, :call(:arccos, :whole(1))), 0.7) is none
+  expect is_about(:power(nothing, :whole(2)), 0.7, 0.0) and is_about(:power(:x, nothing), 0.7, 1.0)
+}
