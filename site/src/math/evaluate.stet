@@ -58,15 +58,19 @@ fn exactly(value: F64) -> Estimate { Estimate { value, error: 0.0 } }
 
 fn rounded(value: F64) -> Estimate? { trusted(value, 0.0) }
 
+fn Estimate.could_be_zero(self) -> Bool { @value.abs() <= @error }
+
 // If the bottom could be 0, the quotient could be anything, however small it came out.
 fn quotient(top: Estimate, bottom: Estimate) -> Estimate? {
-  if bottom.value.abs() <= bottom.error { return none }
+  if bottom.could_be_zero() { return none }
   combine(top, bottom, (u, v) => u / v)
 }
 
 // A negative number has only whole powers, so an exponent such as 3 - 1 counts as whole if it's
 // within its error of that. It may still be a little off, so its error counts too.
 fn power(base: Estimate, exponent: Estimate) -> Estimate? {
+  if base.could_be_zero() and exponent.could_be_zero() { return none }
+
   nearest = exponent.value.round()
   is_whole = (exponent.value - nearest).abs() <= exponent.error
   combine(base, exponent, (u, v) => if u < 0.0 and is_whole {
