@@ -5,7 +5,16 @@ A calculus drill that finds where a wrong derivative went wrong. It's a web page
     stet run --watch    # serves it at http://127.0.0.1:8080
     stet prove          # proves the claims
     stet test           # runs the tests, of which the page's need Chromium and Node 22.15 or later
+    stet test --scripts # also checks the colors, with Python 3.10 or later and Chromium
     stet release        # writes the site to site/dist, which works in any folder
+
+## Questions for the owner
+
+- **Should the sample points follow the question?** They're fixed, from about −18 to 18. So `-1` is marked right for your own `|x - 20|`, and `ln(x - 10)` and `arcsin(10x)` can't be asked. Points chosen for each question would mend most such cases, though no finite set mends all.
+- **Should more notations get "Did you mean"?** `2√3x` is read as 2√(3x), `1e-3` as e − 3, and `cos(3x).3` as 0.3 cos(3x). The preview shows that, and they're marked as they're read.
+- **Should a half-typed answer be saved?** It lasts while you look at the other screens, but a reload or a new question loses it.
+- **Should the page say when a saved record can't be read?** It starts afresh without a word, and keeps the old text in the browser, under `derivatives.unread`.
+- **Should differentiating a constant be a fault?** Some questions have a term such as `ln(5)`, and writing `1/5` for it is marked wrong with no diagnosis.
 
 ## Using it
 
@@ -19,26 +28,28 @@ You can drill one rule, a mix that leans to your weak ones, or an expression of 
 
 | Rule | Proved | Only tested |
 |-|-|-|
-| **An unsimplified form is never penalized.** | A readable answer is right exactly when it agrees with the derivative at every sample point where the question and both of them are defined, and there are at least six. An answer is only marked wrong with a point where both are defined and they differ. A right answer never costs a dot or adds a slip. | Reading the text, working out values, and the allowance for rounding, which is tried on randomly rewritten derivatives. The derivative itself, which is checked against slopes measured from the graph. |
-| **A wrong answer is marked.** | It's let off exactly when another reading of it is right, or when it has a decimal and is within about 1%, as defined below. The reason that's given for not marking an answer is true of it. | What the other readings are, and working out how far an answer's decimals could move it. |
+| **An unsimplified form is never penalized.** | A readable answer is right exactly when it agrees with the derivative at every sample point where the question and both of them are defined, and there are at least six. An answer is only marked wrong with a point where both are defined and they differ. A right answer never costs a dot or adds a slip. | Reading the text, working out values, and the allowance for rounding, which is tried on each operation and on randomly rewritten derivatives. The derivative itself, which is checked against slopes measured from the graph. |
+| **A wrong answer is marked.** | It's let off exactly when another reading of it is right, or when it has a decimal, is within about 1% as defined below, and has no diagnosis. The reason that's given for not marking an answer is true of it. | What the other readings are, and working out how far an answer's decimals could move it. That the sample points can tell a wrong answer from a right one. |
 | **A diagnosis is given only when it reproduces the answer.** | Replaying any diagnosis agrees with the answer, by that same comparison, which the search makes on every call. Each slip that it names is at a real part of the question, and would spoil the answer by itself. | That the replay makes the fault that it's named for, at that part alone. Each fault is checked against an answer worked by hand. |
-| **Likely faults are tried at each part.** | Every fault is tried at every part of the question where it would spoil the answer. If one of those slips gives the answer, or any two, or one fault made three times, there's a diagnosis, with no more slips than that. | Which faults can be made where, and which diagnosis is the likeliest. |
+| **Likely faults are tried at each part.** | Every fault is tried at every part of the question where it would spoil the answer. If one of those slips gives the answer, or any two, or one fault made three times, there's a diagnosis, with no more slips than that. A wrong answer that has one is marked with it, unless another reading of it is right. | Which faults can be made where, and which diagnosis is the likeliest. |
 | **The record agrees with the verdict.** | A marked answer is counted once, as right only if it's right, and goes on top of the history. The slips that are counted and the dots that are lost are just those of the likeliest diagnosis. An answer with no diagnosis blames no rule. Dots are earned just as said below. The verdict that's worked out again for the screen is the one that was recorded. | That the page highlights that diagnosis, and shows those totals. Which rule each fault belongs to. |
 | **The piece is asked alone, and then nested.** | After a diagnosis, each slip's piece has a ladder on its bottom rung, ahead of the other ladders, and the first slip's is at the front. Going on asks the front ladder's rung, and a right answer to that climbs just one. Any other ladder waits as it was, until it's left. The bottom rung is the piece, and each of the three others has the one below as a part. | That each rung can be marked, and that the fault would show on it. Which question comes when no ladder is waiting. |
 | **The formula that's drawn is the one that's marked.** | A formula's layout is that very expression, with the brackets and dots that it needs, whatever is highlighted. | Turning the layout into MathML, which the page tests read back element by element. That a highlight covers just its part, and that a tidied form has the same values. |
 | **Unreadable input changes nothing.** | It leaves the whole session as it was, and so does any other answer that isn't marked. No move changes the record but an answer to an open question. Erasing it isn't a move, and is only done after a yes. The page saves only in those two ways. | That the page saves nothing then, that two tabs can't both answer one question, and that a tab can't answer one that it isn't showing. |
 
-The rules about the record and the ladders are claimed on `Session.play`, which makes every move, and a further claim stops a new method from going round it. The proofs are about calls that return, and they stop at state.stet, which passes a move to `play` and saves the result. They don't cover the views, and page tests read back the formulas, highlights, graph and totals. No test looks at colors, including a highlight's. A saved session is checked as it's read, and one that's malformed is set aside.
+The rules about the record and the ladders are claimed on `Session.play`, which makes every move, and a further claim stops a new method from going round it. The proofs are about calls that return, and they stop at state.stet, which passes a move to `play` and saves the result. They don't cover the views, and page tests read back the formulas, highlights, graph and totals. test/colors.py checks that the highlights, the dots and the graph's keys can be seen in light, dark and high contrast, though not what color they are. A saved session of the wrong shape is set aside, but its question isn't checked again, so one that's edited by hand may not be drawn.
 
-Agreement at 66 fixed points from −18.4 to 17.9 is strong evidence, and not a proof, that two functions are equal. An answer that only goes wrong outside that range, or by less than rounding, is marked right.
+Agreement at 66 fixed points from about −18.4 to 17.9 is strong evidence, and not a proof, that two functions are equal. An answer that only goes wrong outside that range, or by less than rounding, is marked right. Only five of the points are round numbers, so that a wave such as sin(100πx) can't vanish at all that are compared.
 
 ## Where the brief was silent
 
-- **Some readable answers aren't marked,** and get advice in place of a verdict. They are one that would be right with brackets that were probably meant (`1/2sqrt(x)`, `e^2x`), one with a decimal that's within about 1% (`0.693 * 2^x`), and one that shares too few points with the question.
+- **Some readable answers aren't marked,** and get advice in place of a verdict. They are one that would be right with brackets that were probably meant (`1/2sqrt(x)`, `e^2x`, `cos x/2`), one with a decimal that's within about 1% and that no slips give (`0.693 * 2^x`), and one that shares too few points with the question.
 - **Within about 1%** means within 1.2% at three quarters of the points that are compared. Near a zero or a pole a rounded decimal can be further off than that, so at the other points the gap may be as large as changing each decimal by 1.2% could make it, and no larger.
 - **If different slips give the same answer,** the likeliest is highlighted and recorded, and up to two others are named. If none does, the page shows a point where the answer is wrong, and blames no rule.
 - **A slip on a ladder** starts that piece's ladder from the bottom. Any other ladder waits at its rung, until it's finished or left. A rung whose solution was shown still has to be answered.
 - **Each rule has up to five dots,** which set how hard its questions are. It earns one for a generated question that's right first time, and one for a finished ladder. A diagnosed answer costs each rule that it slipped on one. Skipping or showing a solution isn't recorded.
+- **An expression of your own is refused** if it's defined at fewer than ten sample points, or if an x in it makes no difference at any of them, as in `e^(-(x - 50)^2)` or `x^0`.
+- **A saved answer is marked again when the page opens.** If an update means that it gets no verdict, the worked solution is shown, and the record stays as it was.
 - **Everyone's first question is x² sin(3x).** The rest are generated.
 - **Limits.** An answer can be 600 bytes long and 60 levels deep. An expression of your own can have 30 parts in 12 levels. The record lists the latest 100 answers, and counts them all.
 
