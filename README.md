@@ -2,11 +2,11 @@
 
 A calculus drill that finds where a wrong derivative went wrong. It's a web page with no server, written in Stet, whose pages are experimental. It has only been tried in Chromium, and draws its formulas as MathML in whatever math font the device has.
 
-    stet run --watch    # serves it at http://127.0.0.1:8080
-    stet prove          # proves the claims
-    stet test           # runs the tests, of which the page's need Chromium and Node 22.15 or later
-    stet test --scripts # also checks the colors, with Python 3.10 or later and Chromium
-    stet release        # writes the site to site/dist, which works in any folder
+    stet run --watch     # serves it at http://127.0.0.1:8080
+    stet prove           # proves the claims
+    stet test            # runs the tests, of which the page's need Chromium and Node 22.15 or later
+    stet test --scripts  # also checks the colors, with Python 3.10 or later and Chromium
+    stet release         # writes the site to site/dist, which works in any folder
 
 ## Questions for the owner
 
