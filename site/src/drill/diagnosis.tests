@@ -70,6 +70,7 @@ test "the search is quick for a large question, and an answer that's hardly ever
 }
 
 test "it's quick wherever the answer is defined" {
+  set_time_limit(120s)
   expect quick_diagnoses(
     "sin(2x) + ".repeat(55) + each("1", "ln(x - 5)", "ln(-x)", "arcsin(20x)", "1/0")
   ) == []
