@@ -86,6 +86,45 @@ test "saved text that's damaged is set aside, and the drill starts afresh" {
   expect tab.is_visible("Right") and tab.stored(:local, "derivatives.unread") is not none
 }
 
+// The page saved this before its points followed the question, and before it knew the fault of
+// differentiating a constant or refused a dot for times.
+const earlier_record = `{"number":5,"question":{"sum":[{"power":["x",{"whole":2}]},`
+  + `{"call":["ln",{"whole":5}]}]},"origin":"own","stage":{"answered":"2x + 1/5"},`
+  + `"is_first_try":true,"ladders":[{"fault":"inner_replaced","piece":{"call":["ln",`
+  + `{"difference":["x",{"whole":4}]}]},"wraps":[{"plus":{"power":["x",{"whole":2}]}},`
+  + `{"times":{"power":["x",{"whole":3}]}},{"inside":"ln"}],"step":1}],"record":{"answered":5,`
+  + `"right":2,"traced":1,"ladders_climbed":0,"slips":[["inner_replaced",1]],"history":[`
+  + `{"number":5,"question":{"sum":[{"power":["x",{"whole":2}]},{"call":["ln",{"whole":5}]}]},`
+  + `"typed":"2x + 1/5","outcome":"untraced"},{"number":4,"question":{"call":["ln",`
+  + `{"difference":["x",{"whole":4}]}]},"typed":"1/(x - 4)","outcome":"right"},{"number":3,`
+  + `"question":{"call":["ln",{"difference":["x",{"whole":4}]}]},"typed":"1/x","outcome":`
+  + `{"traced":["inner_replaced"]}},{"number":2,"question":{"call":["sin",{"power":["x",`
+  + `{"whole":2}]}]},"typed":"cos(x^2).2x","outcome":"untraced"},{"number":1,"question":`
+  + `{"product":[{"power":["x",{"whole":2}]},{"call":["sin",{"product":[{"whole":3},"x"]}]}]},`
+  + `"typed":"2x sin(3x) + 3x^2 cos(3x)","outcome":"right"}],`
+  + `"strengths":[["product",1],["chain",0]]}}`
+
+test "a record that an earlier page saved opens whole, with its dots, history and ladders" {
+  tab = open_tab("/")
+  tab.store(:local, "derivatives", earlier_record)
+  tab.reload()
+  expect question(tab) == "x^2 + ln(5)" and tab.count(css(".lit")) == 1
+  tab.click("Your record")
+  expect tab.texts(css(".progress dd")) == ["5", "2", "1", "0"]
+  expect tab.texts(css(".history .outcome"))
+    == ["Wrong, not traced", "Right", "Inside replaced by x", "Wrong, not traced", "Right"]
+  tab.click("Drill")
+  tab.click("Skip")
+  expect question(tab) == "ln(x - 4) + x^2" and tab.count(css(".ladder .climbed")) == 1
+  for _ in 0..2 {
+    answer_rightly(tab)
+    tab.click("Next rung")
+  }
+
+  answer_rightly(tab)
+  expect tab.is_visible("Right, and that's the top of the ladder")
+}
+
 test "a saved answer that this version wouldn't mark doesn't leave a field that does nothing" {
   tab = open_tab("/")
   tab.store(:local, "derivatives", `{"stage": {"answered": "2x sin(3x) + 2.999x^2 cos(3x)"}}`)
