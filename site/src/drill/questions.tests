@@ -67,6 +67,59 @@ test "no expression of one's own lets a part that changes be taken for a constan
   expect not passes("x (1 + {part})", "1 + {part}")
 }
 
+// Somewhere from -99.9 to 99.9, so that 0.1 to either side of it is still from -100 to 100.
+type Hundredths = Int where -9990 <= it <= 9990
+
+// Generated numbers lean to small ones, so this scatters them, and keeps both ends and 0.
+fn moved(text: Str, to: Hundredths) -> Text {
+  center = if to.abs() == 9990 { to } else { to * 7919 % 9990 }
+  text.replace("u", "(x - {(F64(center) / 100.0).to_fixed(2)})")
+}
+
+fn is_wrong(own: Str, typed: Str) -> Bool { mark(read_own(own), typed).verdict is :wrong(_, _) }
+
+test "an expression that's defined on any stretch 0.2 wide can be asked, and is marked" (
+  center: Hundredths,
+) {
+  worked: List<(Text, Text)> = [
+    ("arcsin(10u)", "10/sqrt(1 - 100u^2)"),
+    ("sqrt(0.01 - u^2)", "-u/sqrt(0.01 - u^2)"),
+    ("ln(u + 0.1) - ln(0.1 - u)", "0.2/(0.01 - u^2)"),
+    ("(u + 0.1)^(3/2)", "3sqrt(u + 0.1)/2"),
+    ("sqrt(0.1 - u)", "-1/(2sqrt(0.1 - u))"),
+    ("sqrt(cos(u) - 0.995)", "-sin(u)/(2sqrt(cos(u) - 0.995))"),
+    ("cbrt(u)", "u^(-2/3)/3"),
+  ]
+  for (own, slope) in worked {
+    expect passes(moved(own, center), moved(slope, center))
+    expect is_wrong(moved(own, center), moved("2({slope})", center))
+  }
+}
+
+test "an answer that's only wrong past a corner, between two, or on one stretch is marked wrong" (
+  center: Hundredths,
+) {
+  partly_right: List<(Text, Text)> = [
+    ("|u|", "1"),
+    ("|u|", "-1"),
+    ("sqrt(u^2)", "1"),
+    ("sqrt(u^2)", "-1"),
+    ("|u + 0.1| - |u - 0.1|", "0"),
+    ("|u^2 - 0.01|", "2u"),
+    ("|sin(x)| + |u^2 - 0.01|", "cos(x) sin(x)/|sin(x)| + 2u"),
+    ("sqrt(u^2 - 0.0025)", "1/sqrt(1 - 0.0025/u^2)"),
+  ]
+  for (own, typed) in partly_right { expect is_wrong(moved(own, center), moved(typed, center)) }
+}
+
+test "an x that only makes a difference in one small stretch can be asked, and is marked there" (
+  center: Hundredths,
+) {
+  own = moved("x + e^(-1000u^2)", center)
+  expect passes(own, moved("1 - 2000u e^(-1000u^2)", center))
+  for typed in ["1", "1 - 1999u e^(-1000u^2)"] { expect is_wrong(own, moved(typed, center)) }
+}
+
 test "an expression that's constant only as a whole, or any generated one, can be asked" (
   seed: Int,
   rule: Rule,

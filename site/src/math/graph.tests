@@ -45,6 +45,20 @@ test "a question that's only defined far from 0 is drawn there" {
   expect Graph(parse("ln(x - 4)"), parse("1")).x_ticks.map(tick => tick.label).has("10")
 }
 
+test "wherever a question is defined, its graph shows both curves there" {
+  u = "(x - {each("-99.9", "-70", "-19", "0", "5", "42.42", "99.9")})"
+  shapes: List<Text> = [
+    "ln({u} + 0.1)", "sqrt(0.1 - {u})", "arcsin(10{u})",
+    "sqrt(cos{u} - 0.995)", "sqrt(0.01 - (|x| - |x - {u}|)^2)",
+  ]
+  for shape in shapes {
+    graph = Graph(parse(shape), parse("1"))
+    for curve in [graph.truth, graph.answer] {
+      expect curve.flatten().count(point => 0.0 <= point.y <= height) >= 10
+    }
+  }
+}
+
 test "the largest slope that can be marked has a graph with numbers on its axis" {
   graph = Graph(parse("10^308 sin(x)"), parse("1"))
   expect graph.y_ticks.any(tick => tick.label == "0")
