@@ -10,7 +10,6 @@ A calculus drill that finds where a wrong derivative went wrong. It's a web page
 
 ## Questions for the owner
 
-- **Should the sample points follow the question?** They're fixed, from about −18 to 18. So `-1` is marked right for your own `|x - 20|`, and `ln(x - 10)` and `arcsin(10x)` can't be asked. Points chosen for each question would mend most such cases, though no finite set mends all.
 - **Should more notations get "Did you mean"?** `2√3x` is read as 2√(3x), `1e-3` as e − 3, and `cos(3x).3` as 0.3 cos(3x). The preview shows that, and they're marked as they're read.
 - **Should a half-typed answer be saved?** It lasts while you look at the other screens, but a reload or a new question loses it.
 - **Should the page say when a saved record can't be read?** It starts afresh without a word, and keeps the old text in the browser, under `derivatives.unread`.
@@ -39,7 +38,13 @@ You can drill one rule, a mix that leans to your weak ones, or an expression of 
 
 The rules about the record and the ladders are claimed on `Session.play`, which makes every move, and a further claim stops a new method from going round it. The proofs are about calls that return, and they stop at state.stet, which passes a move to `play` and saves the result. They don't cover the views, and page tests read back the formulas, highlights, graph and totals. test/colors.py checks that the highlights, the dots and the graph's keys can be seen in light, dark and high contrast, though not what color they are. A saved session of the wrong shape is set aside, but its question isn't checked again, so one that's edited by hand may not be drawn.
 
-Agreement at 66 fixed points from about −18.4 to 17.9 is strong evidence, and not a proof, that two functions are equal. An answer that only goes wrong outside that range, or by less than rounding, is marked right. Only five of the points are round numbers, so that a wave such as sin(100πx) can't vanish at all that are compared.
+## The sample points
+
+The points follow the question, and one question always gets the same ones. The page looks from −100 to 100, in steps of 0.18, for the *stretches* where the question is defined. A corner, where what's inside `|…|` or `cbrt` changes sign, starts a new stretch. Each stretch gets twelve points, of which the outer two are within 0.05 of its ends. If there are more than eight stretches, the first, the last and the widest on each side of the corners stand for them. An x that hardly shows at those points gets twelve more where it does. Every question also gets 66 fixed points from about −18 to 18 and 48 more near 0, which count wherever it's defined.
+
+It's proved that the 66 are always among the points, and that a question which they would let be asked isn't refused for its points. Finding the stretches and choosing the other points is only tested.
+
+Agreement at these points is strong evidence, and not a proof, that two functions are equal. An answer that only goes wrong beyond ±100, between two points, or by less than rounding, is marked right. Only five of the points are round numbers, so that a wave such as sin(100πx) can't vanish at all that are compared.
 
 ## Where the brief was silent
 
@@ -48,7 +53,8 @@ Agreement at 66 fixed points from about −18.4 to 17.9 is strong evidence, and 
 - **If different slips give the same answer,** the likeliest is highlighted and recorded, and up to two others are named. If none does, the page shows a point where the answer is wrong, and blames no rule.
 - **A slip on a ladder** starts that piece's ladder from the bottom. Any other ladder waits at its rung, until it's finished or left. A rung whose solution was shown still has to be answered.
 - **Each rule has up to five dots,** which set how hard its questions are. It earns one for a generated question that's right first time, and one for a finished ladder. A diagnosed answer costs each rule that it slipped on one. Skipping or showing a solution isn't recorded.
-- **An expression of your own is refused** if it's defined at fewer than ten sample points, or if an x in it makes no difference at any of them, as in `e^(-(x - 50)^2)` or `x^0`.
+- **An expression of your own can be asked** if it's defined on a stretch at least 0.2 wide from −100 to 100, and is within the limits below. A narrower stretch will do if it happens to be found. It's refused if it has no x, or if an x in it makes no difference there that rounding wouldn't hide, as in `x^0`, `e^(-(x - 200)^2)` or `e^x + ln(x - 50)`. A value that's too large to work out counts as undefined.
+- **The graph** shows where the question is defined near 0. If it's hardly defined there, the graph shows its widest stretch, or the 16 units of that which are nearest 0.
 - **A saved answer is marked again when the page opens.** If an update means that it gets no verdict, the worked solution is shown, and the record stays as it was.
 - **Everyone's first question is x² sin(3x).** The rest are generated.
 - **Limits.** An answer can be 600 bytes long and 60 levels deep. An expression of your own can have 30 parts in 12 levels. The record lists the latest 100 answers, and counts them all.

@@ -1,9 +1,10 @@
 // Reads a formula back from the MathML that's on the page. It knows nothing of Notation or of the
 // formula's label, and takes only what an eye would see, so an <mrow> groups nothing.
 import test_tabs { BrowserTab, css }
-import ./math/compare { compare, sample_points }
+import ./math/compare { compare }
 import ./math/expr { Expr }
 import ./math/parse { parse }
+import ./math/points { fixed_points }
 
 // The formula that's drawn in the one element that matches, as it would be typed.
 pub fn drawn(tab: BrowserTab, selector: Str) -> Text {
@@ -15,7 +16,7 @@ pub fn drawn(tab: BrowserTab, selector: Str) -> Text {
 pub fn is_drawn_as(tab: BrowserTab, selector: Str, expr: Expr) -> Bool {
   text = drawn(tab, selector)
   seen = parse(text.strip_prefix("((d)/(dx))") else text)
-  compare(seen, expr, sample_points) == compare(expr, expr, sample_points)
+  compare(seen, expr, fixed_points) == compare(expr, expr, fixed_points)
 }
 
 fn children(tab: BrowserTab, parent: Str) -> List<Text> {

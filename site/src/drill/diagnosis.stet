@@ -1,8 +1,9 @@
 // Finds where an answer went wrong, by replaying faulty rules at each part of the question.
-import ../math/compare { are_both_defined, compare, differ_at, domain }
+import ../math/compare { are_both_defined, compare, differ_at }
 import ../math/derivative { derivative, shape_with }
 import ../math/evaluate { evaluate }
 import ../math/expr { Expr, Place }
+import ../math/points { domain }
 import ./faults { Fault, faulty_slope }
 
 // One fault, made at one part of a question.
@@ -36,35 +37,38 @@ pub fn reproduces(question: Expr, slips: [Slip], answer: Expr, points: [F64]) ->
 
 // Whether the slip can be made, and spoils the answer. Forgetting the inner derivative of x + 1
 // doesn't, so it's never blamed.
-pub fn spoils(question: Expr, slip: Slip) -> Bool {
+pub fn spoils(question: Expr, slip: Slip, points: [F64]) -> Bool {
   claim result
     == (replay(question, [slip]) is some(replayed)
-      and any x in domain(question) { differ_at(replayed, derivative(question), x) })
+      and any x in points { differ_at(replayed, derivative(question), x) })
 
   replay(question, [slip]) is some(replayed)
-    and compare(replayed, derivative(question), domain(question)) is :different(_)
+    and compare(replayed, derivative(question), points) is :different(_)
 }
 
 // Every fault at every part where it would spoil the answer, likeliest first.
 pub fn possible_slips(question: Expr) -> List<Slip> {
+  spec within = domain(question)
   claim every slip in result {
-    question.part_at(slip.place) == slip.piece and spoils(question, slip)
+    question.part_at(slip.place) == slip.piece and spoils(question, slip, within)
   }
 
   claim every fault in Fault.all {
     every place in question.places() {
-      if question.part_at(place) is some(piece) and spoils(question, Slip { fault, place, piece }) {
+      if question.part_at(place) is some(piece)
+          and spoils(question, Slip { fault, place, piece }, within) {
         any slip in result { slip.fault == fault and slip.place == place }
       }
     }
   }
 
+  points = domain(question)
   var slips = List<Slip>()
   for fault in Fault.all {
     for place in question.places() {
       piece = question.part_at(place) else panic("it's one of the question's places")
       slip = Slip { fault, place, piece }
-      if spoils(question, slip) { slips.push(slip) }
+      if spoils(question, slip, points) { slips.push(slip) }
     }
   }
 
@@ -83,7 +87,7 @@ pub fn diagnose(question: Expr, answer: Expr) -> List<Diagnosis> {
   // Nothing is highlighted or blamed but a real part, and a fault that matters there.
   claim every diagnosis in result {
     not diagnosis.is_empty() and every slip in diagnosis {
-      question.part_at(slip.place) == slip.piece and spoils(question, slip)
+      question.part_at(slip.place) == slip.piece and spoils(question, slip, within)
     }
   }
 

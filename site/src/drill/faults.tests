@@ -1,6 +1,7 @@
-import ../math/compare { compare, domain }
+import ../math/compare { compare }
 import ../math/derivative { shape_of }
 import ../math/parse { parse }
+import ../math/points { domain }
 
 fn gives(faults: [Fault], question: Str, answer: Str) -> Bool {
   expr = parse(question)

@@ -2,6 +2,7 @@
 import json { Json }
 import random { Rng }
 import ../math/expr { Expr, Function, Place }
+import ../math/points { domain }
 import ./diagnosis { Slip, spoils }
 import ./faults { Fault }
 import ./questions { is_fair, pick }
@@ -44,7 +45,7 @@ pub fn Ladder.new(edit rng: Rng, slip: Slip) -> Ladder {
 
   var kinds = [Kind.factor, Kind.function]
   rng.shuffle(edit kinds)
-  first = any_term(edit rng, slip.piece)
+  first = next_wrap(edit rng, slip, [], :term)
   second = next_wrap(edit rng, slip, [first], kinds[0])
   third = next_wrap(edit rng, slip, [first, second], kinds[1])
   Ladder { fault: slip.fault, piece: slip.piece, wraps: [first, second, third] }
@@ -74,28 +75,28 @@ pub fn Ladder.climbed(self) -> Ladder? {
   Ladder { ..self, step: try Step.of(@step + 1) }
 }
 
-type Kind = factor | function
+type Kind = term | factor | function
 
 // A slip on a rung can start a new ladder from the whole of that rung. So that questions can't grow
 // for ever, a rung above this size only gains a term, and a plain sum has no fault of its own.
 const largest_to_wrap = 20
 
 // The wrap for the next rung up, which has to be a fair question on which the same fault would
-// show.
+// show. Even a term may hide it, as e^x does beside (x - 60)^(3/2).
 fn next_wrap(edit rng: Rng, slip: Slip, below: [Wrap], kind: Kind) -> Wrap {
   var inner = copy slip.piece
   for wrap in below { inner = wrap.around(inner) }
 
-  if inner.size() <= largest_to_wrap {
+  for tried in [if inner.size() <= largest_to_wrap { kind } else { :term }, :term] {
     for _ in 0..8 {
-      wrap = any_wrap(edit rng, kind)
+      wrap = any_wrap(edit rng, tried, inner)
       rung = wrap.around(copy inner)
       place = place_within([wrap]) + place_within(below)
-      if is_fair(rung) and spoils(rung, Slip { ..slip, place }) { return wrap }
+      if is_fair(rung) and spoils(rung, Slip { ..slip, place }, domain(rung)) { return wrap }
     }
   }
 
-  any_term(edit rng, inner)
+  :plus(:x)
 }
 
 // After a polynomial comes a term of another kind, so that there's nothing to gather.
@@ -107,8 +108,9 @@ fn has_function(expr: Expr) -> Bool {
   expr is :e | :call(_, _) or expr.operands().any(operand => has_function(operand))
 }
 
-fn any_wrap(edit rng: Rng, kind: Kind) -> Wrap {
+fn any_wrap(edit rng: Rng, kind: Kind, inner: Expr) -> Wrap {
   match (kind, rng.below(6)) {
+    (:term, _) => any_term(edit rng, inner)
     (:factor, 0) => :over(pick(edit rng, "x; x + N"))
     (:factor, _) => :times(pick(edit rng, "x; x^N; T(x)"))
     (:function, 0) => :inside(:sin)

@@ -7,6 +7,17 @@ fn any_slip(edit rng: Rng, question: Expr) -> Slip {
   rng.choice(possible_slips(question)) else panic("a generated question can go wrong")
 }
 
+fn check_rungs(edit rng: Rng, question: Expr) {
+  slip = any_slip(edit rng, question)
+  ladder = Ladder(edit rng, slip)
+  for step in 0..rung_count {
+    (rung, place) = (ladder.rungs()[step], ladder.place_in(step))
+    expect is_fair(rung)
+    expect rung.part_at(place) == slip.piece
+    expect spoils(rung, Slip { ..slip, place }, domain(rung))
+  }
+}
+
 test "each rung is fair, has the piece, and would show the fault" (
   seed: Int,
   rule: Rule,
@@ -14,13 +25,13 @@ test "each rung is fair, has the piece, and would show the fault" (
 ) {
   var rng = random.new(seed)
   question = generate(edit rng, rule, level)
-  slip = any_slip(edit rng, question)
-  ladder = Ladder(edit rng, slip)
-  for step in 0..rung_count {
-    (rung, place) = (ladder.rungs()[step], ladder.place_in(step))
-    expect is_fair(rung)
-    expect rung.part_at(place) == slip.piece
-    expect spoils(rung, Slip { ..slip, place })
+  check_rungs(edit rng, question)
+}
+
+test "so is each rung of a piece that's only defined, or only changes, far from 0" (seed: Int) {
+  var rng = random.new(seed)
+  for own in ["(x - 60)^(3/2)", "(-90 - x)^(1/3)", "arcsin(x + 70)", "e^(-(x - 50)^2)"] {
+    check_rungs(edit rng, parse(own))
   }
 }
 

@@ -1,9 +1,10 @@
 // Marks a typed answer, or declines to.
-import ../math/compare { are_both_defined, compare, differ_at, domain, sample_points }
+import ../math/compare { are_both_defined, compare, differ_at }
 import ../math/derivative { derivative }
 import ../math/evaluate { evaluate }
 import ../math/expr { Expr }
 import ../math/parse { Habits, parse }
+import ../math/points { domain, sample_points }
 import ../math/rounding { is_within_about_a_percent, looks_rounded }
 import ./diagnosis { Diagnosis, diagnose, reproduces }
 
@@ -32,7 +33,7 @@ pub type Unmarked =
 
 // Only points where the question is defined count. So 1/x and 1/|x| are both right for ln(x).
 pub fn mark(question: Expr, typed: Str) -> Marked fails Unmarked {
-  spec within = sample_points.filter(x => evaluate(question, x) is not none)
+  spec within = sample_points(question).filter(x => evaluate(question, x) is not none)
   spec truth = derivative(question)
 
   claim if reading(typed) is none { fails }

@@ -88,6 +88,23 @@ test "a rounded constant isn't marked, even though it's far off near a zero or a
   for (question, typed) in rounded { expect mark(parse(question), typed) fails :rounded }
 }
 
+test "nor is one that drifts further off at the points that are far from 0" {
+  rounded: List<(Text, Text)> = [
+    ("sin(pi x)", "3.14 cos(3.14x)"),
+    ("cos(pi x)", "-3.14 sin(3.14x)"),
+    ("x^(2/3)", "0.67x^-0.33"),
+    ("e^(-x^2/3)", "-0.667x e^(-0.333x^2)"),
+    ("e^(x^3)", "3x^2 2.718^(x^3)"),
+  ]
+  for (question, typed) in rounded { expect mark(parse(question), typed) fails :rounded }
+}
+
+test "nor is one that moves the end of a stretch" {
+  expect mark(parse("arcsin(x/3)"), "0.333/sqrt(1 - 0.111x^2)") fails :rounded
+  expect mark(parse("arcsin(pi x)"), "3.14/sqrt(1 - (3.14x)^2)") fails :rounded
+  expect mark(parse("sqrt(x - 3pi)"), "1/(2sqrt(x - 9.42))") fails :rounded
+}
+
 test "a decimal excuses being 1% off, and not 2%" {
   for typed in ["99.0", "101.0"] { expect mark(parse("100x"), typed) fails :rounded }
   for typed in ["98.0", "102.0"] { expect not is_right("100x", typed) }

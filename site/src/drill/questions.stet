@@ -1,9 +1,11 @@
 // Makes up questions, by filling in patterns.
 import random { Rng }
-import ../math/compare { are_both_defined, compare, domain, sample_points }
-import ../math/derivative { derivative, shape_with }
+import ../math/compare { are_both_defined, compare, differ_at }
+import ../math/derivative { derivative, slopes_with_an_x_held }
+import ../math/evaluate { evaluate }
 import ../math/expr { Expr }
 import ../math/parse { parse }
+import ../math/points { domain, fixed_points, sample_points }
 import ../math/tokens { Unreadable }
 import ./rules { Rule }
 
@@ -56,31 +58,30 @@ table fillings(blank: Char) -> Str? {
 
 // It has x in it, and leaves room to compare an answer that's defined at fewer points than it is.
 pub fn is_fair(question: Expr) -> Bool {
+  // The fixed points are enough, wherever the others fall.
+  claim if question.varies()
+      and fixed_points.count(x => are_both_defined(question, derivative(question), x)) >= 10 {
+    result
+  }
+
   slope = derivative(question)
-  question.varies() and sample_points.count(x => are_both_defined(question, slope, x)) >= 10
+  question.varies()
+    and sample_points(question).count(x => are_both_defined(question, slope, x)) >= 10
 }
 
-// Whether taking any one x for a constant would be marked wrong. It wouldn't in e^(-(x - 50)^2),
+// Whether taking any one x for a constant would be marked wrong. It wouldn't in e^(-(x - 200)^2),
 // whose slope is too small to see at any sample point.
 fn does_every_x_show(question: Expr) -> Bool {
-  (slope, points) = (derivative(question), domain(question))
-  slopes_with_an_x_held(question).all(held => compare(held, slope, points) is :different(_))
-}
-
-// One derivative for each x in the expression, with just that one held still.
-fn slopes_with_an_x_held(expr: Expr) -> List<Expr> {
-  if expr == :x { return [:whole(0)] }
-
-  var found = List<Expr>()
-  for position, operand in expr.operands() {
-    var slopes = expr.operands().map(other => derivative(other))
-    for held in slopes_with_an_x_held(operand) {
-      slopes[position] = held
-      found.push(shape_with(expr, slopes).slope())
+  spec shows_at_fixed_points = every held in slopes_with_an_x_held(question) {
+    any x in fixed_points {
+      evaluate(question, x) is not none and differ_at(held, derivative(question), x)
     }
   }
 
-  found
+  claim if shows_at_fixed_points { result }
+
+  (slope, points) = (derivative(question), domain(question))
+  slopes_with_an_x_held(question).all(held => compare(held, slope, points) is :different(_))
 }
 
 // Beyond these, an expression has too many pairs of slips to try while someone waits.
@@ -98,13 +99,13 @@ pub fn read_own(text: Str) -> Expr fails Unreadable {
 
   if not is_fair(question) {
     fail Unreadable {
-      advice: "That's defined at too few of the points where answers are compared.",
+      advice: "It needs to be defined on a stretch at least 0.2 wide, from −100 to 100.",
     }
   }
 
   if not does_every_x_show(question) {
     fail Unreadable {
-      advice: "An x in it makes no difference from −18 to 18, where answers are compared.",
+      advice: "An x in it makes no difference from −100 to 100, where answers are compared.",
     }
   }
 

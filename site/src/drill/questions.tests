@@ -32,7 +32,7 @@ test "a question gives its rule a chance to go wrong" (seed: Int, rule: Rule, le
 }
 
 test "a constant, or an expression that's hardly ever defined, isn't fair" {
-  for text in ["pi^2", "sqrt(-1 - x^2)", "ln(x - 8)", "x/0"] { expect not is_fair(parse(text)) }
+  for text in ["pi^2", "sqrt(-1 - x^2)", "ln(x - 100)", "x/0"] { expect not is_fair(parse(text)) }
 }
 
 test "an expression of one's own can have just 30 parts, in 12 levels" {
@@ -70,10 +70,11 @@ test "no expression of one's own lets a part that changes be taken for a constan
 // Somewhere from -99.9 to 99.9, so that 0.1 to either side of it is still from -100 to 100.
 type Hundredths = Int where -9990 <= it <= 9990
 
-// Generated numbers lean to small ones, so this scatters them, and keeps both ends and 0.
+// Generated numbers lean to small ones, so this scatters them, and keeps both ends and 0. It
+// writes no decimal, which might be taken for a rounded one.
 fn moved(text: Str, to: Hundredths) -> Text {
   center = if to.abs() == 9990 { to } else { to * 7919 % 9990 }
-  text.replace("u", "(x - {(F64(center) / 100.0).to_fixed(2)})")
+  text.replace("u", "(x - {center}/100)")
 }
 
 fn is_wrong(own: Str, typed: Str) -> Bool { mark(read_own(own), typed).verdict is :wrong(_, _) }
@@ -107,7 +108,7 @@ test "an answer that's only wrong past a corner, between two, or on one stretch 
     ("|u + 0.1| - |u - 0.1|", "0"),
     ("|u^2 - 0.01|", "2u"),
     ("|sin(x)| + |u^2 - 0.01|", "cos(x) sin(x)/|sin(x)| + 2u"),
-    ("sqrt(u^2 - 0.0025)", "1/sqrt(1 - 0.0025/u^2)"),
+    ("sqrt(u^2 - 0.0025)", "1/sqrt(1 - 1/(400u^2))"),
   ]
   for (own, typed) in partly_right { expect is_wrong(moved(own, center), moved(typed, center)) }
 }

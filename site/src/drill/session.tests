@@ -1,7 +1,8 @@
-import ../math/compare { compare, domain }
+import ../math/compare { compare }
 import ../math/derivative { derivative }
 import ../math/notation { written }
 import ../math/parse { parse }
+import ../math/points { domain }
 import ../math/tidy { tidy }
 
 fn Session.make(edit self, move: Move) { @play(move, @number) }

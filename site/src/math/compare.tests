@@ -1,9 +1,12 @@
 import ./derivative { derivative, squared }
 import ./expr { Function }
+import ./notation { written }
 import ./parse { parse }
+import ./points { domain, fixed_points }
 import ./samples { sample }
+import ./tidy { tidy }
 
-fn compared(a: Str, b: Str) -> Comparison { compare(parse(a), parse(b), sample_points) }
+fn compared(a: Str, b: Str) -> Comparison { compare(parse(a), parse(b), fixed_points) }
 
 test "forms of one function are the same" {
   pairs: List<(Text, Text)> = [
@@ -38,10 +41,10 @@ test "a difference is found, however small or local" {
   expect compared("0", "sin(pi x)") == :different(0.7)
 }
 
-test "there are 66 different sample points, from -18.4 to 17.9, and none is whole" {
-  expect Set.of(sample_points.map(x => "{x}")).size == 66 and sample_points.size == 66
-  expect sample_points.min() == -18.4057805256 and sample_points.max() == 17.9056234461
-  expect sample_points.all(x => x != x.round())
+test "there are 66 different fixed points, from -18.4 to 17.9, and none is whole" {
+  expect Set.of(fixed_points.map(x => "{x}")).size == 66 and fixed_points.size == 66
+  expect fixed_points.min() == -18.4057805256 and fixed_points.max() == 17.9056234461
+  expect fixed_points.all(x => x != x.round())
 }
 
 type Frequency = Int where 1 <= it <= 1000
@@ -61,9 +64,9 @@ test "it takes six shared points to be the same" {
 }
 
 test "a rounded constant is close, and a wrong one isn't" {
-  expect are_close(parse("2^x ln 2"), parse("0.69 * 2^x"), sample_points)
-  expect not are_close(parse("2^x ln 2"), parse("0.65 * 2^x"), sample_points)
-  expect not are_close(parse("x"), parse("1/0"), sample_points)
+  expect are_close(parse("2^x ln 2"), parse("0.69 * 2^x"), fixed_points)
+  expect not are_close(parse("2^x ln 2"), parse("0.65 * 2^x"), fixed_points)
+  expect not are_close(parse("x"), parse("1/0"), fixed_points)
 }
 
 test "a roundabout form of any expression is never found different" (a: Expr, b: Expr) {
@@ -73,7 +76,7 @@ test "a roundabout form of any expression is never found different" (a: Expr, b:
     :call(:ln, :power(:e, a)),
     :power(:call(:sqrt, a), :whole(2)),
   ]
-  for form in roundabout { expect compare(a, form, sample_points) is not :different(_) }
+  for form in roundabout { expect compare(a, form, fixed_points) is not :different(_) }
 }
 
 test "an exponent that's nearly whole, and roughly known, isn't taken to be exact" {
@@ -104,7 +107,18 @@ test "rounding never makes a derivative differ from itself, however it's rewritt
   slope = derivative(sample(seed))
   var form = copy slope
   for (detour, other) in detours { form = detour.taken(form, sample(other, depth: 2)) }
-  expect compare(form, slope, sample_points) is not :different(_)
+  expect compare(form, slope, fixed_points) is not :different(_)
+}
+
+test "nor does it wherever a question's points fall, far out or by the ends of its stretches" (
+  seed: Int,
+  detours: Detours,
+) {
+  question = parse(written(sample(seed)).replace("x", "(x - {seed % 100})"))
+  slope = derivative(question)
+  var form = tidy(slope)
+  for (detour, other) in detours { form = detour.taken(form, sample(other, depth: 2)) }
+  expect compare(form, slope, domain(question)) is not :different(_)
 }
 
 // Ways to write `a` that lose its digits when it's small. They give 0, or a little to either side.

@@ -57,6 +57,22 @@ pub fn shape_with(expr: Expr, slopes: [Expr]) -> Shape {
   }
 }
 
+// One derivative for each x in the expression, with just that one held still.
+pub fn slopes_with_an_x_held(expr: Expr) -> List<Expr> {
+  if expr == :x { return [:whole(0)] }
+
+  var found = List<Expr>()
+  for position, operand in expr.operands() {
+    var slopes = expr.operands().map(other => derivative(other))
+    for held in slopes_with_an_x_held(operand) {
+      slopes[position] = held
+      found.push(shape_with(expr, slopes).slope())
+    }
+  }
+
+  found
+}
+
 pub fn Shape.slope(self) -> Expr {
   match self {
     :constant => :whole(0)

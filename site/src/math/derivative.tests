@@ -1,6 +1,7 @@
-import ./compare { compare, domain }
+import ./compare { compare }
 import ./evaluate { evaluate }
 import ./parse { parse }
+import ./points { domain }
 import ./samples { sample }
 
 test "derivatives match ones that were worked by hand" {

@@ -1,8 +1,9 @@
 // The figures that are shown to back up a verdict.
-import ./compare { are_both_defined, domain }
+import ./compare { are_both_defined }
 import ./derivative { derivative }
 import ./evaluate { evaluate }
 import ./expr { Expr }
+import ./points { domain }
 
 // The points at which an answer was compared with the question's derivative.
 pub fn compared_points(question: Expr, answer: Expr) -> List<F64> {

@@ -1,10 +1,12 @@
-import ./compare { sample_points }
 import ./parse { parse }
+import ./points { sample_points }
 
 test "only points where the question and the answer are defined were compared" {
-  expect compared_points(parse("x^2"), parse("2x")) == sample_points
+  expect compared_points(parse("x^2"), parse("2x")) == sample_points(parse("x^2"))
   expect compared_points(parse("ln(x)"), parse("1/x + 0sqrt(0.1 - x)"))
-    == [0.03000942477, 0.06001884954, 0.09002827431]
+    == sample_points(parse("ln(x)")).filter(x => 0.0 < x < 0.1)
+  expect compared_points(parse("ln(x)"), parse("1/x + 0sqrt(0.1 - x)"))
+    .starts_with([0.03000942477, 0.06001884954, 0.09002827431])
 }
 
 test "two values get as many digits as it takes to tell them apart" {

@@ -1,13 +1,17 @@
 // Works out a drawing of the true derivative beside an answer.
-import ./compare { domain }
 import ./derivative { derivative }
 import ./evaluate { evaluate }
 import ./evidence { compared_points, with_minus }
 import ./expr { Expr }
+import ./points { fixed_points }
+import ./stretches { stretches, widest }
 
 pub const width = 640.0
 pub const height = 280.0
 const steps = 320
+
+// The most of one stretch that's shown.
+const longest_view = 16.0
 
 // A view that reached further from 0 would be too tall for a float to measure.
 const furthest = 1e307
@@ -64,9 +68,15 @@ pub fn Graph.new(question: Expr, answer: Expr) -> Graph {
   }
 }
 
-// The part of the question's domain that's nearest 0.
+// The part of the question's domain that's nearest 0. If the fixed points hardly reach that, its
+// stretches may be too far apart to see in one view, so just the widest is shown.
 fn x_span(question: Expr) -> Span {
-  points = domain(question)
+  points = fixed_points.filter(x => evaluate(question, x) is not none)
+  if points.size < 10 and widest(stretches(question)) is some(stretch) {
+    low = max(stretch.low, min(-longest_view / 2.0, stretch.high - longest_view))
+    return Span { low, high: min(stretch.high, low + longest_view) }.padded(0.04)
+  }
+
   near = points.filter(x => x.abs() <= 3.0)
   shown = if near.size >= 6 { near } else { points }
   Span { low: shown.min() else -3.0, high: shown.max() else 3.0 }.padded(0.04)

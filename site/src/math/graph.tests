@@ -14,7 +14,7 @@ fn read_scale(ticks: [Tick], at: F64) -> F64 {
 test "the curves and dots read back off the axes as the derivative and the answer" {
   graph = Graph(parse("x^2"), parse("x/2 + 1"))
   expect graph.x_ticks.map(tick => tick.label) == ["−3", "−2", "−1", "0", "1", "2", "3"]
-  expect graph.truth.size == 1 and graph.dots.size == 41
+  expect graph.truth.size == 1 and graph.dots.size == 89
   for point in graph.truth[0] {
     (x, y) = graph.read(point)
     expect (y - 2.0 * x).abs() < 1e-9
@@ -46,10 +46,11 @@ test "a question that's only defined far from 0 is drawn there" {
 }
 
 test "wherever a question is defined, its graph shows both curves there" {
-  u = "(x - {each("-99.9", "-70", "-19", "0", "5", "42.42", "99.9")})"
+  center = each("-99.9", "-70", "-19", "0", "5", "42.42", "99.9")
+  u = "(x - {center})"
   shapes: List<Text> = [
     "ln({u} + 0.1)", "sqrt(0.1 - {u})", "arcsin(10{u})",
-    "sqrt(cos{u} - 0.995)", "sqrt(0.01 - (|x| - |x - {u}|)^2)",
+    "sqrt(cos{u} - 0.995)", "sqrt(0.01 - (|x| - |{center}|)^2)",
   ]
   for shape in shapes {
     graph = Graph(parse(shape), parse("1"))

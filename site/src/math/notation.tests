@@ -1,5 +1,6 @@
-import ./compare { compare, sample_points }
+import ./compare { compare }
 import ./parse { parse }
+import ./points { fixed_points }
 import ./samples { sample }
 
 test "an expression is written with just the brackets and dots that it needs" {
@@ -33,7 +34,7 @@ fn Notation.highlighted(self) -> List<Text> {
 }
 
 fn reads_back(text: Str, expr: Expr) -> Bool {
-  compare(parse(text), expr, sample_points) == compare(expr, expr, sample_points)
+  compare(parse(text), expr, fixed_points) == compare(expr, expr, fixed_points)
 }
 
 test "what's written reads back as the same function" (seed: Int) {

@@ -1,6 +1,7 @@
-import ./compare { compare, sample_points }
+import ./compare { compare }
 import ./notation { written }
 import ./parse { parse }
+import ./points { fixed_points }
 import ./samples { sample }
 
 fn explains(answer: Str, truth: Str, x: F64) -> Bool {
@@ -28,6 +29,6 @@ test "nudging by a factor of 1 keeps an expression's values" (seed: Int) {
   forms = nudged(expr, :whole(1))
   expect forms.size == expr.places().count(place => expr.part_at(place) is some(:decimal(_)))
   for form in forms {
-    expect compare(form, expr, sample_points) is not :different(_)
+    expect compare(form, expr, fixed_points) is not :different(_)
   }
 }

@@ -1,7 +1,8 @@
-import ./compare { compare, sample_points }
+import ./compare { compare }
 import ./derivative { derivative }
 import ./notation { written }
 import ./parse { parse }
+import ./points { fixed_points }
 import ./samples { sample }
 
 test "a tidied derivative looks as it would in a book" {
@@ -32,8 +33,8 @@ test "what can't be tidied exactly is left alone" {
 
 test "tidying keeps an expression's values" (seed: Int) {
   for expr in [sample(seed, depth: 4), derivative(sample(seed))] {
-    comparison = compare(expr, tidy(expr), sample_points)
+    comparison = compare(expr, tidy(expr), fixed_points)
     expect comparison is not :different(_)
-    expect comparison == :same or compare(expr, expr, sample_points) != :same
+    expect comparison == :same or compare(expr, expr, fixed_points) != :same
   }
 }

@@ -67,10 +67,10 @@ test "a right answer is shown a tidy form, unless it's in that form already" {
   tab = open_tab("/")
   answer(tab, "2x sin(3x) + 3sqrt(x)^4 cos(3x)")
   expect formula(tab, ".also .formula") == "2x sin(3x) + 3x^2 cos(3x)"
-  expect tab.is_visible("It equals the derivative at all 35 points compared.")
+  expect tab.is_visible("It equals the derivative at all 65 points compared.")
 
   other = open_tab("/", browser: "other")
   answer(other, "2x sin(3x) + 3x^2 cos(3x)")
   expect other.count(css(".also")) == 0
-  expect other.is_visible("It equals the derivative at all 66 points compared.")
+  expect other.is_visible("It equals the derivative at all 126 points compared.")
 }
