@@ -1,5 +1,5 @@
 import test_tabs { css, open_tab }
-import ../driving { answer, ask_own, formula, question }
+import ../driving { answer, answer_rightly, ask_own, formula, question }
 
 with test_tabs
 
@@ -73,4 +73,54 @@ test "a right answer is shown a tidy form, unless it's in that form already" {
   answer(other, "2x sin(3x) + 3x^2 cos(3x)")
   expect other.count(css(".also")) == 0
   expect other.is_visible("It equals the derivative at all 126 points compared.")
+}
+
+test "a constant that's differentiated is highlighted, asked alone, and then nested" {
+  tab = open_tab("/")
+  ask_own(tab, "x^2 + ln(5)")
+  answer(tab, "2x + 1/5")
+  expect tab.is_visible("One slip explains it")
+  expect tab.has_text(css(".slip h3"), "Constant differentiated")
+  expect tab.texts(css(".question .highlight")) == ["ln(5)"]
+  expect formula(tab, ".faulty .slope") == "1/c" and formula(tab, ".true .slope") == "0"
+  expect tab.has_text(css(".slip > p"), "With no x in it, it's just a number")
+
+  tab.click("Try that piece alone")
+  expect question(tab) == "ln(5)"
+  answer(tab, "1/5")
+  expect tab.has_text(css(".slip h3"), "Constant differentiated")
+  for look in ["Worked solution", "Slips tried", "Graph"] { tab.click(look) }
+  tab.click("Try that piece alone")
+  expect question(tab) == "ln(5)" and tab.is_visible("Rung 1 of 4: the piece alone")
+
+  answer(tab, "0")
+  var below = "ln(5)"
+  for _ in 0..3 {
+    expect tab.is_visible("Right")
+    tab.click("Next rung")
+    expect question(tab).contains("ln(5)") and question(tab).size > below.size
+    below = question(tab)
+    answer_rightly(tab)
+  }
+
+  expect tab.is_visible("Right, and that's the top of the ladder")
+  tab.click("Rulebook")
+  expect tab.has_text(css("#about-sums li:last-child h3"), "Constant differentiated")
+  expect tab.texts(css("#about-sums .made")) == ["You, 2 times"]
+  expect formula(tab, "#about-sums li:last-child .not .formula") == "1/5"
+}
+
+test "so is a constant factor or a power, and a constant that's kept is still called that" {
+  slips: List<(Text, Text, Text, Text)> = [
+    ("x^2 ln(5)", "2x ln(5) + x^2/5", "Constant differentiated", "ln(5)"),
+    ("x^2 - e^2", "2x - 2e", "Constant differentiated", "e^2"),
+    ("x^2 - e^2", "2x - e^2", "Constant term kept", "x^2 - e^2"),
+  ]
+  tab = open_tab("/")
+  for (own, typed, title, piece) in slips {
+    ask_own(tab, own)
+    answer(tab, typed)
+    expect tab.is_visible("One slip explains it")
+    expect tab.has_text(css(".slip h3"), title) and formula(tab, ".slip .piece") == piece
+  }
 }
