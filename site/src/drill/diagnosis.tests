@@ -1,4 +1,5 @@
 import tasks
+import ../math/expr { Function }
 import ../math/notation { written }
 import ../math/parse { parse }
 import ../math/samples { sample }
@@ -55,6 +56,45 @@ test "an answer that's only near a faulty rule's gets no diagnosis" {
   expect diagnoses("x^2 sin(3x)", "6x cos(3x) + 0.000001") == []
   expect diagnoses("x^2 sin(3x)", "7x cos(3x)") == []
   expect diagnoses("x^2 sin(3x)", "1/0") == []
+}
+
+// Worked by hand. In each, K is a constant, and D is what's taken for its derivative.
+const terms_and_factors: List<(Text, Text)> = [
+  ("K", "D"),
+  ("x^2 + K", "2x + D"),
+  ("K - x^2", "D - 2x"),
+  ("-K + x^2", "-D + 2x"),
+  ("x^2 + 3K", "2x + 3D"),
+  ("x^2 + K/7", "2x + D/7"),
+  ("x^2 K", "2x K + x^2 D"),
+  ("3K sin(x)", "3D sin(x) + 3K cos(x)"),
+  ("x^2/K", "(2x K - x^2 D)/K^2"),
+  ("K/x", "(D x - K)/x^2"),
+  ("sin(x + K)", "cos(x + K) (1 + D)"),
+  ("e^(K x)", "e^(K x) (D x + K)"),
+]
+
+// Each function and some powers, with x where the number will go.
+fn constant_forms() -> List<Text> {
+  Function.all.map(function => "{function.name}(x)") + ["x^2", "x^(-3)", "x^pi"]
+}
+
+test "any function or power of a number is found out, as a term or a factor" {
+  set_time_limit(120s)
+  (question, answer) = each(terms_and_factors)
+  for form in constant_forms() {
+    constant = "({form.replace("x", "(2/5)")})"
+    slope = "({written(derivative(parse(form))).replace("x", "(2/5)")})"
+    found = diagnose(
+      parse(question.replace("K", constant)),
+      parse(answer.replace("K", constant).replace("D", slope)),
+    )
+    expect found.any(
+      diagnosis => diagnosis is [slip]
+        and slip.piece == parse(constant)
+        and slip.fault.rule == :sums
+    )
+  }
 }
 
 // It's nearly as large as one's own can be, and has some 9,000 pairs of slips.
