@@ -13,13 +13,12 @@ A calculus drill that finds where a wrong derivative went wrong. It's a web page
 - **Should more notations get "Did you mean"?** `2√3x` is read as 2√(3x), `1e-3` as e − 3, and `cos(3x).3` as 0.3 cos(3x). The preview shows that, and they're marked as they're read.
 - **Should a half-typed answer be saved?** It lasts while you look at the other screens, but a reload or a new question loses it.
 - **Should the page say when a saved record can't be read?** It starts afresh without a word, and keeps the old text in the browser, under `derivatives.unread`.
-- **Should differentiating a constant be a fault?** Some questions have a term such as `ln(5)`, and writing `1/5` for it is marked wrong with no diagnosis.
 
 ## Using it
 
 Type the derivative and press Enter. Any ordinary form will do, such as `2x sin 3x`, `sec^2(x)`, `ln|x|`, `3x²` or `2**x * log(2)`, and a preview shows how it's being read. `log` is the natural logarithm.
 
-If the answer is wrong, the page replays 41 faulty rules at each part of the question. It tries each alone, then any two, and then one fault made three times. A match is highlighted, with the faulty rule beside the true one. That piece then starts a *ladder*: it's asked alone, and then inside three larger and larger expressions. Below the verdict are a graph, the worked solution, and every slip that was tried alone.
+If the answer is wrong, the page replays 42 faulty rules at each part of the question. It tries each alone, then any two, and then one fault made three times. A match is highlighted, with the faulty rule beside the true one. That piece then starts a *ladder*: it's asked alone, and then inside three larger and larger expressions. Below the verdict are a graph, the worked solution, and every slip that was tried alone.
 
 You can drill one rule, a mix that leans to your weak ones, or an expression of your own. The Rulebook has every rule and fault. Your record is kept in the browser.
 
@@ -51,11 +50,12 @@ Agreement at these points is strong evidence, and not a proof, that two function
 - **Some readable answers aren't marked,** and get advice in place of a verdict. They are one that would be right with brackets that were probably meant (`1/2sqrt(x)`, `e^2x`, `cos x/2`), one with a decimal that's within about 1% and that no slips give (`0.693 * 2^x`), and one that shares too few points with the question.
 - **Within about 1%** means within 1.2% at three quarters of the points that are compared. Near a zero or a pole a rounded decimal can be further off than that, so at the other points the gap may be as large as changing each decimal by 1.2% could make it, and no larger.
 - **If different slips give the same answer,** the likeliest is highlighted and recorded, and up to two others are named. If none does, the page shows a point where the answer is wrong, and blames no rule.
+- **Differentiating a constant** is a fault of Sums and constants. It's tried at each function or power with no x that's a term or a factor, even on top of a fraction or below it, and not at one that's a whole argument, base or exponent. That's differentiated as if its argument or base were x, so `ln(5)` gives 1/5, and the true rules carry that outwards. Any other one slip that gives the same answer is taken to be likelier. The constant is then asked alone, where 0 is right.
 - **A slip on a ladder** starts that piece's ladder from the bottom. Any other ladder waits at its rung, until it's finished or left. A rung whose solution was shown still has to be answered.
 - **Each rule has up to five dots,** which set how hard its questions are. It earns one for a generated question that's right first time, and one for a finished ladder. A diagnosed answer costs each rule that it slipped on one. Skipping or showing a solution isn't recorded.
 - **An expression of your own can be asked** if it's defined on a stretch at least 0.2 wide from −100 to 100, and is within the limits below. A narrower stretch will do if it happens to be found. It's refused if it has no x, or if an x in it makes no difference there that rounding wouldn't hide, as in `x^0`, `e^(-(x - 200)^2)` or `e^x + ln(x - 50)`. A value that's too large to work out counts as undefined.
 - **The graph** shows where the question is defined near 0. If it's hardly defined there, the graph shows its widest stretch, or the 16 units of that which are nearest 0.
-- **A saved answer is marked again when the page opens.** If an update means that it gets no verdict, the worked solution is shown, and the record stays as it was.
+- **A saved answer is marked again when the page opens.** If an update means that it gets no verdict, the worked solution is shown. If it gets another verdict, that's shown, and starts no ladder. Either way the record stays as it was.
 - **Everyone's first question is x² sin(3x).** The rest are generated.
 - **Limits.** An answer can be 600 bytes long and 60 levels deep. An expression of your own can have 30 parts in 12 levels. The record lists the latest 100 answers, and counts them all.
 

@@ -109,6 +109,9 @@ test "a record that an earlier page saved opens whole, with its dots, history an
   tab.store(:local, "derivatives", earlier_record)
   tab.reload()
   expect question(tab) == "x^2 + ln(5)" and tab.count(css(".lit")) == 1
+
+  // Its last answer has a diagnosis now, but no ladder to go to.
+  expect tab.is_visible("One slip explains it") and not tab.is_visible("Try that piece alone")
   tab.click("Your record")
   expect tab.texts(css(".progress dd")) == ["5", "2", "1", "0"]
   expect tab.texts(css(".history .outcome"))

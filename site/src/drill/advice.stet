@@ -43,4 +43,5 @@ pub table advice(fault: Fault) -> Str {
   :minus_lost           => "A minus sign carries through to the derivative."
   :x_kept               => "The derivative of x is 1, so only the constant is left."
   :multiple_vanished    => "Only a constant on its own vanishes. One that multiplies stays."
+  :constant_as_variable => "With no x in it, it's just a number, so its derivative is 0."
 }

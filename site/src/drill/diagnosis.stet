@@ -19,7 +19,15 @@ pub fn replay(question: Expr, slips: [Slip]) -> Expr? { replay_at(question, [], 
 fn replay_at(part: Expr, place: Place, slips: [Slip]) -> Expr? {
   var slopes = List<Expr>()
   for position, operand in part.operands() {
-    slopes.push(try replay_at(operand, copy place + [position], slips))
+    inner = copy place + [position]
+
+    // A constant is mistaken as a term or a factor, and not as an argument, a base or an exponent.
+    if part is :call(_, _) | :power(_, _)
+        and slips.any(slip => slip.fault == :constant_as_variable and slip.place == inner) {
+      return none
+    }
+
+    slopes.push(try replay_at(operand, inner, slips))
   }
 
   faults = slips.filter(slip => slip.place == place).map(slip => slip.fault)

@@ -97,6 +97,27 @@ test "any function or power of a number is found out, as a term or a factor" {
   }
 }
 
+test "a constant isn't blamed as an argument, a base or an exponent, or if it has an x" {
+  for question in ["x^sqrt(2)", "ln(5)^x", "x + 5 + pi", "ln(5x)"] {
+    expect not possible_slips(parse(question)).any(slip => slip.fault == :constant_as_variable)
+  }
+
+  expect diagnoses("x + sin(ln 5)", "1 + cos(ln 5)") == ["constant_as_variable at sin(ln(5))"]
+  expect diagnoses("x + sin(ln 5)", "1 + cos(ln 5)/5") == []
+}
+
+test "any other fault that gives the same answer is likelier than a constant differentiated" {
+  expect diagnoses("x^3 + 2^2", "3x^2 + 4")
+    == ["constant_kept at x^3 + 2^2", "constant_as_variable at 2^2"]
+  expect Fault.all.last() == :constant_as_variable
+}
+
+test "a constant that's differentiated is found beside another slip, or three times" {
+  expect diagnoses("cos(x) + ln(5)", "sin(x) + 1/5")
+    == ["cosine_sign at cos(x), constant_as_variable at ln(5)"]
+  expect diagnoses("x + ln(5) + √2 - e^2", "1 + 1/5 + 1/(2√2) - 2e")[0].split(',').list().size == 3
+}
+
 // It's nearly as large as one's own can be, and has some 9,000 pairs of slips.
 const large_question = "cos cos cos cos(cos(cos(x^2)^2)^2) * tan tan tan(tan(tan(x^2)^2)^2)"
 

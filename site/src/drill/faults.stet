@@ -48,6 +48,7 @@ pub table Fault        | rule: Rule    | title: Str                             
   minus_lost           | :sums         | "Minus sign lost"                      | "x^3 - x^2"
   x_kept               | :sums         | "The x of a linear term kept"          | "4x"
   multiple_vanished    | :sums         | "Multiple treated as a constant"       | "4x"
+  constant_as_variable | :sums         | "Constant differentiated"              | "ln(5)"
 }
 
 // The derivative that comes of making these faults at one part. A function of a function can have
@@ -65,6 +66,9 @@ pub fn faulty_slope(shape: Shape, faults: [Fault]) -> Expr? {
 
 fn arithmetic_slope(shape: Shape, fault: Fault) -> Expr? {
   match shape {
+    :constant(:call(function, a)) if fault == :constant_as_variable =>
+      Outer.function(function).slope_at(a)
+    :constant(:power(a, b)) if fault == :constant_as_variable => Outer.power(b).slope_at(a)
     :negation(u) if fault == :minus_lost => u.slope
     :difference(u, v) if fault == :minus_lost => :sum(u.slope, v.slope)
     :sum(u, v) if fault == :constant_kept and has_constant(u, v) => :sum(kept(u), kept(v))

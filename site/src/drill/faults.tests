@@ -52,6 +52,7 @@ table answer_to_example(fault: Fault) -> Str {
   :minus_lost           => "3x^2 + 2x"
   :x_kept               => "4x"
   :multiple_vanished    => "0"
+  :constant_as_variable => "1/5"
 }
 
 test "each fault gives the wrong answer that it's named for" {
@@ -70,6 +71,10 @@ test "a fault has its other forms too" {
   expect gives([:arc_root], "arctan(x)", "1/sqrt(1 + x^2)")
   expect gives([:arc_sign_inside], "arccos(x)", "-1/sqrt(1 + x^2)")
   expect gives([:inner_forgotten], "3/(x^2 + 1)", "-3/(x^2 + 1)^2")
+  expect gives([:constant_as_variable], "√2", "1/(2√2)")
+  expect gives([:constant_as_variable], "e²", "2e")
+  expect gives([:constant_as_variable], "2^3", "12")
+  expect gives([:constant_as_variable], "sin(2 ln 5)", "cos(2 ln 5)")
 }
 
 test "a fault in the outer derivative combines with one in the chain rule" {
@@ -82,7 +87,11 @@ test "a fault can't be made where its rule doesn't apply" {
   expect faulty_slope(shape_of(parse("3x")), [:factor_by_factor]) is none
   expect faulty_slope(shape_of(parse("x sin(x)")), [:factor_by_factor, :product_minus]) is none
   expect faulty_slope(shape_of(parse("cos(3x)")), [:inner_forgotten, :inner_divided]) is none
-  expect Fault.all.all(fault => faulty_slope(shape_of(parse("e^2")), [fault]) is none)
+  expect Fault.all.filter(fault => faulty_slope(shape_of(parse("e^2")), [fault]) is not none)
+    == [:constant_as_variable]
+  for text in ["5", "pi", "2pi", "1/5", "-e", "1 + e"] {
+    expect Fault.all.all(fault => faulty_slope(shape_of(parse(text)), [fault]) is none)
+  }
 }
 
 // Worked by hand: each wrong derivative that a function of a plain x can be given, and no others.

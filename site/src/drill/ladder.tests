@@ -1,5 +1,6 @@
 import ../math/parse { parse }
 import ./diagnosis { possible_slips }
+import ./marking { mark }
 import ./questions { Level, generate }
 import ./rules { Rule }
 
@@ -12,7 +13,12 @@ fn check_rungs(edit rng: Rng, question: Expr) {
   ladder = Ladder(edit rng, slip)
   for step in 0..rung_count {
     (rung, place) = (ladder.rungs()[step], ladder.place_in(step))
-    expect is_fair(rung)
+    if step == 0 and not rung.varies() {
+      expect mark(rung, "0").verdict is :right
+    } else {
+      expect is_fair(rung)
+    }
+
     expect rung.part_at(place) == slip.piece
     expect spoils(rung, Slip { ..slip, place }, domain(rung))
   }
@@ -32,6 +38,13 @@ test "so is each rung of a piece that's only defined, or only changes, far from 
   var rng = random.new(seed)
   for own in ["(x - 60)^(3/2)", "(-90 - x)^(1/3)", "arcsin(x + 70)", "e^(-(x - 50)^2)"] {
     check_rungs(edit rng, parse(own))
+  }
+}
+
+test "and of a constant" (seed: Int) {
+  var rng = random.new(seed)
+  for constant in ["ln(5)", "sqrt(2)", "e^2", "2^3", "cos(1)"] {
+    check_rungs(edit rng, parse(constant))
   }
 }
 

@@ -13,7 +13,7 @@ const c = Operand { value: :symbol(:c), slope: :whole(0) }
 
 pub fn Statement.new(piece: Expr) -> Statement {
   (subject, shape): (Expr, Shape) = match shape_of(piece) {
-    :constant => (c.value, :constant)
+    :constant(value) => (in_letters(value), :constant(in_letters(value)))
     :x => (:x, :x)
     :negation(_) => (:negation(u.value), :negation(u))
     :sum(a, b) => (:sum(term(a, u).value, term(b, v).value), :sum(term(a, u), term(b, v)))
@@ -27,6 +27,14 @@ pub fn Statement.new(piece: Expr) -> Statement {
   }
 
   Statement { subject, shape }
+}
+
+fn in_letters(constant: Expr) -> Expr {
+  match constant {
+    :call(function, _) => :call(function, c.value)
+    :power(_, _) => :power(c.value, :symbol(:n))
+    else => c.value
+  }
 }
 
 fn term(operand: Operand, letter: Operand) -> Operand {

@@ -23,6 +23,8 @@ test "a fault is stated in the same letters" {
   expect written(Statement(parse("x^2 sin(x)")).with_fault(:factor_by_factor)) == "u′ v′"
   expect written(Statement(parse("sin(3x)")).with_fault(:inner_forgotten)) == "cos(u)"
   expect written(Statement(parse("7 - x^2")).with_fault(:constant_kept)) == "c - v′"
+  expect written(Statement(parse("e^2")).with_fault(:constant_as_variable)) == "n c^(n - 1)"
+  expect stated("e^2") == "c^n → 0" and stated("ln(5)") == "ln(c) → 0"
 }
 
 test "any slip can be stated, and looks different from the true rule" (seed: Int) {

@@ -4,6 +4,9 @@ import ./expr { Expr, Function }
 // An operand, with the derivative that was found for it.
 pub data Operand { value: Expr, slope: Expr }
 
+// A constant that has wrongly been given a derivative is treated as if it had x in it.
+fn Operand.changes(self) -> Bool { @value.varies() or @slope != :whole(0) }
+
 // A function with one input, which the chain rule applies to. Each Expr here is a constant.
 pub type Outer =
   | function(Function)
@@ -14,7 +17,7 @@ pub type Outer =
 // An expression's top level, as the rules see it. It decides which rule applies, and which faulty
 // rules could be mistaken for that one.
 pub type Shape =
-  | constant
+  | constant(Expr)
   | x
   | negation(Operand)
   | sum(Operand, Operand)
@@ -34,25 +37,25 @@ pub fn shape_of(expr: Expr) -> Shape {
 
 // `slopes` has a derivative for each of the expression's operands, which needn't be the right one.
 pub fn shape_with(expr: Expr, slopes: [Expr]) -> Shape {
-  if not expr.varies() { return :constant }
   values = expr.operands()
   operands = List.filled_by(values.size, i => Operand { value: values[i], slope: slopes[i] })
+  if not (expr.varies() or operands.any(operand => operand.changes())) { return :constant(expr) }
   match expr {
-    :e | :pi | :whole(_) | :decimal(_) => :constant
+    :e | :pi | :whole(_) | :decimal(_) => :constant(expr)
     :symbol(_) => panic("only the statement of a rule has symbols")
     :x => :x
     :negation(_) => :negation(operands[0])
     :call(function, _) => :nested(:function(function), operands[0])
     :sum(_, _) => :sum(operands[0], operands[1])
     :difference(_, _) => :difference(operands[0], operands[1])
-    :product(a, _) if not a.varies() => :multiple(a, operands[1])
-    :product(_, b) if not b.varies() => :multiple(b, operands[0])
+    :product(a, _) if not operands[0].changes() => :multiple(a, operands[1])
+    :product(_, b) if not operands[1].changes() => :multiple(b, operands[0])
     :product(_, _) => :product(operands[0], operands[1])
-    :quotient(a, _) if not a.varies() => :nested(:reciprocal(a), operands[1])
-    :quotient(_, b) if not b.varies() => :multiple(one_over(b), operands[0])
+    :quotient(a, _) if not operands[0].changes() => :nested(:reciprocal(a), operands[1])
+    :quotient(_, b) if not operands[1].changes() => :multiple(one_over(b), operands[0])
     :quotient(_, _) => :quotient(operands[0], operands[1])
-    :power(a, _) if not a.varies() => :nested(:exponential(a), operands[1])
-    :power(_, b) if not b.varies() => :nested(:power(b), operands[0])
+    :power(a, _) if not operands[0].changes() => :nested(:exponential(a), operands[1])
+    :power(_, b) if not operands[1].changes() => :nested(:power(b), operands[0])
     :power(_, _) => :tower(operands[0], operands[1])
   }
 }
@@ -75,7 +78,7 @@ pub fn slopes_with_an_x_held(expr: Expr) -> List<Expr> {
 
 pub fn Shape.slope(self) -> Expr {
   match self {
-    :constant => :whole(0)
+    :constant(_) => :whole(0)
     :x => :whole(1)
     :negation(u) => :negation(u.slope)
     :sum(u, v) => :sum(u.slope, v.slope)

@@ -6,7 +6,7 @@ with test_tabs
 test "the rulebook has each rule's formulas, and each fault beside the right answer" {
   tab = open_tab("/")
   tab.click("Rulebook")
-  expect tab.count(css("section li h3")) == 41 and tab.has_text(css(".lead"), "the 41 faulty")
+  expect tab.count(css("section li h3")) == 42 and tab.has_text(css(".lead"), "the 42 faulty")
   expect formula(tab, "#about-quotient .truths .slope") == "(u′ v - u v′)/v^2"
   expect formula(tab, "#about-sums .truths .equation:last-child .slope") == "0"
   expect formula(tab, "#about-chain li:first-child .slope") == "2x cos(x^2)"

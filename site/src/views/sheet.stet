@@ -1,5 +1,6 @@
 // The question that's being asked, and whatever comes of answering it.
 import icons { Icon }
+import ../drill/diagnosis { Diagnosis }
 import ../drill/ladder { Ladder, rung_count }
 import ../drill/marking { Marked }
 import ../drill/session { Move, Origin }
@@ -90,11 +91,13 @@ view Outcome(marked: Marked) {
     </h2>
     match marked.verdict {
       :right => <Onward move={:next}>{next_label(state.session.ladders)}</Onward>
-      :wrong(_, []) => {
+      :wrong(_, _) if is_up_next(state.diagnosis, state.session.ladders) => {
+        <Onward move={:next}>"Try that piece alone"</Onward>
+      }
+      :wrong(_, _) => {
         <Skip/>
         <Onward move={:try_again}>"Try again"</Onward>
       }
-      :wrong(_, _) => <Onward move={:next}>"Try that piece alone"</Onward>
     }
   </header>
   <Findings question={state.session.question} marked={marked}/>
@@ -112,6 +115,11 @@ view Shown() {
     }
   </header>
   <Solution question={state.session.question}/>
+}
+
+// A saved answer that an earlier version couldn't diagnose has started no ladder.
+fn is_up_next(diagnosis: Diagnosis, ladders: [Ladder]) -> Bool {
+  diagnosis.first() is some(slip) and ladders.first()?.piece == slip.piece
 }
 
 fn is_top_rung(origin: Origin) -> Bool { origin is :rung(ladder) and ladder.climbed() is none }
