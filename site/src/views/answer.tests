@@ -1,5 +1,5 @@
 import test_tabs { css, open_tab, role }
-import ../driving { answer, formula, question }
+import ../driving { answer, ask_own, formula, question }
 
 with test_tabs
 
@@ -32,4 +32,16 @@ test "an answer that can't be marked says why" {
   expect tab.has_text(role(:alert), "looks rounded")
   answer(tab, "2x sin(3x) + 3x^3 cos(3x)/1x")
   expect formula(tab, ".complaint .formula") == "2x sin(3x) + (3x^3 cos(3x))/(1x)"
+}
+
+test "a dot for times is unreadable, and changes nothing" {
+  tab = open_tab("/")
+  ask_own(tab, "sin(x^2)")
+  before = tab.stored(:local, "derivatives")
+  answer(tab, "cos(x^2).2x")
+  expect tab.has_text(role(:alert), "Write * for times, or a 0 in front of “.2”.")
+  expect tab.stored(:local, "derivatives") == before
+  ask_own(tab, "x^2/4")
+  answer(tab, ".5x")
+  expect tab.is_visible("Right")
 }
