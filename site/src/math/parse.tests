@@ -1,3 +1,5 @@
+import ./notation { written }
+
 fn advice_for(text: Str) -> Text {
   _ = parse(text) catch problem { return problem.advice }
   "It was read."
@@ -92,6 +94,28 @@ test "unreadable text gets advice" {
   expect advice_for("(x^2)'") == "Work that derivative out too, so that no ′ is left."
   expect advice_for("sec^-1 x") == "For one over sec, write 1/sec(…)."
   expect advice_for("log10(x)").starts_with("A number between a function and its bracket")
+}
+
+test "a point after a closing bracket, x, e or π is never taken for a decimal's" {
+  before =
+    each("(x)", "[x]", "\{x}", "|x|", "x²", "x", "2X", "e", "pi", "π", "e^x", "sin x", "sin^(2)")
+  (space, after) = (each("", " "), each("", "x", " cos(x)"))
+  around = each("u", "1/u", "2^u", "cos u", "|u|")
+  text = around.replace("u", "{before}{space}.25{after}")
+  expect advice_for(text) == "Write * for times, or a 0 in front of “.25”."
+  for meant in ["*25", "*.25", " 0.25"] {
+    if before == "sin^(2)" and meant.has('*') { continue }
+    expect advice_for(text.replace(".25", meant)) == "It was read."
+  }
+}
+
+test "anywhere else, a number may start with a point" {
+  for text in [
+    "u", "x*u", "x + u", "-u", "x/u", "x^u", "(u)", "|u|", "||u||", "sin u", "√u", "x^2 u",
+  ] {
+    expect written(parse(text.replace("u", ".5x"))).replace(".5", "0.5")
+      == written(parse(text.replace("u", "0.5x")))
+  }
 }
 
 test "text that's too long or too deep is refused" {
