@@ -10,7 +10,7 @@ A calculus drill that finds where a wrong derivative went wrong. It's a web page
 
 ## Questions for the owner
 
-- **Should more notations get "Did you mean"?** `2√3x` is read as 2√(3x), `1e-3` as e − 3, and `cos(3x).3` as 0.3 cos(3x). The preview shows that, and they're marked as they're read.
+- **Should more notations get "Did you mean"?** `2√3x` is read as 2√(3x), and `1e-3` as e − 3. The preview shows that, and they're marked as they're read.
 - **Should a half-typed answer be saved?** It lasts while you look at the other screens, but a reload or a new question loses it.
 - **Should the page say when a saved record can't be read?** It starts afresh without a word, and keeps the old text in the browser, under `derivatives.unread`.
 
@@ -48,6 +48,7 @@ Agreement at these points is strong evidence, and not a proof, that two function
 ## Where the brief was silent
 
 - **Some readable answers aren't marked,** and get advice in place of a verdict. They are one that would be right with brackets that were probably meant (`1/2sqrt(x)`, `e^2x`, `cos x/2`), one with a decimal that's within about 1% and that no slips give (`0.693 * 2^x`), and one that shares too few points with the question.
+- **A dot for times is unreadable.** A number can't start with a point after a closing bracket or bar, a raised exponent, x, e or π, so `cos(x^2).2x` gets advice. `.5x` and `x*.5` are read.
 - **Within about 1%** means within 1.2% at three quarters of the points that are compared. Near a zero or a pole a rounded decimal can be further off than that, so at the other points the gap may be as large as changing each decimal by 1.2% could make it, and no larger.
 - **If different slips give the same answer,** the likeliest is highlighted and recorded, and up to two others are named. If none does, the page shows a point where the answer is wrong, and blames no rule.
 - **Differentiating a constant** is a fault of Sums and constants. It's tried at each function or power with no x that's a term or a factor, even on top of a fraction or below it, and not at one that's a whole argument, base or exponent. That's differentiated as if its argument or base were x, so `ln(5)` gives 1/5, and the true rules carry that outwards. Any other one slip that gives the same answer is taken to be likelier. The constant is then asked alone, where 0 is right.

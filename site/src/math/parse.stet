@@ -103,6 +103,7 @@ fn Reader.is_at_factor(self) -> Bool {
 
 // A factor with no sign before it. "x2" and "2 3" are more likely typing mistakes than products.
 fn Reader.adjacent_factor(edit self, before: Expr) -> Expr {
+  @refuse_a_dot_for_times()
   if @peek() is some(:value(number)) and is_number(number) {
     previous = @words[@at - 1]
     text = @words[@at].text
@@ -117,6 +118,15 @@ fn Reader.adjacent_factor(edit self, before: Expr) -> Expr {
   }
 
   @factor()
+}
+
+// The point in cos(x^2).2x is more likely meant for times. This isn't called just after an opening
+// bar, so any bar before the point is a closing one.
+fn Reader.refuse_a_dot_for_times(self) {
+  next = @words.get(@at) else return
+  if next.text.starts_with(".") and @words[@at - 1].token is :close | :bar | :value(:x | :e | :pi) {
+    refuse("Write * for times, or a 0 in front of “{next.text}”.")
+  }
 }
 
 fn is_number(expr: Expr) -> Bool { expr is :whole(_) | :decimal(_) }
@@ -204,6 +214,7 @@ fn inverse(function: Function) -> Function {
 // Without brackets, an argument runs as far as its first x. So sin 2x cos x is sin(2x) cos(x).
 fn Reader.argument(edit self) -> Expr {
   if @peek() is some(:open | :bar) { return @atom() }
+  @refuse_a_dot_for_times()
   is_glued = @is_attached() and @words[@at - 1].token != :function(:sqrt)
   var argument = @factor()
   if is_glued and is_number(argument) and @peek() == :open and @is_attached() {
