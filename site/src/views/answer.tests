@@ -45,3 +45,22 @@ test "a dot for times is unreadable, and changes nothing" {
   answer(tab, ".5x")
   expect tab.is_visible("Right")
 }
+
+test "a root or a logarithm that was meant to take just its number gets Did you mean, and no mark" {
+  meanings: List<(Text, Text, Text)> = [
+    ("sqrt(3) x^2", "2√3x", "2 sqrt(3) x"), ("x^2 ln(3)", "2 ln3 x", "2 ln(3) x"),
+  ]
+  tab = open_tab("/")
+  for (own, typed, meant) in meanings {
+    ask_own(tab, own)
+    before = tab.stored(:local, "derivatives")
+    answer(tab, typed)
+    expect tab.count(role(:alert), showing: "Did you mean") == 1
+    expect formula(tab, ".complaint .formula") == meant
+    expect tab.stored(:local, "derivatives") == before
+  }
+
+  ask_own(tab, "sqrt(3x)")
+  answer(tab, "3/(2√3x)")
+  expect tab.is_visible("Right")
+}
