@@ -69,6 +69,40 @@ test "leaving the brackets off an argument of one term never makes a right answe
   expect marked.verdict is :right
 }
 
+// K is a root or a logarithm of a number, and the answer is right with brackets round that number.
+const constant_multiples: List<(Text, Text)> = [
+  ("K x^2", "2Kx"),
+  ("K x^3", "3K x^2"),
+  ("K pi x", "Kπ"),
+  ("sin(K x)", "K cos Kx"),
+  ("K^x", "K^x ln(K)"),
+  // These need another habit as well.
+  ("e^(K x)", "K e^Kx"),
+  ("ln(x)/(2K)", "1/2Kx"),
+  ("K x^2 + e^(2x)", "2Kx + 2e^2x"),
+  // And here another root does take its x.
+  ("K x^2 + sqrt(3x)", "2Kx + 3/(2√3x)"),
+  ("sqrt(3x) + K x^2 + K x^3", "3/(2√3x) + 2Kx + 3Kx^2"),
+  ("6K x^2", "2Kx + 2Kx + 2Kx + 2Kx + 2Kx + 2Kx"),
+]
+
+test "leaving the brackets off the number in a root or a logarithm never makes a right answer wrong" {
+  set_time_limit(120s)
+  (question, typed) = each(constant_multiples)
+  name = each("√", "sqrt ", "cbrt", "ln", "log ", "ln^2 ")
+  for number in ["3", "2.5", "π"] {
+    expr = parse(question.replace("K", "({name}({number}))"))
+    marked = mark(expr, typed.replace("K", "{name}{number}")) catch :needs_brackets(_) { continue }
+    expect marked.verdict is :right
+  }
+}
+
+test "but no other function is read that way, and nor is a root that has brackets" {
+  expect not is_right("sin(3) x^2", "2 sin 3x")
+  expect not is_right("sqrt(3) x^2", "2√(3x)")
+  expect not is_right("sqrt(3) x^2", "3√3x")
+}
+
 test "a rounded constant isn't marked, but an exact decimal is" {
   expect mark(parse("2^x"), "0.693 * 2^x") fails :rounded
   expect is_right("sqrt(x)", "0.5x^-0.5")
