@@ -10,7 +10,6 @@ A calculus drill that finds where a wrong derivative went wrong. It's a web page
 
 ## Questions for the owner
 
-- **Should more notations get "Did you mean"?** `2√3x` is read as 2√(3x), and `1e-3` as e − 3. The preview shows that, and they're marked as they're read.
 - **Should a half-typed answer be saved?** It lasts while you look at the other screens, but a reload or a new question loses it.
 - **Should the page say when a saved record can't be read?** It starts afresh without a word, and keeps the old text in the browser, under `derivatives.unread`.
 
@@ -47,7 +46,9 @@ Agreement at these points is strong evidence, and not a proof, that two function
 
 ## Where the brief was silent
 
-- **Some readable answers aren't marked,** and get advice in place of a verdict. They are one that would be right with brackets that were probably meant (`1/2sqrt(x)`, `e^2x`, `cos x/2`), one with a decimal that's within about 1% and that no slips give (`0.693 * 2^x`), and one that shares too few points with the question.
+- **Some readable answers aren't marked,** and get advice in place of a verdict. They are one that would be right with brackets that were probably meant (`1/2sqrt(x)`, `e^2x`, `cos x/2`, `2√3x`), one with a decimal that's within about 1% and that no slips give (`0.693 * 2^x`), and one that shares too few points with the question.
+- **A root or logarithm without brackets** takes what follows as far as the first x, so `3/(2√3x)` is right for `sqrt(3x)`. If that's wrong, it's also tried with just the number after it, which may be e or π. An answer's first three are tried each way by themselves, and any others all together.
+- **Other doubtful forms,** such as `1e-3` and `1/1+x^2`, are marked and diagnosed as they're previewed. "Did you mean" may give the answer away.
 - **A dot for times is unreadable.** A number can't start with a point after a closing bracket or bar, a raised exponent, x, e or π, so `cos(x^2).2x` gets advice. `.5x` and `x*.5` are read.
 - **Within about 1%** means within 1.2% at three quarters of the points that are compared. Near a zero or a pole a rounded decimal can be further off than that, so at the other points the gap may be as large as changing each decimal by 1.2% could make it, and no larger.
 - **If different slips give the same answer,** the likeliest is highlighted and recorded, and up to two others are named. If none does, the page shows a point where the answer is wrong, and blames no rule.

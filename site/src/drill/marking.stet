@@ -3,7 +3,7 @@ import ../math/compare { are_both_defined, compare, differ_at }
 import ../math/derivative { derivative }
 import ../math/evaluate { evaluate }
 import ../math/expr { Expr }
-import ../math/parse { Habits, parse }
+import ../math/parse { Habits, narrowings, parse }
 import ../math/points { domain, sample_points }
 import ../math/rounding { is_within_about_a_percent, looks_rounded }
 import ./diagnosis { Diagnosis, diagnose, reproduces }
@@ -111,6 +111,7 @@ pub fn reading(typed: Str, habits: Habits = Habits {}) -> Expr? {
 
 fn other_readings(typed: Str) -> List<Expr> {
   habits = [
+    Habits {},
     Habits { wide_exponents: true },
     Habits { wide_divisors: true },
     Habits { wide_divisors: true, wide_exponents: true },
@@ -119,5 +120,7 @@ fn other_readings(typed: Str) -> List<Expr> {
     Habits { wide_arguments: true, wide_divisors: true },
     Habits { wide_arguments: true, wide_divisors: true, wide_exponents: true },
   ]
-  habits.filter_map(habit => reading(typed, habits: habit))
+  narrowings(typed)
+    .flat_map(narrowed => habits.map(habit => Habits { ..habit, narrowed: copy narrowed }))
+    .filter_map(habit => reading(typed, habits: habit))
 }

@@ -11,6 +11,24 @@ pub data Habits {
   wide_divisors: Bool = false,
   wide_exponents: Bool = false,
   wide_arguments: Bool = false,
+  // In 2√3x they may mean less. The functions at these positions take just the number that follows.
+  narrowed: List<Int> = [],
+}
+
+// Each choice of the text's roots and logarithms to narrow, starting with none. Every one doubles
+// the choices, so the fourth and any after it go together.
+pub fn narrowings(text: Str) -> List<List<Int>> {
+  words = tokens.split(without_label(text)) catch _ { return [] }
+  var groups = List<List<Int>>()
+  for at, word in words {
+    if word.token is not :function(:sqrt | :cbrt | :ln) { continue }
+    if words.get(at + 1)?.token is some(:open | :bar | :value(:x)) { continue }
+    if groups.size < 4 { groups.push([at]) } else { groups[3].push(at) }
+  }
+
+  var choices: List<List<Int>> = [[]]
+  for group in groups { choices += choices.map(choice => choice + group) }
+  choices
 }
 
 pub fn parse(text: Str, habits: Habits = Habits {}) -> Expr fails Unreadable {
@@ -193,12 +211,13 @@ fn Reader.enclosed(edit self, closer: Token, if_unclosed: Str) -> Expr {
 
 // What follows a function's name, which may have a power on it, as in sin^2 x.
 fn Reader.call(edit self, function: Function) -> Expr {
-  if not @eat(:caret) { return :call(function, @argument()) }
+  is_narrow = @habits.narrowed.has(@at - 1)
+  if not @eat(:caret) { return :call(function, @argument(is_narrow: is_narrow)) }
   exponent: Expr = if @eat(:minus) { :negation(@atom()) } else { @atom() }
   if exponent == :negation(:whole(1)) {
     :call(inverse(function), @argument())
   } else {
-    :power(:call(function, @argument()), exponent)
+    :power(:call(function, @argument(is_narrow: is_narrow)), exponent)
   }
 }
 
@@ -212,9 +231,11 @@ fn inverse(function: Function) -> Function {
 }
 
 // Without brackets, an argument runs as far as its first x. So sin 2x cos x is sin(2x) cos(x).
-fn Reader.argument(edit self) -> Expr {
+fn Reader.argument(edit self, is_narrow: Bool = false) -> Expr {
   if @peek() is some(:open | :bar) { return @atom() }
   @refuse_a_dot_for_times()
+  if is_narrow and @peek() is some(:value(number)) and not number.varies() { return @atom() }
+
   is_glued = @is_attached() and @words[@at - 1].token != :function(:sqrt)
   var argument = @factor()
   if is_glued and is_number(argument) and @peek() == :open and @is_attached() {

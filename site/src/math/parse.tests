@@ -76,6 +76,14 @@ test "a wide argument stops at a space, a sign or a function, and leaves bracket
   }
 }
 
+test "each of the first three bare roots or logarithms is narrowed by itself, and the rest together" {
+  expect narrowings("sin 2x + √x + √(2x) + ln|2x|") == [[]]
+  expect narrowings("y = √2x + ln 3x") == [[], [0], [4], [0, 4]]
+  many = narrowings("√2x".repeat(50))
+  expect many.size == 16 and many[15].size == 50
+  expect parse("√2x + ln 3x", habits: Habits { narrowed: [4] }) == parse("√(2x) + ln(3) x")
+}
+
 test "unreadable text gets advice" {
   expect advice_for("  ") == "Type an expression first."
   expect advice_for("2x +") == "Something is missing after “+”."
