@@ -86,6 +86,22 @@ test "saved text that's damaged is set aside, and the drill starts afresh" {
   expect tab.is_visible("Right") and tab.stored(:local, "derivatives.unread") is not none
 }
 
+const notice = "Your saved record couldn't be read, so the drill has started afresh. "
+  + "The old text is kept in this browser."
+
+test "the page says when a saved record can't be read, until a move is saved" {
+  tab = open_tab("/")
+  expect not tab.is_visible(notice)
+  tab.store(:local, "derivatives", `{"ladders": 7}`)
+  tab.reload()
+  expect question(tab) == "x^2 sin(3x)" and tab.is_visible(notice)
+  expect tab.bounding_box(css(".alert")).y < tab.bounding_box(css(".question")).y
+  answer_rightly(tab)
+  expect tab.is_visible("Right") and not tab.is_visible(notice)
+  tab.reload()
+  expect tab.is_visible("Right") and not tab.is_visible(notice)
+}
+
 // The page saved this before its points followed the question, and before it knew the fault of
 // differentiating a constant or refused a dot for times.
 const earlier_record = `{"number":5,"question":{"sum":[{"power":["x",{"whole":2}]},`
