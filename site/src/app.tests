@@ -102,6 +102,44 @@ test "the page says when a saved record can't be read, until a move is saved" {
   expect tab.is_visible("Right") and not tab.is_visible(notice)
 }
 
+test "whatever is wrong with the saved text, it's reported and kept, and any saved move ends the notice" {
+  set_time_limit(120s)
+  damaged: List<(Text, Text)> = [
+    ("", "Skip"),
+    ("not JSON", "Show the solution"),
+    (earlier_record.first_bytes(300), "A mix, leaning to weak rules"),
+    (earlier_record.replace("inner_replaced", "from_a_later_page"), "Skip"),
+    (earlier_record.replace(`"right":2`, `"right":9`), "Skip"),
+  ]
+  (text, button) = each(damaged)
+  tab = open_tab("/")
+  tab.store(:local, "derivatives", text)
+  tab.reload()
+
+  // None of these is a move that's saved.
+  answer(tab, "2x +")
+  tab.click("Rulebook")
+  tab.click("Drill")
+  expect tab.is_visible(notice)
+  tab.reload()
+  expect tab.is_visible(notice) and tab.stored(:local, "derivatives") == text
+
+  tab.click(button)
+  expect not tab.is_visible(notice) and tab.stored(:local, "derivatives.unread") == text
+}
+
+test "the notice stays while nothing can be saved" {
+  tab = open_tab("/")
+  tab.store(:local, "derivatives", "not JSON")
+  tab.reload()
+  tab.set_storage_full(true)
+  answer_rightly(tab)
+  expect tab.is_visible(notice) and tab.stored(:local, "derivatives") == "not JSON"
+  tab.set_storage_full(false)
+  tab.click("Next question")
+  expect not tab.is_visible(notice) and tab.stored(:local, "derivatives.unread") == "not JSON"
+}
+
 // The page saved this before its points followed the question, and before it knew the fault of
 // differentiating a constant or refused a dot for times.
 const earlier_record = `{"number":5,"question":{"sum":[{"power":["x",{"whole":2}]},`
