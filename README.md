@@ -8,11 +8,6 @@ A calculus drill that finds where a wrong derivative went wrong. It's a web page
     stet test --scripts  # also checks the colors, with Python 3.10 or later and Chromium
     stet release         # writes the site to site/dist, which works in any folder
 
-## Questions for the owner
-
-- **Should a half-typed answer be saved?** It lasts while you look at the other screens, but a reload or a new question loses it.
-- **Should the page say when a saved record can't be read?** It starts afresh without a word, and keeps the old text in the browser, under `derivatives.unread`.
-
 ## Using it
 
 Type the derivative and press Enter. Any ordinary form will do, such as `2x sin 3x`, `sec^2(x)`, `ln|x|`, `3x²` or `2**x * log(2)`, and a preview shows how it's being read. `log` is the natural logarithm.
@@ -58,6 +53,8 @@ Agreement at these points is strong evidence, and not a proof, that two function
 - **An expression of your own can be asked** if it's defined on a stretch at least 0.2 wide from −100 to 100, and is within the limits below. A narrower stretch will do if it happens to be found. It's refused if it has no x, or if an x in it makes no difference there that rounding wouldn't hide, as in `x^0`, `e^(-(x - 200)^2)` or `e^x + ln(x - 50)`. A value that's too large to work out counts as undefined.
 - **The graph** shows where the question is defined near 0. If it's hardly defined there, the graph shows its widest stretch, or the 16 units of that which are nearest 0.
 - **A saved answer is marked again when the page opens.** If an update means that it gets no verdict, the worked solution is shown. If it gets another verdict, that's shown, and starts no ladder. Either way the record stays as it was.
+- **If the saved record can't be read,** the drill starts afresh, and says so above the first question until a move is saved. That save keeps the old text in the browser, under `derivatives.unread`.
+- **A half-typed answer isn't saved.** It lasts while you look at the other screens, but a reload or a new question loses it.
 - **Everyone's first question is x² sin(3x).** The rest are generated.
 - **Limits.** An answer can be 600 bytes long and 60 levels deep. An expression of your own can have 30 parts in 12 levels. The record lists the latest 100 answers, and counts them all.
 

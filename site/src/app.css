@@ -26,6 +26,8 @@ mark {
   gap: 1.75rem;
 }
 
+.alert { margin: 0 0 1rem }
+
 .drill[hidden] { display: none }
 
 @media (max-width: 56rem) {

@@ -48,7 +48,15 @@ view Page() {
       <tabs.Panel id="screens">
         // The drill is only hidden, so that a half-typed answer is still there afterward.
         <div class="drill" hidden={@screen != :drill}>
-          <div><Sheet key={state.session.question_key()}/></div>
+          <div>
+            if state.is_unreadable {
+              <p class="alert warning" role="status">
+                "Your saved record couldn't be read, so the drill has started afresh. "
+                "The old text is kept in this browser."
+              </p>
+            }
+            <Sheet key={state.session.question_key()}/>
+          </div>
           <Sidebar/>
         </div>
         if @screen == :rulebook {

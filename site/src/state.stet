@@ -13,6 +13,9 @@ fn encoded(session: Session) -> Text {
 
 pub live session = @saved.value
 
+// The session then starts afresh. The next save moves the old text to "derivatives.unread".
+pub live is_unreadable = @saved.is_unreadable
+
 pub live marked = @session.marked()
 
 // The slips to highlight.
