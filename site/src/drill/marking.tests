@@ -27,6 +27,11 @@ test "points where the question is undefined don't count" {
   expect not is_right("ln|x|", "1/|x|")
 }
 
+test "a cube root has a negative side, where an answer can be wrong" {
+  expect is_right("cbrt(x)^2", "2/(3 cbrt(x))")
+  expect mark(parse("cbrt(x)^2"), "2/(3 cbrt(|x|))").verdict is :wrong(x, _) and x < 0.0
+}
+
 test "a wrong answer is marked wrong for a 50 Hz wave too" {
   expect not is_right("cos(100 pi x)", "0")
   slips = mark(parse("cos(100 pi x)"), "100 pi sin(100 pi x)").verdict.likeliest()

@@ -13,6 +13,33 @@ test "each function has its value from the tables" {
   for (function, expected) in at_a_half { expect is_about(:call(function, :x), 0.5, expected) }
 }
 
+// A function that lost its negative side would pass any answer that's only wrong there.
+test "each function has its value below 0 too, or none if it has none" {
+  at_minus_a_half: List<(Function, F64)> = [
+    (:sin, -0.4794), (:cos, 0.8776), (:tan, -0.5463), (:sec, 1.1395), (:csc, -2.0858),
+    (:cot, -1.8305), (:arcsin, -0.5236), (:arccos, 2.0944), (:arctan, -0.4636), (:sinh, -0.5211),
+    (:cosh, 1.1276), (:tanh, -0.4621), (:abs, 0.5), (:sech, 0.8868), (:cbrt, -0.7937),
+  ]
+  for function in Function.all {
+    if at_minus_a_half.first_where(((other, _)) => other == function) is some((_, expected)) {
+      expect is_about(:call(function, :x), -0.5, expected)
+    } else {
+      expect function is :ln | :sqrt and evaluate(:call(function, :x), -0.5) is none
+    }
+  }
+}
+
+test "each function is defined as far out as it should be" {
+  (function, x) = (each(Function.all), each(-99.9, -1.01, -0.99, 0.99, 1.01, 99.9))
+  is_defined = match function {
+    :ln | :sqrt => x > 0.0
+    :arcsin | :arccos => x.abs() < 1.0
+    else => true
+  }
+
+  expect (evaluate(:call(function, :x), x) is not none) == is_defined
+}
+
 expect is_about(:quotient(:difference(:x, :pi), :negation(:e)), 1.0, 0.7878)
 expect is_about(:sum(:product(:decimal("0.25"), :x), :whole(1)), 6.0, 2.5)
 
