@@ -59,6 +59,26 @@ test "nor is one that leaves the brackets off an argument, as a book does" {
   expect not is_right("sin(x/2)", "1/2 cos(x)/2")
 }
 
+test "nor is one that needs several habits at once" {
+  expect mark(parse("sqrt(x) + 2 sin(x/2)"), "1/2x^1/2 + cos x/2") fails :needs_brackets(_)
+}
+
+// Each term can be meant two ways, so each question needs just one combination of habits.
+test "whichever way each doubtful part of an answer was meant, it isn't marked wrong" {
+  typed = "x^3/2 + 1/2x + cos x/2 + √3x"
+  question = [
+    each("x^4/8", "2x^(5/2)/5"),
+    each("x^2/4", "ln(x)/2"),
+    each("sin(x)/2", "2 sin(x/2)"),
+    each("2(3x)^(3/2)/9", "sqrt(3) x^2/2"),
+  ].join(" + ")
+  if question == "x^4/8 + x^2/4 + sin(x)/2 + 2(3x)^(3/2)/9" {
+    expect is_right(question, typed)
+  } else {
+    expect mark(parse(question), typed) fails :needs_brackets(_)
+  }
+}
+
 const one_term_arguments: List<Text> = [
   "2x", "2*x", "x/2", "3x/2", "-x^2/2", "1/x", "pi x", "pi*x/2", "2(x + 1)", "x(x + 1)", "2e^x",
   "xe^x",
