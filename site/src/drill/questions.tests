@@ -113,6 +113,18 @@ test "an answer that's only wrong past a corner, between two, or on one stretch 
   for (own, typed) in partly_right { expect is_wrong(moved(own, center), moved(typed, center)) }
 }
 
+test "so is one that's only wrong where a corner is close to an end, or to another corner" (
+  center: Hundredths,
+) {
+  partly_right: List<(Text, Text)> = [
+    ("arcsin(10u) + |u|", "10/sqrt(1 - 100u^2) + 1"),
+    ("arcsin(10u) + |u|", "10/sqrt(1 - 100u^2) - 1"),
+    ("sqrt(u) + |u - 0.05|", "1/(2sqrt(u)) + 1"),
+    ("|u| - |u - 0.01|", "0"),
+  ]
+  for (own, typed) in partly_right { expect is_wrong(moved(own, center), moved(typed, center)) }
+}
+
 test "an x that only makes a difference in one small stretch can be asked, and is marked there" (
   center: Hundredths,
 ) {
