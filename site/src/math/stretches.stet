@@ -36,30 +36,40 @@ fn corner_insides(expr: Expr) -> List<Expr> {
   if expr is :call(:abs | :cbrt, inside) { deeper + [inside] } else { deeper }
 }
 
+data Probe { x: F64, kind: Kind? }
+
+// A fast wave could have thousands in one step.
+const most_edges_in_a_step = 3
+
 // The stretches over which x has a kind, and keeps it.
 pub fn scan(kind_at: fn(F64) -> Kind?) -> List<Stretch> {
-  kinds = List.filled_by(steps + 1, step => (step, kind_at(position(step))))
-  var found = List<Stretch>()
-  for run in kinds.chunks_by(((_, kind)) => kind) {
-    (first, some(kind)) = run[0] else continue
-    last = first + run.size - 1
-    low = edge(position(first), position(max(first - 1, 0)), x => kind_at(x) == kind)
-    high = edge(position(last), position(min(last + 1, steps)), x => kind_at(x) == kind)
-    if low < high { found.push(Stretch { low, high, kind }) }
+  var probes: List<Probe> = [Probe { x: -reach, kind: kind_at(-reach) }]
+  for step in 1..=steps {
+    x = reach * F64(2 * step - steps) / F64(steps)
+    next = Probe { x, kind: kind_at(x) }
+    for _ in 0..most_edges_in_a_step {
+      last = probes[probes.size - 1]
+      if last.kind == next.kind { break }
+      probes.append(astride_edge(last, next, kind_at))
+    }
+
+    probes.push(next)
   }
 
-  found
+  probes
+    .chunks_by(probe => probe.kind)
+    .filter_map(run => Stretch { low: run[0].x, high: run[run.size - 1].x, kind: try run[0].kind })
+    .filter(stretch => stretch.low < stretch.high)
 }
 
-fn position(step: Int) -> F64 { reach * F64(2 * step - steps) / F64(steps) }
-
-// How far a stretch goes from one point towards another, to a thousandth of the way.
-fn edge(from: F64, towards: F64, is_within: fn(F64) -> Bool) -> F64 {
-  var inside = from, outside = towards
+// The two sides of where the left one's kind ends, which are a thousandth as far apart as these.
+fn astride_edge(left: Probe, right: Probe, kind_at: fn(F64) -> Kind?) -> List<Probe> {
+  var inside = copy left, outside = copy right
   for _ in 0..10 {
-    middle = (inside + outside) / 2.0
-    if is_within(middle) { inside = middle } else { outside = middle }
+    x = (inside.x + outside.x) / 2.0
+    middle = Probe { x, kind: kind_at(x) }
+    if middle.kind == left.kind { inside = middle } else { outside = middle }
   }
 
-  inside
+  [inside, outside]
 }
