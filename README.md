@@ -33,9 +33,9 @@ The rules about the record and the ladders are claimed on `Session.play`, which 
 
 ## The sample points
 
-The points follow the question, and one question always gets the same ones. The page looks from −100 to 100, in steps of 0.18, for the *stretches* where the question is defined. A corner, where what's inside `|…|` or `cbrt` changes sign, starts a new stretch. Each stretch gets twelve points, of which the outer two are within 0.05 of its ends. If there are more than eight stretches, the first, the last and the widest on each side of the corners stand for them. An x that hardly shows at those points gets twelve more where it does. Every question also gets 66 fixed points from about −18 to 18 and 48 more near 0, which count wherever it's defined.
+The points follow the question, and one question always gets the same ones. The page looks from −100 to 100, in steps of 0.18, for the *stretches* where the question is defined. A corner, where what's inside `|…|` or `cbrt` changes sign, starts a new stretch. Each stretch gets twelve points, of which the outer two are within 0.05 of its ends. If there are more than eight stretches, up to eight stand for them: the first, the last and the widest on each side of the corners. An x that hardly shows at those points gets twelve more where it does. Every question also gets 66 fixed points from about −18 to 18 and 48 more near 0, which count wherever it's defined.
 
-It's proved that the 66 are always among the points, and that a question which they would let be asked isn't refused for its points. Finding the stretches and choosing the other points is only tested.
+It's proved that the 66 are always among the points. So is that an expression of your own is asked if it's readable, has an x and is within the limits, and they alone give it ten points and show every x in it. Finding the stretches and choosing the other points is only tested.
 
 Agreement at these points is strong evidence, and not a proof, that two functions are equal. An answer that only goes wrong beyond ±100, between two points, or by less than rounding, is marked right. Only five of the points are round numbers, so that a wave such as sin(100πx) can't vanish at all that are compared.
 
@@ -51,7 +51,7 @@ Agreement at these points is strong evidence, and not a proof, that two function
 - **A slip on a ladder** starts that piece's ladder from the bottom. Any other ladder waits at its rung, until it's finished or left. A rung whose solution was shown still has to be answered.
 - **Each rule has up to five dots,** which set how hard its questions are. It earns one for a generated question that's right first time, and one for a finished ladder. A diagnosed answer costs each rule that it slipped on one. Skipping or showing a solution isn't recorded.
 - **An expression of your own can be asked** if it's defined on a stretch at least 0.2 wide from −100 to 100, and is within the limits below. A narrower stretch will do if it happens to be found. It's refused if it has no x, or if an x in it makes no difference there that rounding wouldn't hide, as in `x^0`, `e^(-(x - 200)^2)` or `e^x + ln(x - 50)`. A value that's too large to work out counts as undefined.
-- **The graph** shows where the question is defined near 0. If it's hardly defined there, the graph shows its widest stretch, or the 16 units of that which are nearest 0.
+- **The graph** shows where the question is defined near 0. If it's hardly defined there, the graph shows its widest stretch, or the 16 units of that which are nearest 0. It needn't reach the point where an answer is wrong.
 - **A saved answer is marked again when the page opens.** If an update means that it gets no verdict, the worked solution is shown. If it gets another verdict, that's shown, and starts no ladder. Either way the record stays as it was.
 - **If the saved record can't be read,** the drill starts afresh, and says so above the first question until a move is saved. That save keeps the old text in the browser, under `derivatives.unread`.
 - **A half-typed answer isn't saved.** It lasts while you look at the other screens, but a reload or a new question loses it.

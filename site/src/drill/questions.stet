@@ -58,12 +58,6 @@ table fillings(blank: Char) -> Str? {
 
 // It has x in it, and leaves room to compare an answer that's defined at fewer points than it is.
 pub fn is_fair(question: Expr) -> Bool {
-  // The fixed points are enough, wherever the others fall.
-  claim if question.varies()
-      and fixed_points.count(x => are_both_defined(question, derivative(question), x)) >= 10 {
-    result
-  }
-
   slope = derivative(question)
   question.varies()
     and sample_points(question).count(x => are_both_defined(question, slope, x)) >= 10
@@ -72,14 +66,6 @@ pub fn is_fair(question: Expr) -> Bool {
 // Whether taking any one x for a constant would be marked wrong. It wouldn't in e^(-(x - 200)^2),
 // whose slope is too small to see at any sample point.
 fn does_every_x_show(question: Expr) -> Bool {
-  spec shows_at_fixed_points = every held in slopes_with_an_x_held(question) {
-    any x in fixed_points {
-      evaluate(question, x) is not none and differ_at(held, derivative(question), x)
-    }
-  }
-
-  claim if shows_at_fixed_points { result }
-
   (slope, points) = (derivative(question), domain(question))
   slopes_with_an_x_held(question).all(held => compare(held, slope, points) is :different(_))
 }
@@ -88,8 +74,23 @@ fn does_every_x_show(question: Expr) -> Bool {
 const largest_own = 30
 const deepest_own = 12
 
+spec fn do_fixed_points_suffice(question: Expr) -> Bool {
+  slope = derivative(question)
+  fixed_points.count(x => are_both_defined(question, slope, x)) >= 10
+    and every held in slopes_with_an_x_held(question) {
+      any x in fixed_points {
+        evaluate(question, x) is not none and differ_at(held, slope, x)
+      }
+    }
+}
+
 pub fn read_own(text: Str) -> Expr fails Unreadable {
-  claim if succeeds { is_fair(result) }
+  claim if succeeds { is_fair(result) and result.varies() }
+
+  // Wherever the other points fall, they never get an expression refused.
+  claim if parse(text) returns expr and expr.varies() and expr.size() <= 30 and expr.depth() <= 12 {
+    succeeds or not do_fixed_points_suffice(expr)
+  }
 
   question = parse(text)
   if not question.varies() { fail Unreadable { advice: "It needs an x in it." } }
