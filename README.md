@@ -14,6 +14,8 @@ Type the derivative and press Enter. Any ordinary form will do, such as `2x sin 
 
 If the answer is wrong, the page replays 42 faulty rules at each part of the question. It tries each alone, then any two, and then one fault made three times. A match is highlighted, with the faulty rule beside the true one. That piece then starts a *ladder*: it's asked alone, and then inside three larger and larger expressions. Below the verdict are a graph, the worked solution, and every slip that was tried alone.
 
+If no slip explains it, **Take it apart** asks the question's parts, one at a time, until the bad one turns up. That piece starts a ladder too.
+
 You can drill one rule, a mix that leans to your weak ones, or an expression of your own. The Rulebook has every rule and fault. Your record is kept in the browser.
 
 ## The rules that it keeps
@@ -30,6 +32,23 @@ You can drill one rule, a mix that leans to your weak ones, or an expression of 
 | **Unreadable input changes nothing.** | It leaves the whole session as it was, and so does any other answer that isn't marked. No move changes the record but an answer to an open question. Erasing it isn't a move, and is only done after a yes. The page saves only in those two ways. | That the page saves nothing then, that two tabs can't both answer one question, and that a tab can't answer one that it isn't showing. |
 
 The rules about the record and the ladders are claimed on `Session.play`, which makes every move, and a further claim stops a new method from going round it. The proofs are about calls that return, and they stop at state.stet, which passes a move to `play` and saves the result. They don't cover the views, and page tests read back the formulas, highlights, graph and totals. test/colors.py checks that the highlights, the dots and the graph's keys can be seen in light, dark and high contrast, though not what color they are. A saved session of the wrong shape is set aside, but its question isn't checked again, so one that's edited by hand may not be drawn.
+
+## Taking an answer apart
+
+The *suspect* is at first the whole question. Its parts, one level down, are asked alone, from left to right and top before bottom, so the parts of a + b + c are a + b and c. Each step is marked, counted and listed like any answer, but a right one earns no dot and climbs no rung.
+
+| At a step | What follows |
+|-|-|
+| Right | The suspect's next part. |
+| Wrong with no diagnosis, or "I don't know", which isn't recorded | That part becomes the suspect, and the old suspect's other parts are dropped. |
+| Wrong with a diagnosis | The search ends, and the slip is recorded and drilled as that step's. |
+| "Stop", choosing a rule, or an expression of your own | The search ends, and no ladder is started or lost. |
+
+- **Some parts are left out:** a bare x, one that you've got right in this search, wherever it stood, and one that can't be marked alone, which means that it and its derivative share fewer than ten sample points. So is a constant, unless it holds a function or a power and is a term or a factor. As for slips, that includes the top or bottom of a fraction and what follows a minus sign, and not an argument, a base or an exponent.
+- **A step has no "Try again",** and until the search ends, no solution or list of slips.
+- **The suspect is *found*** as soon as it has no part left to ask. So the last step's verdict is shown with the found piece, whose ladder has already started. No fault is named.
+- **A found piece's ladder** goes in front of the others. Finishing it counts as a ladder climbed, and earns no dot. If the piece has a ladder already, that one goes to the front and back to its bottom rung, and keeps its fault and its dot.
+- **An error in the piece shows on every rung.** The errors that are tried are your own wrong answer for it, a slope that's 1 too large, each x held still, and the wrong sign on either side of each corner. A piece so small that any term would hide one is doubled instead. A ladder that the piece already had keeps its rungs, unless one of them would hide such an error.
 
 ## The sample points
 
@@ -49,9 +68,9 @@ Agreement at these points is strong evidence, and not a proof, that two function
 - **If different slips give the same answer,** the likeliest is highlighted and recorded, and up to two others are named. If none does, the page shows a point where the answer is wrong, and blames no rule.
 - **Differentiating a constant** is a fault of Sums and constants. It's tried at each function or power with no x that's a term or a factor, even on top of a fraction or below it, and not at one that's a whole argument, base or exponent. That's differentiated as if its argument or base were x, so `ln(5)` gives 1/5, and the true rules carry that outwards. Any other one slip that gives the same answer is taken to be likelier. The constant is then asked alone, where 0 is right.
 - **A slip on a ladder** starts that piece's ladder from the bottom. Any other ladder waits at its rung, until it's finished or left. A rung whose solution was shown still has to be answered.
-- **Each rule has up to five dots,** which set how hard its questions are. It earns one for a generated question that's right first time, and one for a finished ladder. A diagnosed answer costs each rule that it slipped on one. Skipping or showing a solution isn't recorded.
+- **Each rule has up to five dots,** which set how hard its questions are. It earns one for a generated question that's right first time, and one for a finished ladder that one of its slips started. A diagnosed answer costs each rule that it slipped on one. Skipping or showing a solution isn't recorded.
 - **An expression of your own can be asked** if it's defined on a stretch at least 0.2 wide from −100 to 100, and is within the limits below. A narrower stretch will do if it happens to be found. It's refused if it has no x, or if an x in it makes no difference there that rounding wouldn't hide, as in `x^0`, `e^(-(x - 200)^2)` or `e^x + ln(x - 50)`. A value that's too large to work out counts as undefined.
-- **The graph** shows where the question is defined near 0. If it's hardly defined there, the graph shows its widest stretch, or the 16 units of that which are nearest 0. It needn't reach the point where an answer is wrong.
+- **The graph** shows where the question is defined near 0. If it's hardly defined there, the graph shows its widest stretch, or the 16 units of that which are nearest 0. For a wrong answer it widens to take in the x that's quoted, or moves there if it would then be over 16 units wide. It says so if your curve is wholly above or below the picture. A sample point gets no dot if that would crowd one that's drawn already.
 - **A saved answer is marked again when the page opens.** If an update means that it gets no verdict, the worked solution is shown. If it gets another verdict, that's shown, and starts no ladder. Either way the record stays as it was.
 - **If the saved record can't be read,** the drill starts afresh, and says so above the first question until a move is saved. That save keeps the old text in the browser, under `derivatives.unread`.
 - **A half-typed answer isn't saved.** It lasts while you look at the other screens, but a reload or a new question loses it.
