@@ -35,7 +35,15 @@ pub data Graph {
 
 data Span { low: F64, high: F64 }
 
+fn Span.has(self, value: F64) -> Bool { @low <= value <= @high }
+
 fn Span.share(self, value: F64) -> F64 { (value - @low) / (@high - @low) }
+
+// The span, stretched towards the value, but not beyond `reach` from 0.
+fn Span.reaching(self, value: F64, reach: F64) -> Span {
+  end = value.clamp(-reach, reach)
+  Span { low: min(@low, end), high: max(@high, end) }
+}
 
 fn Span.padded(self, share: F64) -> Span {
   margin = if @high - @low < 1e-9 { 1.0 } else { (@high - @low) * share }
@@ -49,14 +57,23 @@ fn Frame.point(self, x: F64, y: F64) -> Point {
   Point { x: @xs.share(x) * width, y: (1.0 - @ys.share(y)).clamp(-10.0, 10.0) * height }
 }
 
-pub fn Graph.new(question: Expr, answer: Expr) -> Graph {
-  xs = x_span(question)
-  inputs = List.filled_by(steps + 1, i => xs.low + (xs.high - xs.low) * F64(i) / F64(steps))
-  (slopes, given) =
-    (values(derivative(question), question, inputs), values(answer, question, inputs))
-  frame = Frame { xs, ys: y_span(slopes, given) }
+// `wrong_at` is the x that the verdict quotes, if the answer is wrong.
+pub fn Graph.new(question: Expr, answer: Expr, wrong_at: F64? = none) -> Graph {
+  usual = x_span(question)
+  xs = (if wrong_at is some(x) { taking_in(x, usual, question) } else { usual }).padded(0.04)
+  var inputs = List.filled_by(steps + 1, i => xs.low + (xs.high - xs.low) * F64(i) / F64(steps))
 
-  in_view = compared_points(question, answer).filter(x => xs.low <= x <= xs.high)
+  // An answer may be wrong in a gap too narrow for any step to fall in.
+  if wrong_at is some(x) { inputs.insert(inputs.partition_point(input => input < x), x) }
+
+  slope = derivative(question)
+  (slopes, given) = (values(slope, question, inputs), values(answer, question, inputs))
+
+  // If the usual view missed the quoted x, the curves may agree everywhere but there.
+  quoted = if wrong_at is some(x) and not usual.has(x) { gap_at(x, slope, answer) } else { none }
+  frame = Frame { xs, ys: y_span(slopes, given, quoted) }
+
+  in_view = compared_points(question, answer).filter(x => xs.has(x))
   dots = in_view.filter_map(x => frame.point(x, (try evaluate(answer, x)).value))
   Graph {
     truth: curve(frame, inputs, slopes),
@@ -74,12 +91,30 @@ fn x_span(question: Expr) -> Span {
   points = fixed_points.filter(x => evaluate(question, x) is not none)
   if points.size < 10 and widest(stretches(question)) is some(stretch) {
     low = max(stretch.low, min(-longest_view / 2.0, stretch.high - longest_view))
-    return Span { low, high: min(stretch.high, low + longest_view) }.padded(0.04)
+    return Span { low, high: min(stretch.high, low + longest_view) }
   }
 
   near = points.filter(x => x.abs() <= 3.0)
   shown = if near.size >= 6 { near } else { points }
-  Span { low: shown.min() else -3.0, high: shown.max() else 3.0 }.padded(0.04)
+  Span { low: shown.min() else -3.0, high: shown.max() else 3.0 }
+}
+
+// A view that widened to a distant x would lose its detail, so it moves to that x's stretch.
+fn taking_in(x: F64, usual: Span, question: Expr) -> Span {
+  if usual.has(x) { return usual }
+
+  wider = Span { low: min(usual.low, x), high: max(usual.high, x) }
+  if wider.high - wider.low <= longest_view { return wider }
+
+  near = Span { low: x - 3.0, high: x + 3.0 }
+  stretch = stretches(question).first_where(it => it.low <= x <= it.high) else return near
+  Span { low: max(near.low, stretch.low), high: min(near.high, stretch.high) }
+}
+
+data Gap { slope: F64, answer: F64 }
+
+fn gap_at(x: F64, slope: Expr, answer: Expr) -> Gap? {
+  Gap { slope: (try evaluate(slope, x)).value, answer: (try evaluate(answer, x)).value }
 }
 
 fn values(expr: Expr, question: Expr, inputs: [F64]) -> List<F64?> {
@@ -87,13 +122,18 @@ fn values(expr: Expr, question: Expr, inputs: [F64]) -> List<F64?> {
 }
 
 // It takes in 0, most of the true curve and the middle of the answer. A pole or a steep end is left
-// out, since it would flatten the rest.
-fn y_span(slopes: [F64?], answers: [F64?]) -> Span {
+// out, since it would flatten the rest, unless that's where the quoted gap is.
+fn y_span(slopes: [F64?], answers: [F64?], quoted: Gap?) -> Span {
   reach = (40.0 * quantile(slopes.map(slope => slope?.abs()), 0.25)).clamp(10.0, furthest)
   low = max(-reach, min(0.0, quantile(slopes, 0.1)))
   high = min(reach, max(0.0, quantile(slopes, 0.9)))
-  middle = quantile(answers, 0.5).clamp(-reach, reach)
-  Span { low: min(low, middle), high: max(high, middle) }.padded(0.3)
+  var span = Span { low, high }.reaching(quantile(answers, 0.5), reach)
+  if quoted is some(gap) {
+    further = (2.0 * gap.slope.abs()).clamp(reach, furthest)
+    span = span.reaching(gap.slope, further).reaching(gap.answer, further)
+  }
+
+  span.padded(0.3)
 }
 
 // The value that this share of the known ones are below.

@@ -1,4 +1,6 @@
+import ./compare { compare }
 import ./parse { parse }
+import ./points { domain }
 import ./samples { sample }
 
 // Reads a point back off the axes, as a person would.
@@ -80,4 +82,56 @@ test "a graph of any scale has an axis that can be read, and curves that can be 
   expect 2 <= graph.y_ticks.size <= 8
   expect graph.y_ticks.all(tick => tick.label.replace("−", "-").to_float()?.is_finite() == true)
   for stroke in graph.truth + graph.answer { expect stroke.all(point => point.y.is_finite()) }
+}
+
+// The graph of a wrong answer, with the x that its verdict would quote.
+fn wrong_graph(question: Expr, answer: Expr) -> (Graph, F64) {
+  :different(x) =
+    compare(answer, derivative(question), domain(question)) else panic("the answer is wrong")
+  (Graph(question, answer, wrong_at: x), x)
+}
+
+// The curve's point at this x, which has to be in the picture.
+fn Graph.point_at(self, curve: Curve, x: F64) -> Point {
+  point = curve.flatten().first_where(point => (@read(point).0 - x).abs() < 1e-6)
+    else panic("the curve doesn't reach {x}")
+  expect 0.0 < point.x < width and 0.0 < point.y < height
+  point
+}
+
+test "an answer that's only wrong far from 0 is drawn where it's wrong" {
+  (graph, x) = wrong_graph(parse("|x - 20|"), parse("-1"))
+  expect x > 20.0
+  expect (graph.read(graph.point_at(graph.truth, x)).1 - 1.0).abs() < 1e-9
+  expect (graph.read(graph.point_at(graph.answer, x)).1 + 1.0).abs() < 1e-9
+}
+
+test "wherever an answer goes wrong, the curves are seen apart at the quoted x" {
+  center = each("-99", "-42.42", "-12", "-4", "3.5", "5", "9", "17", "70", "99")
+  u = "(x - {center})"
+  cases: List<(Text, Text)> = [
+    ("|{u}|", "-1"),
+    ("|{u}|", "1"),
+    ("e^x |{u}|", "-e^x ({u} + 1)"),
+    ("sqrt(0.01 - (|x| - |{center}|)^2)", "(|{center}| - |x|)/sqrt(0.01 - (|x| - |{center}|)^2)"),
+  ]
+  for (question, answer) in cases {
+    (graph, x) = wrong_graph(parse(question), parse(answer))
+
+    // The derivative is drawn as a band that's 7 wide.
+    expect (graph.point_at(graph.truth, x).y - graph.point_at(graph.answer, x).y).abs() > 7.0
+  }
+}
+
+test "a quoted x that's in the usual view doesn't move it" {
+  (question, answer) = (parse("x^2 sin(3x)"), parse("x + 10"))
+  (graph, usual) = (wrong_graph(question, answer).0, Graph(question, answer))
+  expect graph.x_ticks == usual.x_ticks
+}
+
+test "any wrong answer's graph has the quoted x" (seed: Int) {
+  (question, answer) = (sample(seed, depth: 2), sample(seed / 2, depth: 2))
+  :different(x) = compare(answer, derivative(question), domain(question)) else return
+  graph = Graph(question, answer, wrong_at: x)
+  expect graph.read(Point { x: 0.0, y: 0.0 }).0 < x < graph.read(Point { x: width, y: 0.0 }).0
 }

@@ -33,7 +33,7 @@ pub view Closer(question: Expr, marked: Marked, diagnosis: Diagnosis) {
     </tabs.Tabs>
     <tabs.Panel id="closer">
       match @look {
-        :graph => <Plot question={question} answer={marked.answer} is_right={@is_right}/>
+        :graph => <Plot question={question} marked={marked}/>
         :solution => <Solution question={question} slips={diagnosis}/>
         :trials => <Trials question={question} answer={marked.answer}/>
       }

@@ -1,11 +1,13 @@
 // Draws the true derivative and an answer on the same axes.
+import ../drill/marking { Marked }
 import ../math/expr { Expr }
 import ../math/graph { Curve, Graph, height, width }
 
-pub view Plot(question: Expr, answer: Expr, is_right: Bool) {
-  live graph = Graph(question, answer)
+pub view Plot(question: Expr, marked: Marked) {
+  live wrong_at = if marked.verdict is :wrong(x, _) { some(x) } else { none }
+  live graph = Graph(question, marked.answer, wrong_at: @wrong_at)
 
-  <figure class.is-right={is_right}>
+  <figure class.is-right={marked.verdict is :right}>
     <svg viewBox="0 0 {width} {height}" role="img" aria-label="The derivative and your answer">
       for i, tick in @graph.x_ticks key i {
         <line class="grid" x1={tick.at} x2={tick.at} y1="0" y2={height}/>

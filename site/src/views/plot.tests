@@ -1,5 +1,5 @@
 import test_tabs { BrowserTab, css, open_tab }
-import ../driving { answer, answer_rightly }
+import ../driving { answer, answer_rightly, ask_own }
 
 with test_tabs
 
@@ -20,5 +20,14 @@ test "an answer of 0 lies along the x axis, and the derivative doesn't" {
   axis = tab.attribute(css(".axis[x1='0']"), "y1")?.to_float() else panic("it's a number")
   expect path(tab, ".answer").words().list().all(point => point.ends_with(",{axis.to_fixed(1)}"))
   expect tab.attribute(css("circle:first-of-type"), "cy")?.to_float() == axis
+  expect path(tab, ".answer") != path(tab, ".truth")
+}
+
+test "the graph reaches the x that's quoted as wrong" {
+  tab = open_tab("/")
+  ask_own(tab, "|x - 20|")
+  answer(tab, "-1")
+  expect tab.has_text(css(".evidence"), "At x = 69.44")
+  expect tab.texts(css("figure text")).has("69") and tab.texts(css("figure text")).has("70")
   expect path(tab, ".answer") != path(tab, ".truth")
 }
