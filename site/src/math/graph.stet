@@ -8,6 +8,7 @@ import ./stretches { stretches, widest }
 
 pub const width = 640.0
 pub const height = 280.0
+pub const dot_radius = 2.6
 const steps = 320
 
 // The most of one stretch that's shown.
@@ -26,7 +27,7 @@ pub type Curve = List<List<Point>>
 pub data Graph {
   truth: Curve,
   answer: Curve,
-  // The answer's value at each point in view where it was compared.
+  // The answer's value at points in view where it was compared. No two are close together.
   dots: List<Point>,
   origin: Point,
   x_ticks: List<Tick>,
@@ -73,16 +74,39 @@ pub fn Graph.new(question: Expr, answer: Expr, wrong_at: F64? = none) -> Graph {
   quoted = if wrong_at is some(x) and not usual.has(x) { gap_at(x, slope, answer) } else { none }
   frame = Frame { xs, ys: y_span(slopes, given, quoted) }
 
-  in_view = compared_points(question, answer).filter(x => xs.has(x))
+  // The quoted x goes first, so that its dot isn't crowded out.
+  in_view = compared_points(question, answer).filter(x => xs.has(x)).sorted_by(x => x != wrong_at)
   dots = in_view.filter_map(x => frame.point(x, (try evaluate(answer, x)).value))
   Graph {
     truth: curve(frame, inputs, slopes),
     answer: curve(frame, inputs, given),
-    dots: dots.filter(dot => 0.0 <= dot.y <= height),
+    dots: standing_apart(dots.filter(dot => 0.0 <= dot.y <= height)),
     origin: frame.point(0.0, 0.0),
     x_ticks: ticks(frame.xs, x => frame.point(x, 0.0).x),
     y_ticks: ticks(frame.ys, y => frame.point(0.0, y).y),
   }
+}
+
+pub type Side = above | below
+
+// The side of the picture that the whole of the answer's curve is beyond, if there is one.
+pub fn Graph.missed_side(self) -> Side? {
+  points = @answer.flatten() + @dots
+  if points.is_empty() { return none }
+  if points.all(point => point.y < 0.0) { return :above }
+  if points.all(point => point.y > height) { :below } else { none }
+}
+
+// Each dot that would leave a dot's width clear between it and those before it.
+fn standing_apart(dots: [Point]) -> List<Point> {
+  var kept = List<Point>()
+  for dot in dots {
+    if kept.all(other => (dot.x - other.x).hypot(dot.y - other.y) >= 4.0 * dot_radius) {
+      kept.push(dot)
+    }
+  }
+
+  kept
 }
 
 // The part of the question's domain that's nearest 0. If the fixed points hardly reach that, its

@@ -16,7 +16,7 @@ fn read_scale(ticks: [Tick], at: F64) -> F64 {
 test "the curves and dots read back off the axes as the derivative and the answer" {
   graph = Graph(parse("x^2"), parse("x/2 + 1"))
   expect graph.x_ticks.map(tick => tick.label) == ["−3", "−2", "−1", "0", "1", "2", "3"]
-  expect graph.truth.size == 1 and graph.dots.size == 89
+  expect graph.truth.size == 1 and graph.dots.size == 29
   for point in graph.truth[0] {
     (x, y) = graph.read(point)
     expect (y - 2.0 * x).abs() < 1e-9
@@ -134,4 +134,41 @@ test "any wrong answer's graph has the quoted x" (seed: Int) {
   :different(x) = compare(answer, derivative(question), domain(question)) else return
   graph = Graph(question, answer, wrong_at: x)
   expect graph.read(Point { x: 0.0, y: 0.0 }).0 < x < graph.read(Point { x: width, y: 0.0 }).0
+}
+
+test "no two dots touch" (seed: Int) {
+  (question, answer) = (sample(seed, depth: 2), sample(seed / 2, depth: 2))
+  graph = Graph(question, answer)
+  for i, dot in graph.dots {
+    expect graph.dots[..i].all(other => distance(dot, other) > 5.2)
+  }
+}
+
+test "a point only goes without a dot when it's close to another's" {
+  line = Graph(parse("x^2"), parse("x"))
+  for x in compared_points(parse("x^2"), parse("x")).filter(x => x.abs() < 3.0) {
+    expect line.dots.any(dot => (line.read(dot).0 - x).abs() < 0.11)
+  }
+}
+
+fn distance(a: Point, b: Point) -> F64 { (a.x - b.x).hypot(a.y - b.y) }
+
+test "the quoted x has a dot, however crowded it is there" {
+  (question, answer) = (parse("x^2"), parse("x"))
+  for x in compared_points(question, answer).filter(x => x.abs() < 0.1) {
+    graph = Graph(question, answer, wrong_at: x)
+    expect graph.dots.any(dot => (graph.read(dot).0 - x).abs() < 1e-9)
+  }
+}
+
+test "a curve is only said to miss the picture if all of it is on one side" {
+  sides: List<(Text, Side?)> = [
+    ("2x + 1000", :above), ("2x - 1000", :below), ("1000 + sqrt(x)", :above), ("10^308", :above),
+    ("2x + 1", none), ("2x + 50", none), ("1000x^2", none), ("1000/x", none),
+  ]
+  for (answer, side) in sides {
+    expect wrong_graph(parse("x^2"), parse(answer)).0.missed_side() == side
+  }
+
+  expect Graph(parse("x^2"), parse("ln(x - 50)")).missed_side() is none
 }

@@ -16,6 +16,7 @@ figcaption { display: flex; flex-wrap: wrap; gap: 0.25rem 1.5rem; margin-top: 0.
 span { display: flex; align-items: center; gap: 0.5rem }
 /* The curves keep their colors in a high-contrast theme, so their keys do too. */
 i { width: 1.5rem; border-radius: 1rem; background: var(--pen); forced-color-adjust: none }
+strong { color: var(--pen) }
 .key-truth { height: 8px; background: var(--band) }
 .key-answer { height: 2px }
 .key-dot { width: 6px; height: 6px }

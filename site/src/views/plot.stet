@@ -1,7 +1,7 @@
 // Draws the true derivative and an answer on the same axes.
 import ../drill/marking { Marked }
 import ../math/expr { Expr }
-import ../math/graph { Curve, Graph, height, width }
+import ../math/graph { Curve, Graph, dot_radius, height, width }
 
 pub view Plot(question: Expr, marked: Marked) {
   live wrong_at = if marked.verdict is :wrong(x, _) { some(x) } else { none }
@@ -19,7 +19,7 @@ pub view Plot(question: Expr, marked: Marked) {
       <line class="axis" x1="0" x2={width} y1={@graph.origin.y} y2={@graph.origin.y}/>
       <path class="truth" d={outline(@graph.truth)}/>
       <path class="answer" d={outline(@graph.answer)}/>
-      for i, dot in @graph.dots key i { <circle cx={dot.x} cy={dot.y} r="2.6"/> }
+      for i, dot in @graph.dots key i { <circle cx={dot.x} cy={dot.y} r={dot_radius}/> }
       for i, tick in @graph.x_ticks key i {
         <text x={tick.at + 4.0} y={height - 6.0}>{tick.label}</text>
       }
@@ -30,7 +30,14 @@ pub view Plot(question: Expr, marked: Marked) {
     </svg>
     <figcaption>
       <span><i class="key-truth"></i>"The derivative"</span>
-      <span><i class="key-answer"></i>"Your answer"</span>
+      <span>
+        <i class="key-answer"></i>
+        if @graph.missed_side() is some(side) {
+          <strong>"Your answer is {side.name} the picture"</strong>
+        } else {
+          "Your answer"
+        }
+      </span>
       <span><i class="key-dot"></i>"A sample point"</span>
     </figcaption>
   </figure>
