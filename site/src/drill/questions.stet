@@ -56,11 +56,12 @@ table fillings(blank: Char) -> Str? {
   else => none
 }
 
-// It has x in it, and leaves room to compare an answer that's defined at fewer points than it is.
-pub fn is_fair(question: Expr) -> Bool {
+pub fn is_fair(question: Expr) -> Bool { question.varies() and can_be_marked(question) }
+
+// It leaves room to compare an answer that's defined at fewer points than it is.
+pub fn can_be_marked(question: Expr) -> Bool {
   slope = derivative(question)
-  question.varies()
-    and sample_points(question).count(x => are_both_defined(question, slope, x)) >= 10
+  sample_points(question).count(x => are_both_defined(question, slope, x)) >= 10
 }
 
 // Whether taking any one x for a constant would be marked wrong. It wouldn't in e^(-(x - 200)^2),

@@ -1,0 +1,80 @@
+// Takes apart an answer that no slip explains, by asking the question's parts until one is found
+// that's wrong though its own parts are right.
+import ../math/expr { Expr, Place }
+import ./questions { can_be_marked }
+
+// An expression, and where it is in the question that's being taken apart.
+pub data Part { place: Place, expr: Expr }
+
+// A part that was answered rightly.
+pub data Solved { part: Expr, typed: Text }
+
+// A search is over once the suspect is found, or a step's answer is diagnosed.
+pub type Progress = next(Part) | found | diagnosed
+
+// What came of a step. `wrong` is for an answer with no diagnosis.
+pub type Reply = right(typed: Text) | wrong(typed: Text) | unknown | diagnosed
+
+pub type Search {
+  pub readonly whole: Expr,
+  pub readonly suspect: Part,
+  // The wrong answer to the suspect, or none if it wasn't known.
+  pub readonly mistake: Text?,
+  pub readonly solved: List<Solved>,
+  pub readonly progress: Progress,
+}
+
+pub fn Search.new(question: Expr, mistake: Str) -> Search {
+  looking_in(question, Part { place: [], expr: question }, mistake, [])
+}
+
+// The search once its next step has had this reply.
+pub fn Search.after(self, reply: Reply) -> Search {
+  :next(step) = @progress else panic("a search that's over has no step to reply to")
+  match reply {
+    :right(typed) =>
+      looking_in(@whole, @suspect, @mistake, @solved + [Solved { part: step.expr, typed }])
+    :wrong(typed) => looking_in(@whole, step, typed, @solved)
+    :unknown => looking_in(@whole, step, none, @solved)
+    :diagnosed => Search { ..self, progress: :diagnosed }
+  }
+}
+
+// The right answers to the suspect's own parts, in their order.
+pub fn Search.solved_in_suspect(self) -> List<Solved> {
+  var answers = List<Solved>()
+  for part in @suspect.expr.operands() {
+    if @solved.first_where(it => it.part == part) is some(solved) { answers.push_unique(solved) }
+  }
+
+  answers
+}
+
+fn looking_in(whole: Expr, suspect: Part, mistake: Text?, solved: List<Solved>) -> Search {
+  Search { whole, suspect, mistake, solved, progress: progress_in(suspect, solved) }
+}
+
+fn progress_in(suspect: Part, solved: [Solved]) -> Progress {
+  for position, expr in suspect.expr.operands() {
+    if not solved.any(it => it.part == expr) and is_worth_asking(expr, suspect.expr) {
+      return :next(Part { place: suspect.place + [position], expr })
+    }
+  }
+
+  :found
+}
+
+// As with slips, a constant is only in doubt as a term or a factor, and not as an argument, a base
+// or an exponent.
+fn is_worth_asking(part: Expr, parent: Expr) -> Bool {
+  if part == :x { return false }
+  if not part.varies() {
+    if parent is :call(_, _) | :power(_, _) or not holds_function_or_power(part) { return false }
+  }
+
+  can_be_marked(part)
+}
+
+pub fn holds_function_or_power(expr: Expr) -> Bool {
+  expr is :call(_, _) | :power(_, _) or expr.operands().any(it => holds_function_or_power(it))
+}
