@@ -1,9 +1,13 @@
-// After a slip, its piece is asked alone, and then inside larger and larger expressions.
+// A piece that was slipped on or found is asked alone, and then inside larger and larger
+// expressions.
 import json { Json }
 import random { Rng }
+import ../math/compare { compare }
+import ../math/derivative { derivative, shape_with, slopes_with_an_x_held }
 import ../math/expr { Expr, Function, Place }
 import ../math/points { domain }
-import ./diagnosis { Slip, spoils }
+import ../math/stretches { corner_insides }
+import ./diagnosis { Slip, replay }
 import ./faults { Fault }
 import ./questions { is_fair, pick }
 
@@ -25,13 +29,17 @@ fn Wrap.around(self, take inner: Expr) -> Expr {
   }
 }
 
-// Where the innermost expression ends up, once each of these has been put round it in turn.
-fn place_within(wraps: [Wrap]) -> Place {
-  wraps.reversed().map(wrap => if wrap is :times(_) | :exponent_of_e { 1 } else { 0 })
+// Which operand the inner expression becomes.
+fn Wrap.position(self) -> Int {
+  if self is :times(_) | :exponent_of_e { 1 } else { 0 }
 }
 
+// Where the innermost expression ends up, once each of these has been put round it in turn.
+fn place_within(wraps: [Wrap]) -> Place { wraps.reversed().map(wrap => wrap.position()) }
+
 pub type Ladder {
-  pub readonly fault: Fault,
+  // This is none for a piece that was found by taking an answer apart.
+  pub readonly fault: Fault?,
   pub readonly piece: Expr,
   wraps: List<Wrap>,
   // The rung that's to be answered next.
@@ -43,12 +51,24 @@ pub Ladder is Json
 pub fn Ladder.new(edit rng: Rng, slip: Slip) -> Ladder {
   claim identical(result.piece, slip.piece) and result.fault == slip.fault and result.step == 0
 
-  var kinds = [Kind.factor, Kind.function]
-  rng.shuffle(edit kinds)
-  first = next_wrap(edit rng, slip, [], :term)
-  second = next_wrap(edit rng, slip, [first], kinds[0])
-  third = next_wrap(edit rng, slip, [first, second], kinds[1])
-  Ladder { fault: slip.fault, piece: slip.piece, wraps: [first, second, third] }
+  bottom = Rung { expr: slip.piece, errors: faulty_slopes(slip.piece, slip.fault) }
+  Ladder { fault: slip.fault, piece: slip.piece, wraps: wraps_for(edit rng, bottom, :plus(:x)) }
+}
+
+// The ladder for a piece that was found. `mistake` is the wrong answer that it got, if it got one,
+// and `had` is the ladder that it has already.
+pub fn Ladder.for_found(edit rng: Rng, piece: Expr, mistake: Expr?, had: Ladder?) -> Ladder {
+  claim identical(result.piece, piece) and result.fault == had?.fault and result.step == 0
+
+  fault = had?.fault
+  errors = faulty_slopes(piece, fault) + likely_errors(piece, mistake)
+  bottom = Rung { expr: piece, errors }
+  if had is some(ladder) and bottom.stays_telling_in(ladder.wraps) {
+    return Ladder { fault, piece, wraps: ladder.wraps }
+  }
+
+  // Any term would hide an error in 10^-20 x^2, but a multiple hides nothing.
+  Ladder { fault, piece, wraps: wraps_for(edit rng, bottom, :times(:whole(2))) }
 }
 
 pub fn Ladder.rungs(self) -> List<Expr> {
@@ -81,22 +101,78 @@ type Kind = term | factor | function
 // for ever, a rung above this size only gains a term, and a plain sum has no fault of its own.
 const largest_to_wrap = 20
 
-// The wrap for the next rung up, which has to be a fair question on which the same fault would
-// show. Even a term may hide it, as e^x does beside (x - 60)^(3/2).
-fn next_wrap(edit rng: Rng, slip: Slip, below: [Wrap], kind: Kind) -> Wrap {
-  var inner = copy slip.piece
-  for wrap in below { inner = wrap.around(inner) }
+// An expression, and the wrong slopes that the errors in its piece would give it.
+data Rung { expr: Expr, errors: List<Expr> }
 
-  for tried in [if inner.size() <= largest_to_wrap { kind } else { :term }, :term] {
+fn Rung.inside(self, wrap: Wrap) -> Rung {
+  expr = wrap.around(copy @expr)
+  errors = @errors.map(error => {
+    var slopes = expr.operands().map(operand => derivative(operand))
+    slopes[wrap.position()] = error
+    shape_with(expr, slopes).slope()
+  })
+
+  Rung { expr, errors }
+}
+
+// It's a fair question on which every error would show. Even a term may hide one, as e^x does
+// beside (x - 60)^(3/2).
+fn Rung.is_telling(self) -> Bool {
+  is_fair(@expr) and showing(@expr, @errors).size == @errors.size
+}
+
+fn Rung.stays_telling_in(self, wraps: [Wrap]) -> Bool {
+  [wrap, ..] = wraps else return true
+  above = @inside(wrap)
+  above.is_telling() and above.stays_telling_in(wraps[1..])
+}
+
+// The slopes that would be marked wrong for the question.
+fn showing(question: Expr, slopes: [Expr]) -> List<Expr> {
+  (truth, points) = (derivative(question), domain(question))
+  slopes.filter(slope => compare(slope, truth, points) is :different(_))
+}
+
+fn faulty_slopes(piece: Expr, fault: Fault?) -> List<Expr> {
+  made = fault else return []
+  [replay(piece, [Slip { fault: made, place: [], piece }]) else return []]
+}
+
+// No rule says what went wrong in a found piece, so these stand for whatever could: the mistake
+// that was made, a stray term, any x overlooked, and a wrong sign on just one side of a corner.
+fn likely_errors(piece: Expr, mistake: Expr?) -> List<Expr> {
+  slope = derivative(piece)
+  var errors = slopes_with_an_x_held(piece) + [:sum(slope, :whole(1))]
+  if mistake is some(made) { errors.push(made) }
+  for inside in corner_insides(piece) {
+    one_sided: Expr = :product(slope, :quotient(inside, :call(:abs, inside)))
+    errors.extend([one_sided, :negation(one_sided)])
+  }
+
+  showing(piece, errors)
+}
+
+fn wraps_for(edit rng: Rng, bottom: Rung, last_resort: Wrap) -> List<Wrap> {
+  claim result.size == rung_count - 1
+
+  var kinds = [Kind.factor, Kind.function]
+  rng.shuffle(edit kinds)
+  first = next_wrap(edit rng, bottom, :term) else last_resort
+  second = next_wrap(edit rng, bottom.inside(first), kinds[0]) else last_resort
+  third = next_wrap(edit rng, bottom.inside(first).inside(second), kinds[1]) else last_resort
+  [first, second, third]
+}
+
+// A wrap that makes a telling rung from the one below, if one turns up.
+fn next_wrap(edit rng: Rng, below: Rung, kind: Kind) -> Wrap? {
+  for tried in [if below.expr.size() <= largest_to_wrap { kind } else { :term }, :term] {
     for _ in 0..8 {
-      wrap = any_wrap(edit rng, tried, inner)
-      rung = wrap.around(copy inner)
-      place = place_within([wrap]) + place_within(below)
-      if is_fair(rung) and spoils(rung, Slip { ..slip, place }, domain(rung)) { return wrap }
+      wrap = any_wrap(edit rng, tried, below.expr)
+      if below.inside(wrap).is_telling() { return wrap }
     }
   }
 
-  :plus(:x)
+  none
 }
 
 // After a polynomial comes a term of another kind, so that there's nothing to gather.

@@ -1,5 +1,6 @@
+import ../math/notation { written }
 import ../math/parse { parse }
-import ./diagnosis { possible_slips }
+import ./diagnosis { possible_slips, spoils }
 import ./marking { mark }
 import ./questions { Level, generate }
 import ./rules { Rule }
@@ -73,4 +74,73 @@ test "slipping on the largest piece again and again doesn't grow questions witho
     top = Ladder(edit rng, slip).rungs()[rung_count - 1]
     expect top.size() <= 36
   }
+}
+
+// The slope that comes of giving the part at this place a wrong one, and getting the rest right.
+fn carried(expr: Expr, place: [Int], wrong: Expr) -> Expr {
+  [position, ..] = place else return wrong
+  var slopes = expr.operands().map(operand => derivative(operand))
+  slopes[position] = carried(expr.operands()[position], place[1..], wrong)
+  shape_with(expr, slopes).slope()
+}
+
+fn check_error_shows(ladder: Ladder, wrong: Expr) {
+  for step, rung in ladder.rungs() {
+    place = ladder.place_in(step)
+    expect rung.part_at(place) == ladder.piece
+    expect mark(rung, written(derivative(rung))).verdict is :right
+    expect compare(carried(rung, place, wrong), derivative(rung), domain(rung)) is :different(_)
+  }
+}
+
+test "an error in a found piece shows on every rung" (seed: Int, rule: Rule, level: Level) {
+  var rng = random.new(seed)
+  piece = generate(edit rng, rule, level)
+  ladder = Ladder.for_found(edit rng, piece, none, none)
+  expect ladder.fault is none and ladder.step == 0
+  check_error_shows(ladder, :product(:whole(2), derivative(piece)))
+}
+
+test "so does one that's tiny, far from 0 or on one side of a corner, even if it wasn't made" {
+  var rng = random.new(each(0..12))
+  errors: List<(Text, Text)> = [
+    ("(x - 60)^(3/2)", "3sqrt(x - 60)"),
+    ("10^-20 x^2", "10^-20 x"),
+    ("e^(-x) sqrt(x - 60)", "e^(-x) sqrt(x - 60)"),
+    ("x + e^(-(x - 50)^2)", "1"),
+    ("|x - 60|", "-1"),
+    ("|x + 2|", "1"),
+    ("ln(5)", "7"),
+    ("x", "7"),
+  ]
+  for (piece, wrong) in errors {
+    check_error_shows(Ladder.for_found(edit rng, parse(piece), none, none), parse(wrong))
+  }
+}
+
+test "and so does the very mistake that was made, however odd" {
+  var rng = random.new(each(0..12))
+  mistakes: List<(Text, Text)> = [
+    ("sqrt(x^2)", "1"),
+    ("x^2", "2x + (x - 80) + |x - 80|"),
+    ("x^3", "3x^2 + 10^-20/x^8"),
+  ]
+  for (piece, wrong) in mistakes {
+    check_error_shows(Ladder.for_found(edit rng, parse(piece), parse(wrong), none), parse(wrong))
+  }
+}
+
+test "a found piece's ladder keeps its fault, and its rungs unless they'd hide the mistake" {
+  var rng = random.new(1)
+  (piece, mistake) = (parse("sqrt(x^2)"), parse("1"))
+  term = Wrap.plus(parse("x^2"))
+  wraps: List<Wrap> = [term, :times(:x), :to_the(:whole(2))]
+  telling = Ladder { fault: :inner_forgotten, piece, wraps, step: 2 }
+  hiding = Ladder { ..telling, wraps: [term, :times(:x), :inside(:ln)] }
+  expect Ladder.for_found(edit rng, piece, mistake, telling) == Ladder { ..telling, step: 0 }
+
+  rebuilt = Ladder.for_found(edit rng, piece, mistake, hiding)
+  expect rebuilt.fault == :inner_forgotten and rebuilt.step == 0
+  check_error_shows(rebuilt, mistake)
+  check_error_shows(rebuilt, parse("1/(2sqrt(x^2))"))
 }

@@ -107,9 +107,10 @@ pub fn Record.strengthen(edit self, rule: Rule) {
   @strengths[rule] = min(full_strength, @strength(rule) + 1)
 }
 
-pub fn Record.finish_ladder(edit self, fault: Fault) {
+// A ladder with no fault cost no dot, so it earns none.
+pub fn Record.finish_ladder(edit self, fault: Fault?) {
   @ladders_climbed += 1
-  @strengthen(fault.rule)
+  if fault is some(made) { @strengthen(made.rule) }
 }
 
 test "a rule's strength stays from 0 to 5, and sets its level" {

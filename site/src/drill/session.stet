@@ -83,7 +83,7 @@ spec fn rung_being_asked(session: Session) -> Ladder? {
 spec fn rule_to_reward(session: Session) -> Rule? {
   if session.origin is :rule(rule) and session.is_first_try { return rule }
   if rung_being_asked(session) is some(ladder) and ladder.step == 3 {
-    ladder.fault.rule
+    ladder.fault?.rule
   } else {
     none
   }

@@ -31,7 +31,7 @@ pub fn stretches(expr: Expr) -> List<Stretch> {
 }
 
 // A cube root counts, since an answer that's written with a power of 1/3 only has one side.
-fn corner_insides(expr: Expr) -> List<Expr> {
+pub fn corner_insides(expr: Expr) -> List<Expr> {
   deeper = expr.operands().flat_map(operand => corner_insides(operand))
   if expr is :call(:abs | :cbrt, inside) { deeper + [inside] } else { deeper }
 }

@@ -19,7 +19,10 @@ pub view Sidebar() {
 view Rungs(ladder: Ladder, waiting: Int) {
   <section class="ladder" aria-label="Ladder">
     <h2>"Your ladder"</h2>
-    <p class="muted">"{ladder.fault.title}. The piece comes alone, and then nested."</p>
+    <p class="muted">
+      "{ladder.fault?.title else "Found by taking an answer apart"}. "
+      "The piece comes alone, and then nested."
+    </p>
     <ol>
       for step in 0..rung_count {
         <li class.climbed={step < ladder.step} aria-current={if step == ladder.step { "step" }}>
@@ -58,7 +61,7 @@ view RulePicker() {
       <Icon name={icons.pencil_line}/>
     </button>
     <p class="muted">
-      "A rule earns a dot for a question that's right first time, or for a whole ladder. "
+      "A rule earns a dot for a question that's right first time, or for a slip's whole ladder. "
       "A slip costs one. More dots bring harder questions."
     </p>
   </section>
