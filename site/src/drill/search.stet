@@ -1,5 +1,6 @@
 // Takes apart an answer that no slip explains, by asking the question's parts until one is found
 // that's wrong though its own parts are right.
+import json { Json }
 import ../math/expr { Expr, Place }
 import ./questions { can_be_marked }
 
@@ -23,6 +24,8 @@ pub type Search {
   pub readonly solved: List<Solved>,
   pub readonly progress: Progress,
 }
+
+pub Search is Json
 
 pub fn Search.new(question: Expr, mistake: Str) -> Search {
   looking_in(question, Part { place: [], expr: question }, mistake, [])

@@ -1,7 +1,7 @@
 // Everything that's kept between visits, and the moves that change it.
 import json { Json }
 import random { Rng }
-import ../math/expr { Expr }
+import ../math/expr { Expr, Place }
 import ../math/notation { written }
 import ./diagnosis { Diagnosis }
 import ./faults { Fault }
@@ -14,21 +14,28 @@ import ./promises {
 import ./questions { generate }
 import ./record { Record, full_strength }
 import ./rules { Rule }
+import ./search { Reply, Search }
 
-// Why a question is being asked. A rung has its ladder as it stood then.
-pub type Origin = rule(Rule) | rung(Ladder) | own
+// Why a question is being asked. A rung has its ladder as it stood then. A step has its search as
+// it stands now, and its own place in the question that's being taken apart.
+pub type Origin = rule(Rule) | rung(Ladder) | own | step(Search, Place)
 
+// `shown` is for a question that was closed without an answer.
 pub type Stage = asking | answered(typed: Text) | shown
 
 pub type Move =
   | answer(Text)
   | show_solution
   | try_again
+  // This also stops a search.
   | next
   | leave_ladder
   // With no rule, the questions are a mix.
   | choose(Rule?)
   | ask_own(Expr)
+  | take_apart
+  | dont_know
+  | next_part
 
 // Everyone starts with x² sin(3x), which can go wrong in most of the usual ways.
 const opener: Expr = :product(:power(:x, :whole(2)), :call(:sin, :product(:whole(3), :x)))
@@ -45,8 +52,12 @@ pub type Session {
   pub readonly chosen_rule: Rule? = none,
   pub readonly record: Record = Record(),
 }
+  // A step that's open is the one that its search is waiting for.
+  claim if @origin is :step(search, place) and @stage is :asking {
+    search.progress is :next(part) and part.place == place and part.expr == @question
+  }
   // A method that's added later can't go round `play` and its claims.
-  claim every method except [play, answer, reward] {
+  claim every method except [play, answer, reward, reply, follow] {
     identical(@record, old @record) and identical(@ladders, old @ladders)
   }
 
@@ -61,6 +72,11 @@ pub fn Session.question_key(self) -> Text { "{@number} {written(@question)}" }
 pub fn Session.marked(self) -> Marked? {
   :answered(typed) = @stage else return none
   mark(@question, typed) catch _ { return none }
+}
+
+// The search that the question is a step of. It's kept when it's over, until the next question.
+pub fn Session.search(self) -> Search? {
+  if @origin is :step(search, _) { search } else { none }
 }
 
 // The verdict that a move gets, which is none unless it's a markable answer to an open question.
@@ -187,8 +203,10 @@ pub fn Session.play(edit self, move: Move, seed: Int) fails Unmarked {
   var rng = random.new(seed)
   match move {
     :answer(typed) => if @stage is :asking { @answer(edit rng, typed) }
-    :show_solution => if @stage is :asking { @stage = :shown }
-    :try_again => if @stage is not :asking { (@stage, @is_first_try) = (:asking, false) }
+    :show_solution => if @stage is :asking and @origin is not :step(_, _) { @stage = :shown }
+    :try_again => if @stage is not :asking and @origin is not :step(_, _) {
+      (@stage, @is_first_try) = (:asking, false)
+    }
     :next => @go_on(edit rng)
     :leave_ladder => {
       if @origin is :rung(left) { @ladders.retain(ladder => ladder.piece != left.piece) }
@@ -199,6 +217,18 @@ pub fn Session.play(edit self, move: Move, seed: Int) fails Unmarked {
       @chosen_rule = rule
       @ask_new(edit rng)
     }
+    :take_apart => if @origin is not :step(_, _)
+        and @stage is :answered(typed)
+        and @marked()?.verdict is some(:wrong(_, [])) {
+      @follow(edit rng, Search(@question, typed), [])
+      @ask_next_part()
+    }
+    :dont_know => if @stage is :asking and @origin is :step(_, _) {
+      @stage = :shown
+      @reply(edit rng, :unknown)
+      @ask_next_part()
+    }
+    :next_part => if @stage is not :asking { @ask_next_part() }
   }
 }
 
@@ -209,6 +239,7 @@ fn Session.answer(edit self, edit rng: Rng, typed: Str) fails Unmarked {
     :right => {
       @record.add(@question, typed, :right)
       @reward()
+      @reply(edit rng, :right(typed))
     }
     :wrong(_, [diagnosis, ..]) => {
       faults = diagnosis.map(slip => slip.fault)
@@ -224,15 +255,19 @@ fn Session.answer(edit self, edit rng: Rng, typed: Str) fails Unmarked {
       @record.add(@question, typed, :traced(faults))
       prove blames_just(diagnosis, old @record, @record)
       @ladders = with_ladders_for(edit rng, diagnosis, @ladders)
+      @reply(edit rng, :diagnosed)
     }
-    :wrong(_, []) => @record.add(@question, typed, :untraced)
+    :wrong(_, []) => {
+      @record.add(@question, typed, :untraced)
+      @reply(edit rng, :wrong(typed))
+    }
   }
 }
 
 fn Session.reward(edit self) {
   match @origin {
     :rule(rule) => if @is_first_try { @record.strengthen(rule) }
-    :own => {}
+    :own | :step(_, _) => {}
     :rung(ladder) => {
       // Trying a rung again after it was climbed mustn't climb it twice.
       if @ladders.first() != ladder { return }
@@ -243,6 +278,31 @@ fn Session.reward(edit self) {
         @record.finish_ladder(ladder.fault)
       }
     }
+  }
+}
+
+// If the question is a step, this tells its search what came of it.
+fn Session.reply(edit self, edit rng: Rng, reply: Reply) {
+  :step(search, place) = @origin else return
+  @follow(edit rng, search.after(reply), copy place)
+}
+
+// A piece's ladder starts the moment that it's found, so that leaving then can't lose it.
+fn Session.follow(edit self, edit rng: Rng, take search: Search, take place: Place) {
+  if search.progress is :found {
+    piece = search.suspect.expr
+    mistake = if search.mistake is some(typed) { reading(typed) } else { none }
+    had: read Ladder? = @ladders.first_where(ladder => ladder.piece == piece)
+    front = Ladder.for_found(edit rng, piece, mistake, had)
+    @ladders = [front] + @ladders.filter(ladder => ladder.piece != piece)
+  }
+
+  @origin = :step(search, place)
+}
+
+fn Session.ask_next_part(edit self) {
+  if @search() is some(search) and search.progress is :next(part) {
+    @ask(part.expr, :step(search, part.place))
   }
 }
 
@@ -284,7 +344,10 @@ fn Session.ask_new(edit self, edit rng: Rng) {
   rule = @chosen_rule else weak_rule(edit rng, @record)
   level = @record.level(rule)
   var question = generate(edit rng, rule, level)
-  while question == @question { question = generate(edit rng, rule, level) }
+  while question == @question or question == @search()?.whole {
+    question = generate(edit rng, rule, level)
+  }
+
   @ask(question, :rule(rule))
 }
 

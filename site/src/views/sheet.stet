@@ -57,6 +57,7 @@ fn topic(origin: Origin) -> Text {
   match origin {
     :rule(rule) => rule.title
     :own => "Your own expression"
+    :step(_, _) => "Taking it apart: one part alone"
     :rung(ladder) if ladder.step == 0 => "Rung 1 of {rung_count}: the piece alone"
     :rung(ladder) => "Rung {ladder.step + 1} of {rung_count}: the piece inside something larger"
   }
