@@ -57,7 +57,7 @@ pub fn Ladder.new(edit rng: Rng, slip: Slip) -> Ladder {
 
 // The ladder for a piece that was found. `mistake` is the wrong answer that it got, if it got one,
 // and `had` is the ladder that it has already.
-pub fn Ladder.for_found(edit rng: Rng, piece: Expr, mistake: Expr?, had: Ladder?) -> Ladder {
+pub fn Ladder.for_found(edit rng: Rng, piece: Expr, mistake: Expr?, had: read Ladder?) -> Ladder {
   claim identical(result.piece, piece) and result.fault == had?.fault and result.step == 0
 
   fault = had?.fault

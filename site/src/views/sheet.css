@@ -49,6 +49,7 @@
 footer { display: flex; flex-wrap: wrap; justify-content: end; gap: 0.25rem }
 
 .outcome { display: flex; flex-wrap: wrap; align-items: center; gap: 0.5rem; color: var(--wrong) }
+.buttons { display: flex; flex-wrap: wrap; gap: 0.5rem }
 .outcome.is-shown { color: inherit }
 .given.is-right, .outcome.is-right { color: var(--right) }
 

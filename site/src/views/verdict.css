@@ -11,7 +11,7 @@ h3 > .muted, .piece { font-weight: 400 }
   gap: 0.6rem;
 }
 
-.rules > div {
+.faulty, .true {
   padding: 0.6rem 1rem 0.4rem;
   border-radius: var(--radius);
   font-size: 1.15rem;

@@ -56,13 +56,17 @@ view SlipCard(slip: Slip) {
         <small>"The faulty rule"</small>
         <Equation subject={@statement.subject} slope={@statement.with_fault(slip.fault)}/>
       </div>
-      <div class="true">
-        <small>"The true rule"</small>
-        <Equation subject={@statement.subject} slope={@statement.truly()}/>
-      </div>
+      <TrueRule statement={@statement}/>
     </div>
     <p>{advice(slip.fault)}</p>
   </section>
+}
+
+pub view TrueRule(statement: Statement) {
+  <div class="true">
+    <small>"The true rule"</small>
+    <Equation subject={statement.subject} slope={statement.truly()}/>
+  </div>
 }
 
 view Piece(slip: Slip) {
