@@ -1,5 +1,5 @@
 import test_tabs { css, open_tab }
-import ./driving { answer, answer_rightly, ask_own, inner_forgotten, question }
+import ./driving { answer, answer_rightly, ask_own, inner_forgotten, question, take_apart }
 
 with test_tabs
 
@@ -182,6 +182,95 @@ test "a record that an earlier page saved opens whole, with its dots, history an
   expect tab.is_visible("Right, and that's the top of the ladder")
 }
 
+// The page saved this before an answer could be taken apart, when every ladder had a fault.
+const record_on_a_rung = `{"number":3,"question":{"sum":[{"call":["sin",{"product":[{"whole":3},`
+  + `"x"]}]},{"power":["x",{"whole":2}]}]},"origin":{"rung":{"fault":"inner_forgotten","piece":`
+  + `{"call":["sin",{"product":[{"whole":3},"x"]}]},"wraps":[{"plus":{"power":["x",{"whole":2}]}},`
+  + `{"inside":"sin"},{"times":{"power":["x",{"whole":3}]}}],"step":1}},"stage":{"answered":"100"},`
+  + `"is_first_try":true,"ladders":[{"fault":"inner_forgotten","piece":{"call":["sin",{"product":`
+  + `[{"whole":3},"x"]}]},"wraps":[{"plus":{"power":["x",{"whole":2}]}},{"inside":"sin"},{"times":`
+  + `{"power":["x",{"whole":3}]}}],"step":1}],"record":{"answered":3,"right":1,"traced":1,`
+  + `"ladders_climbed":0,"slips":[["inner_forgotten",1]],"history":[{"number":3,"question":{"sum":`
+  + `[{"call":["sin",{"product":[{"whole":3},"x"]}]},{"power":["x",{"whole":2}]}]},"typed":"100",`
+  + `"outcome":"untraced"},{"number":2,"question":{"call":["sin",{"product":[{"whole":3},"x"]}]},`
+  + `"typed":"3cos(3x)","outcome":"right"},{"number":1,"question":{"product":[{"power":["x",`
+  + `{"whole":2}]},{"call":["sin",{"product":[{"whole":3},"x"]}]}]},"typed":`
+  + `"2x sin(3x) + x^2 cos(3x)","outcome":{"traced":["inner_forgotten"]}}],`
+  + `"strengths":[["chain",0]]}}`
+
+test "a dead end that an earlier page saved opens whole, and can be taken apart" {
+  tab = open_tab("/")
+  tab.store(:local, "derivatives", record_on_a_rung)
+  tab.reload()
+  expect tab.has_text(css(".ladder"), "Inner derivative forgotten")
+  tab.click("Take it apart")
+  expect question(tab) == "sin(3x)"
+  tab.click("Stop")
+  expect question(tab) == "sin(3x) + x^2" and tab.count(css(".ladder .climbed")) == 1
+
+  // Only the question's number and its stage have changed.
+  rest = record_on_a_rung.strip_prefix(`{"number":3`) else panic("it starts with its number")
+  expect tab.stored(:local, "derivatives")
+    == `{"number":5` + rest.replace(`{"answered":"100"}`, `"asking"`)
+}
+
+test "a reload comes back to the same step, verdict or found piece" {
+  set_time_limit(120s)
+  tab = open_tab("/")
+  answer(tab, "100")
+  tab.click("Take it apart")
+
+  // Each is a button to press, or else an answer. The last ends the search in one of three ways.
+  for move in ["2x", "Next part", "6cos(3x)", "Next part", each("3", "3x", "I don't know")] {
+    if move is "Next part" | "I don't know" { tab.click(move) } else { answer(tab, move) }
+    before = (tab.texts(css(".drill")), tab.texts(css(".highlight")))
+    tab.reload()
+    expect (tab.texts(css(".drill")), tab.texts(css(".highlight"))) == before
+  }
+
+  expect tab.is_visible("Try that piece alone") and tab.count(css(".waiting")) == 0
+}
+
+test "two tabs share one search, and one that missed a move can't make another in its place" {
+  set_time_limit(120s)
+  other = open_tab("/", browser: "other")
+  take_apart(other, "sin(3x) x^2", "100")
+  asking = other.stored(:local, "derivatives")
+  answer(other, each("3cos(3x)", "100", "cos(3x)"))
+  if each(false, true) { other.press("enter") }
+  newest = other.stored(:local, "derivatives")
+
+  tab = open_tab("/")
+  for button in ["I don't know", "Check"] {
+    tab.store(:local, "derivatives", asking)
+    tab.type("Your derivative", "7")
+    tab.store(:local, "derivatives", newest, is_heard: false)
+    tab.click(button)
+    expect tab.stored(:local, "derivatives") == newest
+  }
+}
+
+test "if an update changes a step's verdict, it has no second try, and its buttons still work" {
+  set_time_limit(120s)
+  tab = open_tab("/")
+  take_apart(tab, "sin(3x) x^2", "100")
+  (given, is_over) = each(("100", false), ("cos(3x)", true))
+  answer(tab, given)
+  answered = tab.stored(:local, "derivatives") else panic("the moves were saved")
+  for typed in ["3cos(3x)", "-3cos(3x)", "7", "3 +"] {
+    saved = answered.replace(`"answered":"` + given + `"`, `"answered":"` + typed + `"`)
+    tab.store(:local, "derivatives", saved)
+    buttons = tab.texts(css(".outcome button"))
+    expect saved != answered and not buttons.has("Try again") and not buttons.is_empty()
+    expect is_over or tab.count(css(".solution, .closer")) == 0
+    for button in buttons {
+      tab.store(:local, "derivatives", saved)
+      tab.click(button)
+      expect tab.is_visible("Check")
+    }
+  }
+}
+
 test "a saved answer that this version wouldn't mark doesn't leave a field that does nothing" {
   tab = open_tab("/")
   tab.store(:local, "derivatives", `{"stage": {"answered": "2x sin(3x) + 2.999x^2 cos(3x)"}}`)
@@ -248,6 +337,37 @@ test "a double click on Check doesn't skip the diagnosis" {
   expect tab.is_visible("One slip explains it")
 }
 
+test "neither a double click nor a held Enter skips a piece that's found at once" {
+  tab = open_tab("/")
+  ask_own(tab, "sec(x)")
+  answer(tab, "sec^2(x)")
+  if each(true, false) {
+    tab.double_click("Take it apart")
+  } else {
+    tab.key_down("enter")
+    tab.key_repeat("enter")
+    tab.key_up("enter")
+  }
+
+  expect tab.is_visible("Not right, and the piece is found")
+}
+
+test "a search fits a phone, even with a long question and long answers" {
+  set_time_limit(120s)
+  tab = open_tab("/")
+  tab.resize(360, 740)
+  take_apart(tab, "cos(x)(4x^5 - 3x^2 + e^x + 7)^3", "100")
+  for typed in ["-sin(x)" + "(x/x)".repeat(20), "100" + "(x + 1)".repeat(20)] {
+    answer(tab, typed)
+    expect not tab.overflows_horizontally(css("html"))
+    tab.click("Next part")
+    expect not tab.overflows_horizontally(css("html"))
+  }
+
+  answer(tab, "20x^4 - 6x + e^x" + "(x/x)".repeat(20))
+  expect tab.count(css(".found")) == 1 and not tab.overflows_horizontally(css("html"))
+}
+
 test "every screen fits a phone, even with a long answer" {
   tab = open_tab("/")
   tab.resize(360, 740)
@@ -279,4 +399,12 @@ test "no run of clicks, keys and reloads breaks the page" {
   tab = open_tab("/")
   answer(tab, "2x cos(3x)")
   tab.run_random_steps(60)
+}
+
+test "nor does one that starts in a search" {
+  set_time_limit(120s)
+  tab = open_tab("/")
+  answer(tab, "100")
+  tab.click("Take it apart")
+  tab.run_random_steps(40)
 }

@@ -30,5 +30,12 @@ pub fn ask_own(tab: BrowserTab, expression: Str) {
   tab.click("Ask me this")
 }
 
+// Answers an expression of one's own wrongly, and takes it apart.
+pub fn take_apart(tab: BrowserTab, own: Str, typed: Str) {
+  ask_own(tab, own)
+  answer(tab, typed)
+  tab.click("Take it apart")
+}
+
 // A slip on the first question, which is x² sin(3x).
 pub const inner_forgotten = "2x sin(3x) + x^2 cos(3x)"

@@ -364,3 +364,59 @@ test "stopping never asks the question that was being taken apart" {
     expect stopped.question != parse("2 tan(x)")
   }
 }
+
+type Attempt = knows | careless | slips | gives_up
+
+// The parts that the ticket would have asked next, in a generated question, where any can be
+// marked.
+fn parts_to_ask(suspect: Expr, right: [Expr]) -> List<Expr> {
+  is_arithmetic = suspect is not :call(_, _) | :power(_, _)
+  suspect.operands().filter(part => {
+    is_in_doubt = is_arithmetic and ["^", "ln", "sqrt"].any(sign => written(part).contains(sign))
+    part != :x and not right.has(part) and (part.varies() or is_in_doubt)
+  })
+}
+
+test "a search of any generated question follows a plain model, and is saved whole at each step" (
+  seed: Int,
+  rule: Rule,
+  attempts: [Attempt; 8],
+) {
+  set_time_limit(120s)
+  var rng = random.new(seed), session = Session()
+  var suspect = generate(edit rng, rule, :hard), right = List<Expr>(), marked = List<Expr>()
+  session.take_apart(written(suspect), "1234 + 567x")
+  suspect = parse(written(suspect))
+  for attempt in attempts {
+    [part, ..] = parts_to_ask(suspect, right) else break
+    expect session.question == part and not marked.has(part) and session.ladders.is_empty()
+    session.make(:answer("x +")) catch :unreadable(_) {}
+    if attempt is not :gives_up { marked.push(part) }
+    match attempt {
+      :knows => {
+        session.answer_rightly()
+        right.push(part)
+      }
+      :careless | :gives_up => {
+        session.make(if attempt is :careless { :answer("1234 + 567x") } else { :dont_know })
+        suspect = part
+      }
+      :slips => {
+        slip = diagnosis.possible_slips(part).first() else return
+        wrong = diagnosis.replay(part, [slip]) else panic("it's a possible slip")
+        session.make(:answer(written(wrong))) catch _ { return }
+        expect session.search()?.progress == :diagnosed and session.record.traced == 1
+        return
+      }
+    }
+
+    expect session.totals() == (1 + marked.size, right.size, 0, 0)
+    expect json.decode<Session>(json.encode_deep(session)) == session
+    session.make(:next_part)
+  }
+
+  is_found = parts_to_ask(suspect, right).is_empty()
+  expect session.found() == (if is_found { some(written(suspect)) } else { none })
+  expect session.pieces() == (if is_found { [written(suspect)] } else { [] })
+  expect session.record.slips.is_empty() and Rule.all.all(it => session.record.strength(it) == 0)
+}

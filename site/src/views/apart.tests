@@ -1,15 +1,9 @@
 import test_tabs { BrowserTab, css, open_tab }
-import ../driving { answer, answer_rightly, ask_own, formula, inner_forgotten, question }
+import ../driving { answer, answer_rightly, formula, inner_forgotten, question, take_apart }
 
 with test_tabs
 
 const no_usual_slip = "2x sin(3x) + 6x^2 cos(3x)"
-
-fn take_apart(tab: BrowserTab, own: Str, typed: Str) {
-  ask_own(tab, own)
-  answer(tab, typed)
-  tab.click("Take it apart")
-}
 
 // Answers the step, which has to be this part, and goes on to the next.
 fn step(tab: BrowserTab, part: Str, typed: Str) {
