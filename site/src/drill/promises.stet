@@ -1,4 +1,4 @@
-// What a move has to do to the record and the ladders, in the words that the claims on
+// What a move has to do to the record, the ladders and a search, in the words that the claims on
 // `Session.play` use. None of this is run. Its numbers are README.md's, and on purpose aren't the
 // code's constants, so that changing one of those breaks a proof.
 import ../math/expr { Expr }
@@ -6,8 +6,10 @@ import ./diagnosis { Diagnosis, Slip }
 import ./faults { Fault }
 import ./ladder { Ladder }
 import ./marking { Verdict }
+import ./questions { can_be_marked }
 import ./record { Record }
 import ./rules { Rule }
+import ./search { Reply, Search, Solved, holds_function_or_power }
 
 pub spec fn is_counted(verdict: Verdict, before: Record, after: Record) -> Bool {
   after.answered == before.answered + 1
@@ -88,6 +90,82 @@ pub spec fn drills_its_faults(diagnosis: Diagnosis, ladders: [Ladder]) -> Bool {
       any slip in diagnosis { slip.piece == ladder.piece and slip.fault == ladder.fault }
     }
   }
+}
+
+// The found piece's ladder is in front, on its bottom rung, with the fault of any that it had. The
+// others wait as they were.
+pub spec fn drills_found(piece: Expr, before: [Ladder], after: [Ladder]) -> Bool {
+  after.first() is some(front)
+    and front.piece == piece
+    and front.step == 0
+    and front.fault == before.first_where(ladder => ladder.piece == piece)?.fault
+    and after[1..] == before.filter(ladder => ladder.piece != piece)
+}
+
+pub spec fn is_solved(search: Search, part: Expr) -> Bool {
+  any solved in search.solved { solved.part == part }
+}
+
+// Whether one of the suspect's parts can be asked, and hasn't been got right.
+spec fn is_left_to_ask(search: Search, part: Expr) -> Bool {
+  is_term_or_factor = search.suspect.expr is :sum(_, _)
+    | :difference(_, _)
+    | :negation(_)
+    | :product(_, _)
+    | :quotient(_, _)
+  part != :x
+    and not is_solved(search, part)
+    and can_be_marked(part)
+    and (part.varies() or (is_term_or_factor and holds_function_or_power(part)))
+}
+
+// The next step is the suspect's first part that's left to ask. It's found just when there's none.
+pub spec fn asks_first_part_left(search: Search) -> Bool {
+  parts = search.suspect.expr.operands()
+  match search.progress {
+    :next(step) => any i in 0..parts.size {
+      step.expr == parts[i]
+        and step.place == search.suspect.place + [i]
+        and is_left_to_ask(search, parts[i])
+        and every earlier in 0..i { not is_left_to_ask(search, parts[earlier]) }
+    }
+    :found => every part in parts { not is_left_to_ask(search, part) }
+    :diagnosed => false
+  }
+}
+
+pub spec fn starts_from(question: Expr, mistake: Str, search: Search) -> Bool {
+  search.whole == question
+    and search.suspect.place.is_empty()
+    and search.suspect.expr == question
+    and search.mistake == mistake
+    and search.solved.is_empty()
+    and asks_first_part_left(search)
+}
+
+// A part is only listed as right if it was, and only becomes the suspect if it wasn't.
+pub spec fn follows(before: Search, reply: Reply, after: Search) -> Bool {
+  :next(step) = before.progress else return false
+  is_suspected = after.suspect == step and after.solved == before.solved
+  after.whole == before.whole and match reply {
+    :right(typed) => after.suspect == before.suspect
+      and after.mistake == before.mistake
+      and after.solved == before.solved + [Solved { part: step.expr, typed }]
+      and asks_first_part_left(after)
+    :wrong(typed) => is_suspected and after.mistake == typed and asks_first_part_left(after)
+    :unknown => is_suspected and after.mistake is none and asks_first_part_left(after)
+    :diagnosed => after.progress is :diagnosed
+  }
+}
+
+// It's over, or has a smaller suspect, or the same one with fewer parts that aren't yet right.
+pub spec fn is_nearer_the_end(before: Search, after: Search) -> Bool {
+  parts = before.suspect.expr.operands()
+  after.progress is not :next(_)
+    or after.suspect.expr.size() < before.suspect.expr.size()
+    or (after.suspect == before.suspect
+      and parts.count(part => is_solved(after, part))
+        > parts.count(part => is_solved(before, part)))
 }
 
 pub spec fn is_slipped_on(diagnosis: [Slip], piece: Expr) -> Bool {

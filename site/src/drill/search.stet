@@ -1,7 +1,8 @@
 // Takes apart an answer that no slip explains, by asking the question's parts until one is found
 // that's wrong though its own parts are right.
 import json { Json }
-import ../math/expr { Expr, Place }
+import ../math/expr { Expr, Place, is_smaller }
+import ./promises { asks_first_part_left, follows, is_nearer_the_end, starts_from }
 import ./questions { can_be_marked }
 
 // An expression, and where it is in the question that's being taken apart.
@@ -23,17 +24,32 @@ pub type Search {
   pub readonly mistake: Text?,
   pub readonly solved: List<Solved>,
   pub readonly progress: Progress,
+} where is_in_order(whole, suspect, solved, progress)
+
+// Each place leads to its part, so that's what is highlighted. A step is a part of the suspect that
+// hasn't been got right yet.
+fn is_in_order(whole: Expr, suspect: Part, solved: [Solved], progress: Progress) -> Bool {
+  if whole.part_at(suspect.place) != suspect.expr { return false }
+  :next(step) = progress else return true
+  whole.part_at(step.place) == step.expr
+    and suspect.expr.operands().has(step.expr)
+    and not solved.any(it => it.part == step.expr)
 }
 
 pub Search is Json
 
 pub fn Search.new(question: Expr, mistake: Str) -> Search {
+  claim starts_from(question, mistake, result)
+
   looking_in(question, Part { place: [], expr: question }, mistake, [])
 }
 
 // The search once its next step has had this reply.
 pub fn Search.after(self, reply: Reply) -> Search {
+  claim follows(self, reply, result) and is_nearer_the_end(self, result)
+
   :next(step) = @progress else panic("a search that's over has no step to reply to")
+  proof is_smaller(step.expr, @suspect.expr)
   match reply {
     :right(typed) =>
       looking_in(@whole, @suspect, @mistake, @solved + [Solved { part: step.expr, typed }])
@@ -54,6 +70,10 @@ pub fn Search.solved_in_suspect(self) -> List<Solved> {
 }
 
 fn looking_in(whole: Expr, suspect: Part, mistake: Text?, solved: List<Solved>) -> Search {
+  claim asks_first_part_left(result)
+  claim result.whole == whole and result.suspect == suspect
+  claim result.mistake == mistake and result.solved == solved
+
   Search { whole, suspect, mistake, solved, progress: progress_in(suspect, solved) }
 }
 

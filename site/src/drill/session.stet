@@ -8,8 +8,9 @@ import ./faults { Fault }
 import ./ladder { Ladder }
 import ./marking { Marked, Unmarked, Verdict, mark, reading }
 import ./promises {
-  are_slipped_first, blames_just, drills_its_faults, earns_just, has_ladders_for, is_counted,
-  is_listed, is_one_rung_higher, is_slipped_on, stay_first, unslipped, unslipped_in_turn,
+  are_slipped_first, blames_just, drills_found, drills_its_faults, earns_just, follows,
+  has_ladders_for, is_counted, is_listed, is_nearer_the_end, is_one_rung_higher, is_slipped_on,
+  is_solved, starts_from, stay_first, unslipped, unslipped_in_turn,
 }
 import ./questions { generate }
 import ./record { Record, full_strength }
@@ -52,10 +53,8 @@ pub type Session {
   pub readonly chosen_rule: Rule? = none,
   pub readonly record: Record = Record(),
 }
-  // A step that's open is the one that its search is waiting for.
-  claim if @origin is :step(search, place) and @stage is :asking {
-    search.progress is :next(part) and part.place == place and part.expr == @question
-  }
+  // A search that's over has no open step.
+  claim if @origin is :step(search, _) and @stage is :asking { search.progress is :next(_) }
   // A method that's added later can't go round `play` and its claims.
   claim every method except [play, answer, reward, reply, follow] {
     identical(@record, old @record) and identical(@ladders, old @ladders)
@@ -63,7 +62,11 @@ pub type Session {
 
 pub Session is Json
 
-pub fn Session.new() -> Session { Session {} }
+pub fn Session.new() -> Session {
+  claim is_in_step(result)
+
+  Session {}
+}
 
 // What tells one question from another. The number alone won't do, since erasing starts it again.
 pub fn Session.question_key(self) -> Text { "{@number} {written(@question)}" }
@@ -105,9 +108,61 @@ spec fn rule_to_reward(session: Session) -> Rule? {
   }
 }
 
+// The wrong answer with no diagnosis that a move takes apart, if it does.
+spec fn answer_taken_apart(move: Move, before: Session) -> Text? {
+  if move is :take_apart
+      and before.search() is none
+      and before.stage is :answered(typed)
+      and mark(before.question, typed) returns marked
+      and marked.verdict is :wrong(_, []) {
+    typed
+  } else {
+    none
+  }
+}
+
+// What a move says of the step that's open, if it says anything.
+spec fn reply_in(move: Move, before: Session) -> Reply? {
+  if before.search() is none or before.stage is not :asking { return none }
+  if move is :dont_know { return :unknown }
+  :answer(typed) = move else return none
+  match verdict_on(move, before) {
+    none => none
+    some(:right) => :right(typed)
+    some(:wrong(_, [])) => :wrong(typed)
+    some(:wrong(_, _)) => :diagnosed
+  }
+}
+
+// A step that's open is the one that its search is waiting for.
+spec fn is_in_step(session: Session) -> Bool {
+  if session.origin is :step(search, place) and session.stage is :asking {
+    search.progress is :next(part) and part.place == place and part.expr == session.question
+  } else {
+    true
+  }
+}
+
+spec fn finds(move: Move, before: Session, after: Session) -> Bool {
+  after.search()?.progress is some(:found)
+    and (answer_taken_apart(move, before) is not none or reply_in(move, before) is not none)
+}
+
+// A search's next part is asked at once, except that a step's verdict waits for `next_part`.
+spec fn steps_on(move: Move, before: Session, after: Session) -> Bool {
+  after.search()?.progress is some(:next(_))
+    and (answer_taken_apart(move, before) is not none
+      or reply_in(move, before) is some(:unknown)
+      or (move is :next_part and before.stage is not :asking))
+}
+
 // The page calls only this, so the drill's rules are claimed here and not on its helpers.
 pub fn Session.play(edit self, move: Move, seed: Int) fails Unmarked {
   spec verdict = verdict_on(move, old self)
+  spec taken_apart = answer_taken_apart(move, old self)
+  spec reply = reply_in(move, old self)
+  spec is_searching = taken_apart is not none or reply is not none
+  spec is_leaving = move is :next | :leave_ladder | :choose(_) | :ask_own(_)
 
   // Unreadable input changes nothing, and nor does any other answer that isn't marked.
   claim if move is :answer(typed) and reading(typed) is none { identical(self, old self) }
@@ -137,10 +192,10 @@ pub fn Session.play(edit self, move: Move, seed: Int) fails Unmarked {
     blames_just(wrong.likeliest(), old @record, @record)
   }
 
-  // An answer with no diagnosis blames no rule, and starts no ladder.
+  // An answer with no diagnosis blames no rule, and starts no ladder unless it finds a piece.
   claim if verdict is some(:wrong(_, [])) {
     identical(@record.slips, old @record.slips)
-      and identical(@ladders, old @ladders)
+      and (finds(move, old self, self) or identical(@ladders, old @ladders))
       and every rule: Rule { @record.strength(rule) == (old @record).strength(rule) }
   }
 
@@ -156,15 +211,18 @@ pub fn Session.play(edit self, move: Move, seed: Int) fails Unmarked {
     @ladders.first() is some(ladder) and ladder.rungs()[ladder.step] == slip.piece
   }
 
-  claim if verdict is some(wrong) and wrong is :wrong(_, _) {
+  claim if verdict is some(wrong) and wrong is :wrong(_, _) and not finds(move, old self, self) {
     has_ladders_for(wrong.likeliest(), old @ladders, @ladders)
       and drills_its_faults(wrong.likeliest(), @ladders)
   }
 
-  // A right answer to the front ladder's rung climbs just that rung. Any other leaves them all.
+  // A right answer to the front ladder's rung climbs just that rung. Any other leaves them all,
+  // unless it finds a piece.
   spec answered_rung = if verdict is some(:right) { rung_being_asked(old self) } else { none }
   claim if answered_rung is some(ladder) { is_one_rung_higher(ladder, old @ladders, @ladders) }
-  claim if verdict is some(:right) and answered_rung is none { identical(@ladders, old @ladders) }
+  claim if verdict is some(:right) and answered_rung is none and not finds(move, old self, self) {
+    identical(@ladders, old @ladders)
+  }
 
   // A dot is earned for a generated question that's right first time, or for a finished ladder.
   claim if verdict is some(:right) { earns_just(rule_to_reward(old self), old @record, @record) }
@@ -172,11 +230,11 @@ pub fn Session.play(edit self, move: Move, seed: Int) fails Unmarked {
     == old @record.ladders_climbed
       + if answered_rung is some(ladder) and ladder.step == 3 { 1 } else { 0 }
 
-  // No other move touches a ladder, except to leave the one that's being asked.
+  // No other move touches a ladder, except to leave the one that's being asked or to find a piece.
   claim if move is :leave_ladder and old @origin is :rung(left) {
     @ladders == (old @ladders).filter(ladder => ladder.piece != left.piece)
   } else {
-    move is :answer(_) or identical(@ladders, old @ladders)
+    move is :answer(_) or finds(move, old self, self) or identical(@ladders, old @ladders)
   }
 
   // Going on always asks the waiting ladder's rung.
@@ -184,19 +242,55 @@ pub fn Session.play(edit self, move: Move, seed: Int) fails Unmarked {
     @question == ladder.rungs()[ladder.step] and @origin == :rung(ladder)
   }
 
+  // A search starts from a wrong answer with no diagnosis, and follows the replies to its steps.
+  claim if taken_apart is some(typed) {
+    @search() is some(search) and starts_from(old @question, typed, search)
+  }
+
+  claim if reply is some(given) {
+    old @search() is some(before) and @search() is some(after) and follows(before, given, after)
+  }
+
+  claim if is_in_step(old self) { is_in_step(self) }
+  claim if is_leaving { @search() is none } else { is_searching or @search() == old @search() }
+  claim if finds(move, old self, self) and @search() is some(search) {
+    drills_found(search.suspect.expr, old @ladders, @ladders)
+  }
+
+  // Every search ends, and marks no part twice. A step is never one that was right, and it's
+  // smaller than any that was wrong, since each of those became the suspect.
+  claim if reply is not none and old @search() is some(before) and @search() is some(after) {
+    is_nearer_the_end(before, after)
+      and before.progress is :next(step)
+      and not is_solved(before, step.expr)
+      and step.expr.size() < before.suspect.expr.size()
+  }
+
+  // Nothing in a search earns a dot or finishes a ladder.
+  claim if old @search() is not none {
+    @record.ladders_climbed == old @record.ladders_climbed
+      and every rule: Rule { @record.strength(rule) <= (old @record).strength(rule) }
+  }
+
   // A new question is open, and a question that's opened again is no longer on its first try.
-  claim if move is :next | :leave_ladder | :choose(_) | :ask_own(_) {
+  claim if is_leaving or steps_on(move, old self, self) {
     @number == old @number + 1 and @stage is :asking and @is_first_try
   } else {
     @number == old @number
       and @question == old @question
-      and @origin == old @origin
+      and (is_searching or @origin == old @origin)
       and @is_first_try
         == (old @is_first_try and not (old @stage is not :asking and @stage is :asking))
   }
 
-  claim if move is :show_solution { @stage is not :asking }
-  claim if move is :try_again { @stage is :asking }
+  // A step has no second try, and its solution can't be asked for.
+  claim if move is :show_solution | :try_again and old @search() is not none {
+    identical(self, old self)
+  } else {
+    (if move is :show_solution { @stage is not :asking })
+      and (if move is :try_again { @stage is :asking })
+  }
+
   claim if move is :ask_own(question) { @question == question and @origin is :own }
   claim if move is :choose(some(rule)) { @origin == :rule(rule) }
 
@@ -283,12 +377,16 @@ fn Session.reward(edit self) {
 
 // If the question is a step, this tells its search what came of it.
 fn Session.reply(edit self, edit rng: Rng, reply: Reply) {
+  proved require @stage is not :asking
+
   :step(search, place) = @origin else return
   @follow(edit rng, search.after(reply), copy place)
 }
 
 // A piece's ladder starts the moment that it's found, so that leaving then can't lose it.
 fn Session.follow(edit self, edit rng: Rng, take search: Search, take place: Place) {
+  proved require @stage is not :asking
+
   if search.progress is :found {
     piece = search.suspect.expr
     mistake = if search.mistake is some(typed) { reading(typed) } else { none }
@@ -358,6 +456,8 @@ fn weak_rule(edit rng: Rng, record: Record) -> Rule {
 }
 
 fn Session.ask(edit self, take question: Expr, take origin: Origin) {
+  proved require if origin is :step(search, _) { search.progress is :next(_) }
+
   @number += 1
   (@question, @origin) = (question, origin)
   (@stage, @is_first_try) = (:asking, true)

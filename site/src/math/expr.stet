@@ -72,6 +72,8 @@ pub fn Expr.varies(self) -> Bool {
 
 // How many numbers, letters and operations it has.
 pub fn Expr.size(self) -> Int {
+  claim result >= 1
+
   match self {
     :x | :e | :pi | :whole(_) | :decimal(_) | :symbol(_) => 1
     :negation(a) | :call(_, a) => 1 + a.size()
@@ -128,4 +130,9 @@ pub fn Expr.part_at(self, place: [Int]) -> Expr? {
 
   [position, ..] = place else return self
   (try @operands().get(position)).part_at(place[1..])
+}
+
+pub proof fn is_smaller(operand: Expr, parent: Expr) {
+  require parent.operands().has(operand)
+  claim operand.size() < parent.size()
 }
