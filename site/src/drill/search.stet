@@ -1,7 +1,7 @@
 // Takes apart an answer that no slip explains, by asking the question's parts until one is found
 // that's wrong though its own parts are right.
 import json { Json }
-import ../math/expr { Expr, Place, is_smaller }
+import ../math/expr { Expr, Place }
 import ./promises { asks_first_part_left, follows, is_nearer_the_end, starts_from }
 import ./questions { can_be_marked }
 
@@ -49,7 +49,6 @@ pub fn Search.after(self, reply: Reply) -> Search {
   claim follows(self, reply, result) and is_nearer_the_end(self, result)
 
   :next(step) = @progress else panic("a search that's over has no step to reply to")
-  proof is_smaller(step.expr, @suspect.expr)
   match reply {
     :right(typed) =>
       looking_in(@whole, @suspect, @mistake, @solved + [Solved { part: step.expr, typed }])

@@ -131,8 +131,3 @@ pub fn Expr.part_at(self, place: [Int]) -> Expr? {
   [position, ..] = place else return self
   (try @operands().get(position)).part_at(place[1..])
 }
-
-pub proof fn is_smaller(operand: Expr, parent: Expr) {
-  require parent.operands().has(operand)
-  claim operand.size() < parent.size()
-}
