@@ -26,6 +26,7 @@ SCHEMES = {
 MARKS = {
     "the slip's highlight": (".question .highlight", "highlight"),
     "a slip inside another": (".question .highlight .highlight", "highlight"),
+    "the step's part of the question": (".whole .highlight", "highlight"),
     "the ladder's piece": (".ladder .highlight", "highlight"),
     "the dots that were earned": (".pips .lit", "lit"),
     "the chosen rule's name": ("[aria-pressed=true] > :first-child", None),
@@ -34,7 +35,13 @@ MARKS = {
     "the sample points' key": (".key-dot", None),
 }
 
+# The question is x² sin(3x), as a step in taking apart its negation.
+STEP = {"product": [{"power": ["x", {"whole": 2}]}, {"call": ["sin", {"product": [{"whole": 3}, "x"]}]}]}
+WHOLE = {"negation": STEP}
+SEARCH = {"whole": WHOLE, "suspect": {"place": [], "expr": WHOLE}, "solved": [], "progress": "diagnosed"}
+
 SESSION = {
+    "origin": {"step": [SEARCH, [0]]},
     "stage": {"answered": "2x cos(3x)"},
     "ladders": [{"fault": "sine_sign", "piece": {"call": ["sin", "x"]}, "wraps": ["exponent_of_e"] * 3}],
     "chosen_rule": "chain",
@@ -55,7 +62,7 @@ FRAME = """<!doctype html>
     if (found.length > 0 && matchMedia(query).matches) fetch("ready");
   }
 </script>
-<iframe src="./" width="1240" height="1300" onload="setTimeout(strip, 1000, contentDocument)"></iframe>
+<iframe src="./" width="1240" height="1400" onload="setTimeout(strip, 1000, contentDocument)"></iframe>
 """
 
 
@@ -82,7 +89,7 @@ def picture(server, scheme, without=None):
         subprocess.run(
             [browser, "--headless", "--no-sandbox", "--disable-background-networking", *flags,
              f"--user-data-dir={folder}", f"--screenshot={folder}/page.png",
-             "--window-size=1280,1400", "--virtual-time-budget=5000",
+             "--window-size=1280,1500", "--virtual-time-budget=5000",
              f"http://127.0.0.1:{server.server_port}/frame"],
             check=True, capture_output=True, timeout=120,
         )
