@@ -27,11 +27,13 @@ You can drill one rule, a mix that leans to your weak ones, or an expression of 
 | **A diagnosis is given only when it reproduces the answer.** | Replaying any diagnosis agrees with the answer, by that same comparison, which the search makes on every call. Each slip that it names is at a real part of the question, and would spoil the answer by itself. | That the replay makes the fault that it's named for, at that part alone. Each fault is checked against an answer worked by hand. |
 | **Likely faults are tried at each part.** | Every fault is tried at every part of the question where it would spoil the answer. If one of those slips gives the answer, or any two, or one fault made three times, there's a diagnosis, with no more slips than that. A wrong answer that has one is marked with it, unless another reading of it is right. | Which faults can be made where, and which diagnosis is the likeliest. |
 | **The record agrees with the verdict.** | A marked answer is counted once, as right only if it's right, and goes on top of the history. The slips that are counted and the dots that are lost are just those of the likeliest diagnosis. An answer with no diagnosis blames no rule. Dots are earned just as said below. The verdict that's worked out again for the screen is the one that was recorded. | That the page highlights that diagnosis, and shows those totals. Which rule each fault belongs to. |
-| **The piece is asked alone, and then nested.** | After a diagnosis, each slip's piece has a ladder on its bottom rung, ahead of the other ladders, and the first slip's is at the front. Going on asks the front ladder's rung, and a right answer to that climbs just one. Any other ladder waits as it was, until it's left. The bottom rung is the piece, and each of the three others has the one below as a part. | That each rung can be marked, and that the fault would show on it. Which question comes when no ladder is waiting. |
+| **The piece is asked alone, and then nested.** | After a diagnosis, each slip's piece has a ladder on its bottom rung, ahead of the other ladders, and the first slip's is at the front. Going on asks the front ladder's rung, and a right answer to that climbs just one. Any other ladder waits as it was, until it's left or its piece is found. The bottom rung is the piece, and each of the three others has the one below as a part. | That each rung can be marked, and that the fault would show on it. Which question comes when no ladder is waiting. |
+| **A piece is only found if it was wrong or unknown, and its parts were right.** | A search starts only from a wrong answer with no diagnosis. A part is listed as right only after a right answer to it, and becomes the suspect only after a wrong one with no diagnosis, or "I don't know". The next step is the suspect's first part that's left to ask, and the suspect is found exactly when there's none. Its ladder is then in front, on its bottom rung, with the fault of any that it had, and the others wait as they were. No step earns a dot or climbs a rung, and leaving a search touches no ladder. | Which parts can be marked alone, and which hold a function or a power. That an error in the piece shows on each rung. That a step shows no solution, and which answers are listed with the found piece. That a part's place in the question leads to it is checked at every step. |
+| **Every search ends, and marks no part twice.** | Each reply ends the search, makes the suspect smaller, or leaves it fewer parts that aren't yet right. A step is never a part that was right, and is smaller than the suspect, and so than every part that was wrong. It can't be tried again. | That a reload comes back to the same step, verdict or found piece. |
 | **The formula that's drawn is the one that's marked.** | A formula's layout is that very expression, with the brackets and dots that it needs, whatever is highlighted. | Turning the layout into MathML, which the page tests read back element by element. That a highlight covers just its part, and that a tidied form has the same values. |
 | **Unreadable input changes nothing.** | It leaves the whole session as it was, and so does any other answer that isn't marked. No move changes the record but an answer to an open question. Erasing it isn't a move, and is only done after a yes. The page saves only in those two ways. | That the page saves nothing then, that two tabs can't both answer one question, and that a tab can't answer one that it isn't showing. |
 
-The rules about the record and the ladders are claimed on `Session.play`, which makes every move, and a further claim stops a new method from going round it. The proofs are about calls that return, and they stop at state.stet, which passes a move to `play` and saves the result. They don't cover the views, and page tests read back the formulas, highlights, graph and totals. test/colors.py checks that the highlights, the dots and the graph's keys can be seen in light, dark and high contrast, though not what color they are. A saved session of the wrong shape is set aside, but its question isn't checked again, so one that's edited by hand may not be drawn.
+The rules about the record, the ladders and the search are claimed on `Session.play`, which makes every move, and a further claim stops a new method from going round it. The proofs are about calls that return, and they stop at state.stet, which passes a move to `play` and saves the result. They don't cover the views, and page tests read back the formulas, highlights, graph and totals. test/colors.py checks that the highlights, the dots and the graph's keys can be seen in light, dark and high contrast, though not what color they are. A saved session of the wrong shape is set aside, but its question isn't checked again, so one that's edited by hand may not be drawn.
 
 ## Taking an answer apart
 
@@ -48,7 +50,7 @@ The *suspect* is at first the whole question. Its parts, one level down, are ask
 - **A step has no "Try again",** and until the search ends, no solution or list of slips.
 - **The suspect is *found*** as soon as it has no part left to ask. So the last step's verdict is shown with the found piece, whose ladder has already started. No fault is named.
 - **A found piece's ladder** goes in front of the others. Finishing it counts as a ladder climbed, and earns no dot. If the piece has a ladder already, that one goes to the front and back to its bottom rung, and keeps its fault and its dot.
-- **An error in the piece shows on every rung.** The errors that are tried are your own wrong answer for it, a slope that's 1 too large, each x held still, and the wrong sign on either side of each corner. A piece so small that any term would hide one is doubled instead. A ladder that the piece already had keeps its rungs, unless one of them would hide such an error.
+- **An error in the piece shows on every rung.** The errors that are tried are your own wrong answer for it, a slope that's 1 too large, each x held still, and the wrong sign on either side of each corner. If the terms that are tried would all hide one, the rung doubles the one below instead. A ladder that the piece already had keeps its rungs, unless one of them would hide such an error, and then it gets new ones.
 
 ## The sample points
 
@@ -65,20 +67,20 @@ Agreement at these points is strong evidence, and not a proof, that two function
 - **Other doubtful forms,** such as `1e-3` and `1/1+x^2`, are marked and diagnosed as they're previewed. "Did you mean" may give the answer away.
 - **A dot for times is unreadable.** A number can't start with a point after a closing bracket or bar, a raised exponent, x, e or π, so `cos(x^2).2x` gets advice. `.5x` and `x*.5` are read.
 - **Within about 1%** means within 1.2% at three quarters of the points that are compared. Near a zero or a pole a rounded decimal can be further off than that, so at the other points the gap may be as large as changing each decimal by 1.2% could make it, and no larger.
-- **If different slips give the same answer,** the likeliest is highlighted and recorded, and up to two others are named. If none does, the page shows a point where the answer is wrong, and blames no rule.
+- **If different slips give the same answer,** the likeliest is highlighted and recorded, and up to two others are named. If none does, the page shows a point where the answer is wrong, blames no rule, and offers to take it apart.
 - **Differentiating a constant** is a fault of Sums and constants. It's tried at each function or power with no x that's a term or a factor, even on top of a fraction or below it, and not at one that's a whole argument, base or exponent. That's differentiated as if its argument or base were x, so `ln(5)` gives 1/5, and the true rules carry that outwards. Any other one slip that gives the same answer is taken to be likelier. The constant is then asked alone, where 0 is right.
 - **A slip on a ladder** starts that piece's ladder from the bottom. Any other ladder waits at its rung, until it's finished or left. A rung whose solution was shown still has to be answered.
 - **Each rule has up to five dots,** which set how hard its questions are. It earns one for a generated question that's right first time, and one for a finished ladder that one of its slips started. A diagnosed answer costs each rule that it slipped on one. Skipping or showing a solution isn't recorded.
 - **An expression of your own can be asked** if it's defined on a stretch at least 0.2 wide from −100 to 100, and is within the limits below. A narrower stretch will do if it happens to be found. It's refused if it has no x, or if an x in it makes no difference there that rounding wouldn't hide, as in `x^0`, `e^(-(x - 200)^2)` or `e^x + ln(x - 50)`. A value that's too large to work out counts as undefined.
 - **The graph** shows where the question is defined near 0. If it's hardly defined there, the graph shows its widest stretch, or the 16 units of that which are nearest 0. For a wrong answer it widens to take in the x that's quoted, or moves there if it would then be over 16 units wide. It says so if your curve is wholly above or below the picture. A sample point gets no dot if that would crowd one that's drawn already.
-- **A saved answer is marked again when the page opens.** If an update means that it gets no verdict, the worked solution is shown. If it gets another verdict, that's shown, and starts no ladder. Either way the record stays as it was.
+- **A saved answer is marked again when the page opens.** If an update means that it gets no verdict, the worked solution is shown, unless a search is going on. If it gets another verdict, that's shown, and starts no ladder. Either way the record and any search stay as they were.
 - **If the saved record can't be read,** the drill starts afresh, and says so above the first question until a move is saved. That save keeps the old text in the browser, under `derivatives.unread`.
 - **A half-typed answer isn't saved.** It lasts while you look at the other screens, but a reload or a new question loses it.
 - **Everyone's first question is x² sin(3x).** The rest are generated.
-- **Limits.** An answer can be 600 bytes long and 60 levels deep. An expression of your own can have 30 parts in 12 levels. The record lists the latest 100 answers, and counts them all.
+- **Limits.** An answer can be 600 bytes long and 60 levels deep. An expression of your own can have 30 parts in 12 levels. A rung has no such limit, so each time that a whole top rung is found, its ladder's top rung is larger still. The record lists the latest 100 answers, and counts them all.
 
 ## The code
 
-site/src/math has expressions: reading, evaluating, comparing, differentiating, tidying and laying them out. site/src/drill has the faults, the diagnosis, the questions, the ladders and the record. Neither knows about the page. math/meaning.stet and drill/promises.stet only define words for claims, and never run. state.stet saves the session, and site/src/views draws it.
+site/src/math has expressions: reading, evaluating, comparing, differentiating, tidying and laying them out. site/src/drill has the faults, the diagnosis, the questions, the search, the ladders and the record. Neither knows about the page. math/meaning.stet and drill/promises.stet only define words for claims, and never run. state.stet saves the session, and site/src/views draws it.
 
-The page uses Stet's look, icons, tabs, dialogs and data table. It leaves out code_view's field, since an answer is one line that Enter submits, and zoomable, since the graph is worked out for one scale. It leaves out shortcuts too, as Enter is the only key that the drill needs. The worked solution and the slips that were tried are lists and not data tables, because their order is their meaning and their formulas have to wrap.
+The page uses Stet's look, icons, tabs, dialogs and data table. It leaves out code_view's field, since an answer is one line that Enter submits, and zoomable, since the graph is worked out for one scale. It leaves out shortcuts too, as Enter is the only key that the drill needs. The worked solution, the slips that were tried and a search's right answers are lists and not data tables, because their order is their meaning and their formulas have to wrap.

@@ -98,7 +98,8 @@ pub fn Ladder.climbed(self) -> Ladder? {
 type Kind = term | factor | function
 
 // A slip on a rung can start a new ladder from the whole of that rung. So that questions can't grow
-// for ever, a rung above this size only gains a term, and a plain sum has no fault of its own.
+// for ever that way, a rung above this size only gains a term, and a plain sum has no fault of its
+// own. A sum can still be found by taking it apart, and then it grows by no more than those terms.
 const largest_to_wrap = 20
 
 // An expression, and the wrong slopes that the errors in its piece would give it.
