@@ -16,6 +16,8 @@ If the answer is wrong, the page replays 42 faulty rules at each part of the que
 
 If no slip explains it, **Take it apart** asks the question's parts, one at a time, until the bad one turns up. That piece starts a ladder too.
 
+Once you've finished a ladder, **Back to the question** asks the one that you missed again.
+
 You can drill one rule, a mix that leans to your weak ones, or an expression of your own. The Rulebook has every rule and fault. Your record is kept in the browser.
 
 ## The rules that it keeps
@@ -51,6 +53,18 @@ The *suspect* is at first the whole question. Its parts, one level down, are ask
 - **The suspect is *found*** as soon as it has no part left to ask. So the last step's verdict is shown with the found piece, whose ladder has already started. No fault is named.
 - **A found piece's ladder** goes in front of the others. Finishing it counts as a ladder climbed, and earns no dot. If the piece has a ladder already, that one goes to the front and back to its bottom rung, and keeps its fault and its dot.
 - **An error in the piece shows on every rung.** The errors that are tried are your own wrong answer for it, a slope that's 1 too large, each x held still, and the wrong sign on either side of each corner. If the terms that are tried would all hide one, the rung doubles the one below instead. A ladder that the piece already had keeps its rungs, unless one of them would hide such an error, and then it gets new ones.
+
+## The one you missed
+
+Finishing a ladder makes the question that started it *due*, whether it was generated or your own. If the ladder came from taking an answer apart, that's the whole question, and not the step. It's asked again under "The one you missed", and is marked, listed and taken apart like any other. If you miss it again, its new ladder brings it back again.
+
+- **Going on asks any waiting ladder first, then what's due, and only then a new question.** So an answer with two slips comes back once, after both ladders, if you finished either that brings it back. Several come in the order that they fell due, each once.
+- **The button that goes on says "Back to the question"** when that's where it leads. "Skip", "Stop" and "Leave this ladder" may lead there too, and keep their names.
+- **It stops being due** when it has come back and your answer is marked, or you skip it or show its solution. Choosing a rule, the mix or an expression of your own only puts it off until you next go on, even if that's the very same expression.
+- **A right answer to it earns no dot,** since it isn't right first time, and its ladder has had the dot to give.
+- **Some things don't come back:** a question whose ladder you left, one that's the ladder's whole piece, and a rung that you missed, even if you took it apart.
+- **A ladder that's sent back to its bottom rung** still brings back its question, and then any other that restarted it.
+- **A ladder that an earlier page saved** brings nothing back, until another question restarts it. A search that such a page saved does bring back its question, unless that's the rung that the front ladder is waiting at.
 
 ## The sample points
 
