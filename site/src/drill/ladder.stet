@@ -44,6 +44,8 @@ pub type Ladder {
   wraps: List<Wrap>,
   // The rung that's to be answered next.
   pub readonly step: Step = 0,
+  // The missed questions that fall due when it's finished, in the order that they started it.
+  pub readonly brings_back: List<Expr> = [],
 } where wraps.size == rung_count - 1
 
 pub Ladder is Json
@@ -64,11 +66,19 @@ pub fn Ladder.for_found(edit rng: Rng, piece: Expr, mistake: Expr?, had: read La
   errors = faulty_slopes(piece, fault) + likely_errors(piece, mistake)
   bottom = Rung { expr: piece, errors }
   if had is some(ladder) and bottom.stays_telling_in(ladder.wraps) {
-    return Ladder { fault, piece, wraps: ladder.wraps }
+    return Ladder { ..ladder, piece, step: 0 }
   }
 
   // Any term would hide an error in 10^-20 x^2, but a multiple hides nothing.
   Ladder { fault, piece, wraps: wraps_for(edit rng, bottom, :times(:whole(2))) }
+}
+
+// A new ladder takes over the questions of any that its piece had, and adds the one just missed.
+// The piece itself needn't come back, since the bottom rung asks it.
+pub fn Ladder.started_by(self, missed: Expr?, had: read Ladder?) -> Ladder {
+  var brings_back: List<Expr> = had?.brings_back else []
+  if missed is some(question) and question != @piece { brings_back.push_unique(question) }
+  Ladder { ..self, brings_back }
 }
 
 pub fn Ladder.rungs(self) -> List<Expr> {

@@ -19,6 +19,8 @@ pub type Reply = right(typed: Text) | wrong(typed: Text) | unknown | diagnosed
 
 pub type Search {
   pub readonly whole: Expr,
+  // Whether that was a ladder's rung. This is none in a search that an earlier page saved.
+  pub readonly is_of_rung: Bool? = none,
   pub readonly suspect: Part,
   // The wrong answer to the suspect, or none if it wasn't known.
   pub readonly mistake: Text?,
@@ -38,10 +40,10 @@ fn is_in_order(whole: Expr, suspect: Part, solved: [Solved], progress: Progress)
 
 pub Search is Json
 
-pub fn Search.new(question: Expr, mistake: Str) -> Search {
+pub fn Search.new(question: Expr, mistake: Str, is_of_rung: Bool = false) -> Search {
   claim starts_from(question, mistake, result)
 
-  looking_in(question, Part { place: [], expr: question }, mistake, [])
+  looking_in(question, is_of_rung, Part { place: [], expr: question }, mistake, [])
 }
 
 // The search once its next step has had this reply.
@@ -50,10 +52,12 @@ pub fn Search.after(self, reply: Reply) -> Search {
 
   :next(step) = @progress else panic("a search that's over has no step to reply to")
   match reply {
-    :right(typed) =>
-      looking_in(@whole, @suspect, @mistake, @solved + [Solved { part: step.expr, typed }])
-    :wrong(typed) => looking_in(@whole, step, typed, @solved)
-    :unknown => looking_in(@whole, step, none, @solved)
+    :right(typed) => {
+      solved = @solved + [Solved { part: step.expr, typed }]
+      looking_in(@whole, @is_of_rung, @suspect, @mistake, solved)
+    }
+    :wrong(typed) => looking_in(@whole, @is_of_rung, step, typed, @solved)
+    :unknown => looking_in(@whole, @is_of_rung, step, none, @solved)
     :diagnosed => Search { ..self, progress: :diagnosed }
   }
 }
@@ -68,12 +72,18 @@ pub fn Search.solved_in_suspect(self) -> List<Solved> {
   answers
 }
 
-fn looking_in(whole: Expr, suspect: Part, mistake: Text?, solved: List<Solved>) -> Search {
+fn looking_in(
+  whole: Expr,
+  is_of_rung: Bool?,
+  suspect: Part,
+  mistake: Text?,
+  solved: List<Solved>,
+) -> Search {
   claim asks_first_part_left(result)
-  claim result.whole == whole and result.suspect == suspect
+  claim result.whole == whole and result.is_of_rung == is_of_rung and result.suspect == suspect
   claim result.mistake == mistake and result.solved == solved
 
-  Search { whole, suspect, mistake, solved, progress: progress_in(suspect, solved) }
+  Search { whole, is_of_rung, suspect, mistake, solved, progress: progress_in(suspect, solved) }
 }
 
 fn progress_in(suspect: Part, solved: [Solved]) -> Progress {

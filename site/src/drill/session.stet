@@ -314,7 +314,7 @@ pub fn Session.play(edit self, move: Move, seed: Int) fails Unmarked {
     :take_apart => if @origin is not :step(_, _)
         and @stage is :answered(typed)
         and @marked()?.verdict is some(:wrong(_, [])) {
-      @follow(edit rng, Search(@question, typed), [])
+      @follow(edit rng, Search(@question, typed, is_of_rung: @origin is :rung(_)), [])
       @ask_next_part()
     }
     :dont_know => if @stage is :asking and @origin is :step(_, _) {
@@ -348,7 +348,7 @@ fn Session.answer(edit self, edit rng: Rng, typed: Str) fails Unmarked {
 
       @record.add(@question, typed, :traced(faults))
       prove blames_just(diagnosis, old @record, @record)
-      @ladders = with_ladders_for(edit rng, diagnosis, @ladders)
+      @ladders = with_ladders_for(edit rng, diagnosis, @to_bring_back(), @ladders)
       @reply(edit rng, :diagnosed)
     }
     :wrong(_, []) => {
@@ -391,11 +391,25 @@ fn Session.follow(edit self, edit rng: Rng, take search: Search, take place: Pla
     piece = search.suspect.expr
     mistake = if search.mistake is some(typed) { reading(typed) } else { none }
     had: read Ladder? = @ladders.first_where(ladder => ladder.piece == piece)
-    front = Ladder.for_found(edit rng, piece, mistake, had)
+    front = Ladder.for_found(edit rng, piece, mistake, had).started_by(@to_bring_back(), had)
     @ladders = [front] + @ladders.filter(ladder => ladder.piece != piece)
   }
 
   @origin = :step(search, place)
+}
+
+// The question that a ladder would bring back if it started now. That's never a rung or a step.
+fn Session.to_bring_back(self) -> Expr? {
+  match @origin {
+    :rung(_) => none
+    :step(search, _) => {
+      // If an earlier page didn't say, a rung is still in front, since a search moves no ladder.
+      is_of_rung = search.is_of_rung
+        else (@ladders.first() is some(front) and front.rungs()[front.step] == search.whole)
+      if is_of_rung { none } else { search.whole }
+    }
+    :rule(_) | :own => @question
+  }
 }
 
 fn Session.ask_next_part(edit self) {
@@ -405,7 +419,12 @@ fn Session.ask_next_part(edit self) {
 }
 
 // Each piece that was slipped on gets a ladder in front of the others, in place of any that it had.
-fn with_ladders_for(edit rng: Rng, diagnosis: Diagnosis, waiting: [Ladder]) -> List<Ladder> {
+fn with_ladders_for(
+  edit rng: Rng,
+  diagnosis: Diagnosis,
+  missed: Expr?,
+  waiting: [Ladder],
+) -> List<Ladder> {
   claim if diagnosis.first() is some(slip) {
     result.first() is some(ladder) and ladder.piece == slip.piece and ladder.step == 0
   }
@@ -414,9 +433,11 @@ fn with_ladders_for(edit rng: Rng, diagnosis: Diagnosis, waiting: [Ladder]) -> L
   claim drills_its_faults(diagnosis, result)
 
   [slip, ..] = diagnosis else return waiting.list()
-  later = with_ladders_for(edit rng, diagnosis[1..].list(), waiting)
+  later = with_ladders_for(edit rng, diagnosis[1..].list(), missed, waiting)
   spec others = later.filter(ladder => ladder.piece != slip.piece)
-  ladders = [Ladder(edit rng, slip)] + later.filter(ladder => ladder.piece != slip.piece)
+  had: read Ladder? = waiting.first_where(ladder => ladder.piece == slip.piece)
+  front = Ladder(edit rng, slip).started_by(missed, had)
+  ladders = [front] + later.filter(ladder => ladder.piece != slip.piece)
   proof unslipped_in_turn(diagnosis, later)
   proof unslipped_in_turn(diagnosis, waiting)
   proof stay_first(diagnosis, later)

@@ -420,3 +420,67 @@ test "a search of any generated question follows a plain model, and is saved who
   expect session.pieces() == (if is_found { [written(suspect)] } else { [] })
   expect session.record.slips.is_empty() and Rule.all.all(it => session.record.strength(it) == 0)
 }
+
+fn Session.miss(edit self, question: Str, typed: Str) {
+  @make(:ask_own(parse(question)))
+  @make(:answer(typed))
+}
+
+// What each ladder would bring back.
+fn Session.awaited(self) -> List<List<Text>> {
+  @ladders.map(ladder => ladder.brings_back.map(question => written(question)))
+}
+
+test "a ladder is for the question that started it, unless that's its whole piece" {
+  var session = Session()
+  session.make(:answer("2x cos(3x)"))
+  expect session.pieces() == ["sin(3x)", "x^2 sin(3x)"]
+  expect session.awaited() == [["x^2 sin(3x)"], []]
+}
+
+test "a ladder that a search starts is for the whole question, and not the step" {
+  var session = Session()
+  session.take_apart("x^2 ln(5)", "2x/5")
+  session.step("x^2", "2x")
+  session.step("ln(5)", "1/5")
+  session.take_apart("x sec(x)", "sec(x) + x sec^2(x)")
+  session.make(each(Move.answer("sec^2(x)"), Move.dont_know))
+  session.take_apart("csc(x)", "100")
+  expect session.pieces() == ["csc(x)", "sec(x)", "ln(5)"]
+  expect session.awaited() == [[], ["x sec(x)"], ["x^2 ln(5)"]]
+}
+
+test "a restarted ladder keeps its question, and adds each other that restarts it, once" {
+  var session = on_second_rung().0
+  session.miss("x sin(3x)", "sin(3x) + x cos(3x)")
+  session.miss("sin(3x)", "cos(3x)")
+  session.take_apart("sin(3x)/x", "100")
+  session.make(:dont_know)
+  session.step("3x", "3")
+  session.miss("x^2 sin(3x)", inner_forgotten)
+  expect session.pieces() == ["sin(3x)"]
+  expect session.awaited() == [["x^2 sin(3x)", "x sin(3x)", "sin(3x)/x"]]
+}
+
+test "a missed rung isn't brought back, even if it's taken apart" {
+  (start, term) = on_second_rung()
+  var slipped = copy start
+  slipped.make(:answer("cos(3x) + {written(derivative(term))}"))
+  expect slipped.awaited() == [["x^2 sin(3x)"]]
+
+  var session = start
+  session.make(:answer("100"))
+  session.make(:take_apart)
+  session.make(:dont_know)
+  session.make(each(Move.answer("1"), Move.dont_know))
+  expect session.pieces() == ["3x", "sin(3x)"] and session.awaited() == [[], ["x^2 sin(3x)"]]
+}
+
+test "an expression of one's own is brought back, though a ladder is waiting at just that rung" {
+  var session = Session()
+  session.make(:answer(inner_forgotten))
+  session.take_apart("sin(3x)", "100")
+  session.make(:dont_know)
+  expect session.pieces() == ["3x", "sin(3x)"]
+  expect session.awaited() == [["sin(3x)"], ["x^2 sin(3x)"]]
+}
