@@ -208,12 +208,14 @@ test "a dead end that an earlier page saved opens whole, and can be taken apart"
   tab.click("Stop")
   expect question(tab) == "sin(3x) + x^2" and tab.count(css(".ladder .climbed")) == 1
 
-  // Only the question's number and its stage have changed, and the ladder brings nothing back.
+  // Only the question's number and its stage have changed, and nothing is to come back.
   rest = record_on_a_rung.strip_prefix(`{"number":3`) else panic("it starts with its number")
   expect tab.stored(:local, "derivatives")
-    == `{"number":5` + rest
-      .replace(`{"answered":"100"}`, `"asking"`)
-      .replace(`"step":1`, `"step":1,"brings_back":[]`)
+    == `{"number":5`
+      + rest
+        .replace(`{"answered":"100"}`, `"asking"`)
+        .replace(`"step":1`, `"step":1,"brings_back":[]`)
+        .replace(`,"record":`, `,"due":[],"record":`)
 }
 
 test "a reload comes back to the same step, verdict or found piece" {

@@ -37,5 +37,13 @@ pub fn take_apart(tab: BrowserTab, own: Str, typed: Str) {
   tab.click("Take it apart")
 }
 
+// The answers, how many were right and traced, and the ladders climbed.
+pub fn totals(tab: BrowserTab) -> List<Text> {
+  tab.click("Your record")
+  figures = tab.texts(css(".progress dd"))
+  tab.click("Drill")
+  figures
+}
+
 // A slip on the first question, which is x² sin(3x).
 pub const inner_forgotten = "2x sin(3x) + x^2 cos(3x)"

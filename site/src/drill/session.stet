@@ -19,7 +19,7 @@ import ./search { Reply, Search }
 
 // Why a question is being asked. A rung has its ladder as it stood then. A step has its search as
 // it stands now, and its own place in the question that's being taken apart.
-pub type Origin = rule(Rule) | rung(Ladder) | own | step(Search, Place)
+pub type Origin = rule(Rule) | rung(Ladder) | own | step(Search, Place) | missed
 
 // `shown` is for a question that was closed without an answer.
 pub type Stage = asking | answered(typed: Text) | shown
@@ -50,6 +50,9 @@ pub type Session {
   is_first_try: Bool = true,
   // The ladders that aren't finished. The first one has the next question.
   pub readonly ladders: List<Ladder> = [],
+  // The missed questions whose ladders are finished, in the order that they fell due. One stays
+  // here while it's being asked, so that putting it off can't lose it.
+  pub readonly due: List<Expr> = [],
   pub readonly chosen_rule: Rule? = none,
   pub readonly record: Record = Record(),
 }
@@ -297,7 +300,10 @@ pub fn Session.play(edit self, move: Move, seed: Int) fails Unmarked {
   var rng = random.new(seed)
   match move {
     :answer(typed) => if @stage is :asking { @answer(edit rng, typed) }
-    :show_solution => if @stage is :asking and @origin is not :step(_, _) { @stage = :shown }
+    :show_solution => if @stage is :asking and @origin is not :step(_, _) {
+      @stage = :shown
+      @settle()
+    }
     :try_again => if @stage is not :asking and @origin is not :step(_, _) {
       (@stage, @is_first_try) = (:asking, false)
     }
@@ -329,6 +335,7 @@ pub fn Session.play(edit self, move: Move, seed: Int) fails Unmarked {
 fn Session.answer(edit self, edit rng: Rng, typed: Str) fails Unmarked {
   verdict = mark(@question, typed).verdict
   @stage = :answered(typed)
+  @settle()
   match verdict {
     :right => {
       @record.add(@question, typed, :right)
@@ -361,7 +368,7 @@ fn Session.answer(edit self, edit rng: Rng, typed: Str) fails Unmarked {
 fn Session.reward(edit self) {
   match @origin {
     :rule(rule) => if @is_first_try { @record.strengthen(rule) }
-    :own | :step(_, _) => {}
+    :own | :step(_, _) | :missed => {}
     :rung(ladder) => {
       // Trying a rung again after it was climbed mustn't climb it twice.
       if @ladders.first() != ladder { return }
@@ -370,9 +377,15 @@ fn Session.reward(edit self) {
       } else {
         _ = @ladders.remove(0)
         @record.finish_ladder(ladder.fault)
+        for question in ladder.brings_back { @due.push_unique(question) }
       }
     }
   }
+}
+
+// If the question is one that has come back, it's no longer due.
+fn Session.settle(edit self) {
+  if @origin is :missed { @due.retain(question => question != @question) }
 }
 
 // If the question is a step, this tells its search what came of it.
@@ -408,7 +421,7 @@ fn Session.to_bring_back(self) -> Expr? {
         else (@ladders.first() is some(front) and front.rungs()[front.step] == search.whole)
       if is_of_rung { none } else { search.whole }
     }
-    :rule(_) | :own => @question
+    :rule(_) | :own | :missed => @question
   }
 }
 
@@ -455,8 +468,14 @@ fn with_ladders_for(
 }
 
 fn Session.go_on(edit self, edit rng: Rng) {
-  ladder = @ladders.first() else return @ask_new(edit rng)
-  @ask(ladder.rungs()[ladder.step], :rung(ladder))
+  @settle()
+  if @ladders.first() is some(ladder) {
+    @ask(ladder.rungs()[ladder.step], :rung(ladder))
+  } else if @due.first() is some(question) {
+    @ask(question, :missed)
+  } else {
+    @ask_new(edit rng)
+  }
 }
 
 fn Session.ask_new(edit self, edit rng: Rng) {

@@ -13,7 +13,7 @@ fn Session.pieces(self) -> List<Text> { @ladders.map(ladder => written(ladder.pi
 
 const inner_forgotten = "2x sin(3x) + x^2 cos(3x)"
 
-test "a slipped piece is asked alone, then in three larger expressions, and then the drill goes on" {
+test "a slipped piece is asked alone, then in three larger expressions, and then its question again" {
   var session = Session()
   session.make(:answer(inner_forgotten))
   var asked = List<Expr>()
@@ -29,6 +29,8 @@ test "a slipped piece is asked alone, then in three larger expressions, and then
   }
 
   expect session.record.ladders_climbed == 1 and session.record.strength(:chain) == 1
+  session.make(:next)
+  expect session.origin is :missed and written(session.question) == "x^2 sin(3x)"
   session.make(:next)
   expect session.origin is :rule(_)
 }

@@ -1,5 +1,5 @@
 import test_tabs { BrowserTab, css, open_tab }
-import ../driving { answer, answer_rightly, formula, inner_forgotten, question, take_apart }
+import ../driving { answer, answer_rightly, formula, inner_forgotten, question, take_apart, totals }
 
 with test_tabs
 
@@ -25,14 +25,6 @@ fn found_in(tab: BrowserTab, whole: Str) -> Text {
   expect question(tab) == whole and tab.count(css(".question.faint, .slip, .faulty")) == 0
   expect tab.texts(css(".question .highlight")) == tab.texts(css(".found .highlight"))
   formula(tab, ".found .piece")
-}
-
-// The answers, how many were right and traced, and the ladders climbed.
-fn totals(tab: BrowserTab) -> List<Text> {
-  tab.click("Your record")
-  figures = tab.texts(css(".progress dd"))
-  tab.click("Drill")
-  figures
 }
 
 fn buttons(tab: BrowserTab) -> List<Text> { tab.texts(css(".work button")) }

@@ -20,7 +20,7 @@ fn play_a_while(tab: BrowserTab) {
   }
 
   answer_rightly(tab)
-  tab.click("Next question")
+  tab.click("Back to the question")
   tab.click("Show the solution")
   tab.click("Next question")
   tab.click("Skip")

@@ -4,7 +4,7 @@ import ../drill/diagnosis { Diagnosis }
 import ../drill/ladder { Ladder, rung_count }
 import ../drill/marking { Marked }
 import ../drill/search { Search }
-import ../drill/session { Move, Origin }
+import ../drill/session { Move, Origin, Session }
 import ../math/expr { Expr, Place }
 import ../math/notation { written }
 import ../state
@@ -64,6 +64,7 @@ fn topic(origin: Origin) -> Text {
   match origin {
     :rule(rule) => rule.title
     :own => "Your own expression"
+    :missed => "The one you missed"
     :step(search, _) if search.progress is :found => "Taken apart"
     :step(_, _) => "Taking it apart: one part alone"
     :rung(ladder) if ladder.step == 0 => "Rung 1 of {rung_count}: the piece alone"
@@ -125,13 +126,13 @@ view Outcome(marked: Marked) {
     title={if @is_at_top { "Right, and that's the top of the ladder" } else { headline(marked) }}
   >
     match marked.verdict {
-      :right => <Onward move={:next}>{next_label(state.session.ladders)}</Onward>
+      :right => <Onward move={:next}>{next_label(state.session)}</Onward>
       :wrong(_, _) if is_up_next(state.diagnosis, state.session.ladders) => {
         <Onward move={:next}>"Try that piece alone"</Onward>
       }
       // An update may have changed the verdict on the step that ended a search.
       :wrong(_, _) if state.session.origin is :step(_, _) => {
-        <Onward move={:next}>{next_label(state.session.ladders)}</Onward>
+        <Onward move={:next}>{next_label(state.session)}</Onward>
       }
       :wrong(_, []) => {
         <Skip/>
@@ -154,7 +155,7 @@ view Shown() {
       <Skip/>
       <Onward move={:try_again}>"Now try it"</Onward>
     } else {
-      <Onward move={:next}>{next_label(state.session.ladders)}</Onward>
+      <Onward move={:next}>{next_label(state.session)}</Onward>
     }
   </Heading>
   <Solution question={state.session.question}/>
@@ -207,8 +208,9 @@ fn is_up_next(diagnosis: Diagnosis, ladders: [Ladder]) -> Bool {
 
 fn is_top_rung(origin: Origin) -> Bool { origin is :rung(ladder) and ladder.climbed() is none }
 
-fn next_label(ladders: [Ladder]) -> Str {
-  if ladders.is_empty() { "Next question" } else { "Next rung" }
+fn next_label(session: Session) -> Str {
+  if not session.ladders.is_empty() { return "Next rung" }
+  if session.due.is_empty() { "Next question" } else { "Back to the question" }
 }
 
 view Skip() {

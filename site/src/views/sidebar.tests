@@ -34,7 +34,7 @@ test "a slipped piece is asked alone, and then inside each larger rung that the 
   answer_rightly(tab)
   expect tab.is_visible("Right, and that's the top of the ladder")
   expect tab.count(css(".ladder")) == 0 and strengths(tab) == [0, 0, 0, 0, 0, 0, 0, 1, 0]
-  tab.click("Next question")
+  tab.click("Back to the question")
 }
 
 test "a ladder can be left, for the one that's waiting" {
