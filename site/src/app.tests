@@ -1,5 +1,5 @@
 import test_tabs { css, open_tab }
-import ./driving { answer, answer_rightly, ask_own, inner_forgotten, question, take_apart }
+import ./driving { answer, answer_rightly, ask_own, inner_forgotten, question, take_apart, totals }
 
 with test_tabs
 
@@ -216,6 +216,56 @@ test "a dead end that an earlier page saved opens whole, and can be taken apart"
         .replace(`{"answered":"100"}`, `"asking"`)
         .replace(`"step":1`, `"step":1,"brings_back":[]`)
         .replace(`,"record":`, `,"due":[],"record":`)
+}
+
+// The page saved these before a missed question came back. Each has a ladder that x² sin(3x)
+// started, and is at the first step of a search: of that ladder's rung, or of one's own x sec(x).
+const search_of_a_rung = `{"number":3,"question":{"product":[{"whole":3},"x"]},"origin":{"step":[`
+  + `{"whole":{"call":["sin",{"product":[{"whole":3},"x"]}]},"suspect":{"place":[],"expr":{"call":`
+  + `["sin",{"product":[{"whole":3},"x"]}]}},"mistake":"100","solved":[],"progress":{"next":`
+  + `{"place":[0],"expr":{"product":[{"whole":3},"x"]}}}},[0]]},`
+  + saved_after_missing(`{"call":["sin",{"product":[{"whole":3},"x"]}]}`)
+
+const search_of_own = `{"number":3,"question":{"call":["sec","x"]},"origin":{"step":[{"whole":`
+  + `{"product":["x",{"call":["sec","x"]}]},"suspect":{"place":[],"expr":{"product":["x",{"call":`
+  + `["sec","x"]}]}},"mistake":"100","solved":[],"progress":{"next":{"place":[1],"expr":{"call":`
+  + `["sec","x"]}}}},[1]]},`
+  + saved_after_missing(`{"product":["x",{"call":["sec","x"]}]}`)
+
+fn saved_after_missing(expr: Str) -> Text {
+  `"stage":"asking","is_first_try":true,"ladders":[{"fault":"inner_forgotten","piece":{"call":`
+    + `["sin",{"product":[{"whole":3},"x"]}]},"wraps":[{"plus":{"power":["x",{"whole":3}]}},`
+    + `{"times":"x"},{"inside":"sin"}],"step":0}],"record":{"answered":2,"right":0,"traced":1,`
+    + `"ladders_climbed":0,"slips":[["inner_forgotten",1]],"history":[{"number":2,"question":`
+    + expr
+    + `,"typed":"100","outcome":"untraced"},{"number":1,"question":{"product":[{"power":["x",`
+    + `{"whole":2}]},{"call":["sin",{"product":[{"whole":3},"x"]}]}]},"typed":`
+    + `"2x sin(3x) + x^2 cos(3x)","outcome":{"traced":["inner_forgotten"]}}],`
+    + `"strengths":[["chain",0]]}}`
+}
+
+test "an earlier page's ladder brings nothing back, and nor does its search of a rung" {
+  set_time_limit(120s)
+  is_own = each(false, true)
+  tab = open_tab("/")
+  tab.store(:local, "derivatives", if is_own { search_of_own } else { search_of_a_rung })
+  tab.reload()
+  expect not tab.is_visible(notice) and totals(tab) == ["2", "0", "1", "0"]
+  tab.click("I don't know")
+  tab.click("Try that piece alone")
+  for _ in 0..7 {
+    answer_rightly(tab)
+    tab.click("Next rung")
+  }
+
+  answer_rightly(tab)
+  if is_own {
+    tab.click("Back to the question")
+    expect question(tab) == "x sec(x)"
+    answer_rightly(tab)
+  }
+
+  expect tab.texts(css(".outcome button")) == ["Next question"]
 }
 
 test "a reload comes back to the same step, verdict or found piece" {

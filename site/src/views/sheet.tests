@@ -159,3 +159,22 @@ test "choosing a rule puts a question off, unreadable input leaves it, and its s
   tab.click("Next question")
   expect tab.texts(css(".topic")) == ["Quotient rule"] and tab.is_visible("Check")
 }
+
+test "two tabs share what's due, and one that missed a skip can't skip the next question too" {
+  set_time_limit(120s)
+  other = open_tab("/", browser: "other")
+  answer(other, inner_forgotten)
+  ask_own(other, "x sin(3x)")
+  answer(other, "sin(3x) + x cos(3x)")
+  finish_ladder(other, "sin(3x)")
+  other.click("Back to the question")
+  tab = open_tab("/")
+  tab.store(:local, "derivatives", other.stored(:local, "derivatives"))
+  expect missed(tab) == "x^2 sin(3x)"
+  tab.type("Your derivative", "half an ans")
+  other.click("Skip")
+  tab.store(:local, "derivatives", other.stored(:local, "derivatives"), is_heard: false)
+  tab.click("Skip")
+  expect missed(tab) == "x sin(3x)"
+  expect tab.stored(:local, "derivatives") == other.stored(:local, "derivatives")
+}
