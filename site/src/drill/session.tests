@@ -581,6 +581,7 @@ type Turn =
   | right
   | slip(u8)
   | take_apart
+  | give_up_on_next
   | dont_know
   | show
   | go_on
@@ -666,6 +667,7 @@ test "what comes back follows a plain model, and is saved whole" (turns: Turns) 
       :right => [rightly(session.question), :next_part]
       :slip(pick) => [slipping(session.question, pick)]
       :take_apart => [:answer("100"), :take_apart]
+      :give_up_on_next => [:next, :answer("100"), :take_apart, :dont_know, :dont_know]
       :dont_know => [:dont_know]
       :show => [:show_solution]
       :go_on => [:next]
