@@ -1,6 +1,6 @@
-// What a move has to do to the record, the ladders and a search, in the words that the claims on
-// `Session.play` use. None of this is run. Its numbers are README.md's, and on purpose aren't the
-// code's constants, so that changing one of those breaks a proof.
+// What a move has to do to the record, the ladders, a search and what's due, in the words that the
+// claims on `Session.play` use. None of this is run. Its numbers are README.md's, and on purpose
+// aren't the code's constants, so that changing one of those breaks a proof.
 import ../math/expr { Expr }
 import ./diagnosis { Diagnosis, Slip }
 import ./faults { Fault }
@@ -67,6 +67,7 @@ pub spec fn is_one_rung_higher(front: Ladder, before: [Ladder], after: [Ladder])
     and higher.step == front.step + 1
     and higher.rungs() == front.rungs()
     and higher.fault == front.fault
+    and higher.brings_back == front.brings_back
     and after[1..] == before[1..]
 }
 
@@ -100,6 +101,50 @@ pub spec fn drills_found(piece: Expr, before: [Ladder], after: [Ladder]) -> Bool
     and front.step == 0
     and front.fault == before.first_where(ladder => ladder.piece == piece)?.fault
     and after[1..] == before.filter(ladder => ladder.piece != piece)
+}
+
+// The ladder brings back what its piece's last one did, and then the question that was just missed,
+// unless that's among them or is the piece itself.
+pub spec fn is_started_by(missed: Expr?, before: [Ladder], ladder: Ladder) -> Bool {
+  had = awaited(ladder.piece, before)
+  if missed is some(question) and question != ladder.piece and not had.has(question) {
+    ladder.brings_back == had + [question]
+  } else {
+    ladder.brings_back == had
+  }
+}
+
+pub spec fn awaited(piece: Expr, ladders: [Ladder]) -> [Expr] {
+  if ladders.first_where(it => it.piece == piece) is some(ladder) { ladder.brings_back } else { [] }
+}
+
+pub spec fn are_started_by(
+  missed: Expr?,
+  diagnosis: Diagnosis,
+  before: [Ladder],
+  after: [Ladder],
+) -> Bool {
+  every ladder in after {
+    if is_slipped_on(diagnosis, ladder.piece) { is_started_by(missed, before, ladder) }
+  }
+}
+
+// Any other question that a ladder brings back was already its piece's.
+pub spec fn gain_only(missed: Expr?, before: [Ladder], after: [Ladder]) -> Bool {
+  every ladder in after {
+    every question in ladder.brings_back {
+      missed == question or any earlier in before {
+        earlier.piece == ladder.piece and earlier.brings_back.has(question)
+      }
+    }
+  }
+}
+
+// Each question joins the end of those that are due, unless it's there already.
+pub spec fn after_falling_due(questions: [Expr], due: [Expr]) -> [Expr] {
+  last = questions.last() else return due
+  earlier = after_falling_due(questions[..questions.size - 1], due)
+  if earlier.has(last) { earlier } else { earlier + [last] }
 }
 
 pub spec fn is_solved(search: Search, part: Expr) -> Bool {
@@ -147,7 +192,7 @@ pub spec fn starts_from(question: Expr, mistake: Str, search: Search) -> Bool {
 pub spec fn follows(before: Search, reply: Reply, after: Search) -> Bool {
   :next(step) = before.progress else return false
   is_suspected = after.suspect == step and after.solved == before.solved
-  after.whole == before.whole and match reply {
+  after.whole == before.whole and after.is_of_rung == before.is_of_rung and match reply {
     :right(typed) => after.suspect == before.suspect
       and after.mistake == before.mistake
       and after.solved == before.solved + [Solved { part: step.expr, typed }]

@@ -41,7 +41,7 @@ fn is_in_order(whole: Expr, suspect: Part, solved: [Solved], progress: Progress)
 pub Search is Json
 
 pub fn Search.new(question: Expr, mistake: Str, is_of_rung: Bool = false) -> Search {
-  claim starts_from(question, mistake, result)
+  claim starts_from(question, mistake, result) and result.is_of_rung == is_of_rung
 
   looking_in(question, is_of_rung, Part { place: [], expr: question }, mistake, [])
 }

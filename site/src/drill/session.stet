@@ -8,9 +8,10 @@ import ./faults { Fault }
 import ./ladder { Ladder }
 import ./marking { Marked, Unmarked, Verdict, mark, reading }
 import ./promises {
-  are_slipped_first, blames_just, drills_found, drills_its_faults, earns_just, follows,
-  has_ladders_for, is_counted, is_listed, is_nearer_the_end, is_one_rung_higher, is_slipped_on,
-  is_solved, starts_from, stay_first, unslipped, unslipped_in_turn,
+  gain_only, after_falling_due, are_started_by, is_started_by, are_slipped_first, blames_just,
+  drills_found, drills_its_faults, earns_just, follows, has_ladders_for, is_counted, is_listed,
+  is_nearer_the_end, is_one_rung_higher, is_slipped_on, is_solved, starts_from, stay_first,
+  unslipped, unslipped_in_turn,
 }
 import ./questions { generate }
 import ./record { Record, full_strength }
@@ -62,6 +63,7 @@ pub type Session {
   claim every method except [play, answer, reward, reply, follow] {
     identical(@record, old @record) and identical(@ladders, old @ladders)
   }
+  claim every method except [play, answer, reward, settle, go_on] { identical(@due, old @due) }
 
 pub Session is Json
 
@@ -135,6 +137,28 @@ spec fn reply_in(move: Move, before: Session) -> Reply? {
     some(:wrong(_, [])) => :wrong(typed)
     some(:wrong(_, _)) => :diagnosed
   }
+}
+
+// The question that a wrong answer or a found piece counts as missing: the whole one, and no rung.
+spec fn question_missed(session: Session) -> Expr? {
+  search = session.search() else {
+    return if session.origin is :rung(_) { none } else { session.question }
+  }
+
+  is_rung = match search.is_of_rung {
+    some(was_rung) => was_rung
+    none => session.ladders.first() is some(front) and front.rungs()[front.step] == search.whole
+  }
+
+  if is_rung { none } else { search.whole }
+}
+
+// The question has come back, and the move marks an answer to it, skips it or shows its solution.
+spec fn settles(move: Move, before: Session) -> Bool {
+  before.origin is :missed
+    and (verdict_on(move, before) is not none
+      or move is :next | :leave_ladder
+      or (move is :show_solution and before.stage is :asking))
 }
 
 // A step that's open is the one that its search is waiting for.
@@ -245,9 +269,51 @@ pub fn Session.play(edit self, move: Move, seed: Int) fails Unmarked {
     @question == ladder.rungs()[ladder.step] and @origin == :rung(ladder)
   }
 
+  // A ladder that's started or restarted brings back the question that was missed.
+  spec missed = question_missed(old self)
+  claim if verdict is some(wrong) and wrong is :wrong(_, _) {
+    are_started_by(missed, wrong.likeliest(), old @ladders, @ladders)
+  }
+
+  claim if finds(move, old self, self) {
+    @ladders.first() is some(front) and is_started_by(missed, old @ladders, front)
+  }
+
+  // Its questions fall due when it's finished, and each stays so until it's back and dealt with.
+  spec finished = if answered_rung is some(top) and top.step == 3 { answered_rung } else { none }
+  claim if finished is some(ladder) {
+    @due == after_falling_due(ladder.brings_back, old @due)
+  } else if settles(move, old self) {
+    @due == (old @due).filter(question => question != old @question)
+  } else {
+    identical(@due, old @due)
+  }
+
+  // With no ladder waiting, going on asks the first that's due.
+  claim if move is :next | :leave_ladder and @ladders.is_empty() and @due.first() is some(first) {
+    @question == first and @origin is :missed
+  }
+
+  // No question comes back that wasn't missed, or whose ladder wasn't finished.
+  spec is_missing = verdict is some(:wrong(_, _)) or is_searching
+  claim gain_only(if is_missing { missed } else { none }, old @ladders, @ladders)
+  claim every question in @due {
+    (old @due).has(question) or (finished is some(ladder) and ladder.brings_back.has(question))
+  }
+
+  // When one comes back, no ladder is left that could bring it back a second time.
+  claim if @number != old @number and @origin is :missed {
+    (old @due).has(@question) and @ladders.is_empty()
+  }
+
+  // No new question is drawn while one is due, unless a rule is chosen.
+  claim if @number != old @number and @origin is :rule(_) { @due.is_empty() or move is :choose(_) }
+
   // A search starts from a wrong answer with no diagnosis, and follows the replies to its steps.
   claim if taken_apart is some(typed) {
-    @search() is some(search) and starts_from(old @question, typed, search)
+    @search() is some(search)
+      and starts_from(old @question, typed, search)
+      and search.is_of_rung == (old @origin is :rung(_))
   }
 
   claim if reply is some(given) {
@@ -333,6 +399,8 @@ pub fn Session.play(edit self, move: Move, seed: Int) fails Unmarked {
 }
 
 fn Session.answer(edit self, edit rng: Rng, typed: Str) fails Unmarked {
+  claim gain_only(question_missed(old self), old @ladders, @ladders)
+
   verdict = mark(@question, typed).verdict
   @stage = :answered(typed)
   @settle()
@@ -340,6 +408,10 @@ fn Session.answer(edit self, edit rng: Rng, typed: Str) fails Unmarked {
     :right => {
       @record.add(@question, typed, :right)
       @reward()
+      prove if @origin is :step(_, _) {
+        identical(@ladders, old @ladders) and question_missed(self) == question_missed(old self)
+      }
+
       @reply(edit rng, :right(typed))
     }
     :wrong(_, [diagnosis, ..]) => {
@@ -356,16 +428,23 @@ fn Session.answer(edit self, edit rng: Rng, typed: Str) fails Unmarked {
       @record.add(@question, typed, :traced(faults))
       prove blames_just(diagnosis, old @record, @record)
       @ladders = with_ladders_for(edit rng, diagnosis, @to_bring_back(), @ladders)
+      prove gain_only(question_missed(old self), old @ladders, @ladders)
+      spec started = @ladders
       @reply(edit rng, :diagnosed)
+      prove identical(@ladders, started)
     }
     :wrong(_, []) => {
       @record.add(@question, typed, :untraced)
+      prove question_missed(self) == question_missed(old self)
       @reply(edit rng, :wrong(typed))
+      prove gain_only(question_missed(old self), old @ladders, @ladders)
     }
   }
 }
 
 fn Session.reward(edit self) {
+  claim gain_only(none, old @ladders, @ladders)
+
   match @origin {
     :rule(rule) => if @is_first_try { @record.strengthen(rule) }
     :own | :step(_, _) | :missed => {}
@@ -377,10 +456,25 @@ fn Session.reward(edit self) {
       } else {
         _ = @ladders.remove(0)
         @record.finish_ladder(ladder.fault)
-        for question in ladder.brings_back { @due.push_unique(question) }
+        @due = with_each_due(ladder.brings_back, @due)
       }
     }
   }
+}
+
+fn with_each_due(questions: [Expr], due: [Expr]) -> List<Expr> {
+  claim result == after_falling_due(questions, due)
+  claim every question in result { due.has(question) or questions.has(question) }
+
+  var longer = due.list()
+  for done, question in questions {
+    invariant longer == after_falling_due(questions[..done], due)
+    invariant every other in longer { due.has(other) or questions.has(other) }
+
+    longer.push_unique(question)
+  }
+
+  longer
 }
 
 // If the question is one that has come back, it's no longer due.
@@ -391,6 +485,10 @@ fn Session.settle(edit self) {
 // If the question is a step, this tells its search what came of it.
 fn Session.reply(edit self, edit rng: Rng, reply: Reply) {
   proved require @stage is not :asking
+  claim gain_only(question_missed(old self), old @ladders, @ladders)
+  claim if reply is :diagnosed or old @origin is not :step(_, _) {
+    identical(@ladders, old @ladders)
+  }
 
   :step(search, place) = @origin else return
   @follow(edit rng, search.after(reply), copy place)
@@ -399,6 +497,7 @@ fn Session.reply(edit self, edit rng: Rng, reply: Reply) {
 // A piece's ladder starts the moment that it's found, so that leaving then can't lose it.
 fn Session.follow(edit self, edit rng: Rng, take search: Search, take place: Place) {
   proved require @stage is not :asking
+  claim gain_only(question_missed(old self), old @ladders, @ladders)
 
   if search.progress is :found {
     piece = search.suspect.expr
@@ -413,6 +512,8 @@ fn Session.follow(edit self, edit rng: Rng, take search: Search, take place: Pla
 
 // The question that a ladder would bring back if it started now. That's never a rung or a step.
 fn Session.to_bring_back(self) -> Expr? {
+  claim result == question_missed(self)
+
   match @origin {
     :rung(_) => none
     :step(search, _) => {
@@ -444,6 +545,8 @@ fn with_ladders_for(
 
   claim has_ladders_for(diagnosis, waiting, result)
   claim drills_its_faults(diagnosis, result)
+  claim are_started_by(missed, diagnosis, waiting, result)
+  claim gain_only(missed, waiting, result)
 
   [slip, ..] = diagnosis else return waiting.list()
   later = with_ladders_for(edit rng, diagnosis[1..].list(), missed, waiting)
