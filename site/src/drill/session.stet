@@ -407,7 +407,9 @@ fn Session.answer(edit self, edit rng: Rng, typed: Str) fails Unmarked {
   match verdict {
     :right => {
       @record.add(@question, typed, :right)
+      prove rule_to_reward(self) == rule_to_reward(old self)
       @reward()
+      prove earns_just(rule_to_reward(old self), old @record, @record)
       prove if @origin is :step(_, _) {
         identical(@ladders, old @ladders) and question_missed(self) == question_missed(old self)
       }
@@ -443,6 +445,7 @@ fn Session.answer(edit self, edit rng: Rng, typed: Str) fails Unmarked {
 }
 
 fn Session.reward(edit self) {
+  claim earns_just(rule_to_reward(old self), old @record, @record)
   claim gain_only(none, old @ladders, @ladders)
 
   match @origin {
@@ -467,13 +470,7 @@ fn with_each_due(questions: [Expr], due: [Expr]) -> List<Expr> {
   claim every question in result { due.has(question) or questions.has(question) }
 
   var longer = due.list()
-  for done, question in questions {
-    invariant longer == after_falling_due(questions[..done], due)
-    invariant every other in longer { due.has(other) or questions.has(other) }
-
-    longer.push_unique(question)
-  }
-
+  for question in questions { longer.push_unique(question) }
   longer
 }
 
