@@ -29,13 +29,15 @@ You can drill one rule, a mix that leans to your weak ones, or an expression of 
 | **A diagnosis is given only when it reproduces the answer.** | Replaying any diagnosis agrees with the answer, by that same comparison, which the search makes on every call. Each slip that it names is at a real part of the question, and would spoil the answer by itself. | That the replay makes the fault that it's named for, at that part alone. Each fault is checked against an answer worked by hand. |
 | **Likely faults are tried at each part.** | Every fault is tried at every part of the question where it would spoil the answer. If one of those slips gives the answer, or any two, or one fault made three times, there's a diagnosis, with no more slips than that. A wrong answer that has one is marked with it, unless another reading of it is right. | Which faults can be made where, and which diagnosis is the likeliest. |
 | **The record agrees with the verdict.** | A marked answer is counted once, as right only if it's right, and goes on top of the history. The slips that are counted and the dots that are lost are just those of the likeliest diagnosis. An answer with no diagnosis blames no rule. Dots are earned just as said below. The verdict that's worked out again for the screen is the one that was recorded. | That the page highlights that diagnosis, and shows those totals. Which rule each fault belongs to. |
-| **The piece is asked alone, and then nested.** | After a diagnosis, each slip's piece has a ladder on its bottom rung, ahead of the other ladders, and the first slip's is at the front. Going on asks the front ladder's rung, and a right answer to that climbs just one. Any other ladder waits as it was, until it's left or its piece is found. The bottom rung is the piece, and each of the three others has the one below as a part. | That each rung can be marked, and that the fault would show on it. Which question comes when no ladder is waiting. |
+| **The piece is asked alone, and then nested.** | After a diagnosis, each slip's piece has a ladder on its bottom rung, ahead of the other ladders, and the first slip's is at the front. Going on asks the front ladder's rung, and a right answer to that climbs just one. Any other ladder waits as it was, until it's left or its piece is found. The bottom rung is the piece, and each of the three others has the one below as a part. | That each rung can be marked, and that the fault would show on it. Which question comes when no ladder is waiting and nothing is due. |
 | **A piece is only found if it was wrong or unknown, and its parts were right.** | A search starts only from a wrong answer with no diagnosis. A part is listed as right only after a right answer to it, and becomes the suspect only after a wrong one with no diagnosis, or "I don't know". The next step is the suspect's first part that's left to ask, and the suspect is found exactly when there's none. Its ladder is then in front, on its bottom rung, with the fault of any that it had, and the others wait as they were. No step earns a dot or climbs a rung, and leaving a search touches no ladder. | Which parts can be marked alone, and which hold a function or a power. That an error in the piece shows on each rung. That a step shows no solution, and which answers are listed with the found piece. That a part's place in the question leads to it is checked at every step. |
 | **Every search ends, and marks no part twice.** | Each reply ends the search, makes the suspect smaller, or leaves it fewer parts that aren't yet right. A step is never a part that was right, and is smaller than the suspect, and so than every part that was wrong. It can't be tried again. | That a reload comes back to the same step, verdict or found piece. |
+| **A question only comes back once it's missed and a ladder for it is finished, and then just once.** | A ladder that starts or restarts brings back what its piece's last one did, and the whole question that was missed, unless that's a rung or the piece itself. It gains no others. Finishing it adds those that aren't due already to the end of what's due, and nothing else adds any. Only a due question comes back, and only when no ladder is left to bring it back again. It stops being due exactly when it has come back and is marked, skipped or shown. | That a reload loses none of this, and that an earlier page's record opens whole. That the page names the question and the button, with nothing highlighted or typed. |
+| **No new question is drawn while one is due,** unless you choose a rule or the mix. | Just that, and that with no ladder waiting, going on asks the first that's due. | That each button makes the right move. |
 | **The formula that's drawn is the one that's marked.** | A formula's layout is that very expression, with the brackets and dots that it needs, whatever is highlighted. | Turning the layout into MathML, which the page tests read back element by element. That a highlight covers just its part, and that a tidied form has the same values. |
 | **Unreadable input changes nothing.** | It leaves the whole session as it was, and so does any other answer that isn't marked. No move changes the record but an answer to an open question. Erasing it isn't a move, and is only done after a yes. The page saves only in those two ways. | That the page saves nothing then, that two tabs can't both answer one question, and that a tab can't answer one that it isn't showing. |
 
-The rules about the record, the ladders and the search are claimed on `Session.play`, which makes every move, and a further claim stops a new method from going round it. The proofs are about calls that return, and they stop at state.stet, which passes a move to `play` and saves the result. They don't cover the views, and page tests read back the formulas, highlights, graph and totals. test/colors.py checks that the highlights, the dots and the graph's keys can be seen in light, dark and high contrast, though not what color they are. A saved session of the wrong shape is set aside, but its question isn't checked again, so one that's edited by hand may not be drawn.
+The rules about the record, the ladders, the search and what's due are claimed on `Session.play`, which makes every move, and further claims stop a new method from going round it. The proofs are about calls that return, and they stop at state.stet, which passes a move to `play` and saves the result. They don't cover the views, and page tests read back the formulas, highlights, graph and totals. test/colors.py checks that the highlights, the dots and the graph's keys can be seen in light, dark and high contrast, though not what color they are. A saved session of the wrong shape is set aside, but its question isn't checked again, so one that's edited by hand may not be drawn.
 
 ## Taking an answer apart
 
@@ -61,8 +63,8 @@ Finishing a ladder makes the question that started it *due*, whether it was gene
 - **Going on asks any waiting ladder first, then what's due, and only then a new question.** So an answer with two slips comes back once, after both ladders, if you finished either that brings it back. Several come in the order that they fell due, each once.
 - **The button that goes on says "Back to the question"** when that's where it leads. "Skip", "Stop" and "Leave this ladder" may lead there too, and keep their names.
 - **It stops being due** when it has come back and your answer is marked, or you skip it or show its solution. Choosing a rule, the mix or an expression of your own only puts it off until you next go on, even if that's the very same expression.
-- **A right answer to it earns no dot,** since it isn't right first time, and its ladder has had the dot to give.
-- **Some things don't come back:** a question whose ladder you left, one that's the ladder's whole piece, and a rung that you missed, even if you took it apart.
+- **A right answer to it earns no dot,** since it isn't right first time.
+- **A ladder doesn't bring back** its own piece, or a rung that you missed, even if you took it apart. One that you leave brings back nothing.
 - **A ladder that's sent back to its bottom rung** still brings back its question, and then any other that restarted it.
 - **A ladder that an earlier page saved** brings nothing back, until another question restarts it. A search that such a page saved does bring back its question, unless that's the rung that the front ladder is waiting at.
 
@@ -91,7 +93,7 @@ Agreement at these points is strong evidence, and not a proof, that two function
 - **If the saved record can't be read,** the drill starts afresh, and says so above the first question until a move is saved. That save keeps the old text in the browser, under `derivatives.unread`.
 - **A half-typed answer isn't saved.** It lasts while you look at the other screens, but a reload or a new question loses it.
 - **Everyone's first question is x² sin(3x).** The rest are generated.
-- **Limits.** An answer can be 600 bytes long and 60 levels deep. An expression of your own can have 30 parts in 12 levels. A rung has no such limit, so each time that a whole top rung is found, its ladder's top rung is larger still. The record lists the latest 100 answers, and counts them all.
+- **Limits.** An answer can be 600 bytes long and 60 levels deep. An expression of your own can have 30 parts in 12 levels. A rung has no such limit, so each time that a whole top rung is found, its ladder's top rung is larger still. The record lists the latest 100 answers, and counts them all. Any number of questions can be due.
 
 ## The code
 
