@@ -22,26 +22,32 @@ You can drill one rule, a mix that leans to your weak ones, or an expression of 
 
 ## The rules that it keeps
 
+Answers are compared at a set of *sample points*. Below, two formulas *agree* if they're equal, apart from rounding, at every point where they and the question are defined, and there are at least six such points. **No proof says that formulas which agree are the same function,** and REVIEWS.md has a wrong answer that's marked right, and a false diagnosis, for that reason.
+
+A *slip* is one fault at one part of a question, and a *diagnosis* is the slips that explain an answer. A *rung* is one of a ladder's four questions, a *step* is a part that's asked while taking an answer apart, and *dots* are each rule's score.
+
 | Rule | Proved | Only tested |
 |-|-|-|
-| **An unsimplified form is never penalized.** | A readable answer is right exactly when it agrees with the derivative at every sample point where the question and both of them are defined, and there are at least six. An answer is only marked wrong with a point where both are defined and they differ. A right answer never costs a dot or adds a slip. | Reading the text, working out values, and the allowance for rounding, which is tried on each operation and on randomly rewritten derivatives. The derivative itself, which is checked against slopes measured from the graph. |
-| **A wrong answer is marked.** | It's let off exactly when another reading of it is right, or when it has a decimal, is within about 1% as defined below, and has no diagnosis. The reason that's given for not marking an answer is true of it. | What the other readings are, and working out how far an answer's decimals could move it. That the sample points can tell a wrong answer from a right one. |
-| **A diagnosis is given only when it reproduces the answer.** | Replaying any diagnosis agrees with the answer, by that same comparison, which the search makes on every call. Each slip that it names is at a real part of the question, and would spoil the answer by itself. | That the replay makes the fault that it's named for, at that part alone. Each fault is checked against an answer worked by hand. |
-| **Likely faults are tried at each part.** | Every fault is tried at every part of the question where it would spoil the answer. If one of those slips gives the answer, or any two, or one fault made three times, there's a diagnosis, with no more slips than that. A wrong answer that has one is marked with it, unless another reading of it is right. | Which faults can be made where, and which diagnosis is the likeliest. |
-| **The record agrees with the verdict.** | A marked answer is counted once, as right only if it's right, and goes on top of the history. The slips that are counted and the dots that are lost are just those of the likeliest diagnosis. An answer with no diagnosis blames no rule. Dots are earned just as said below. The verdict that's worked out again for the screen is the one that was recorded. | That the page highlights that diagnosis, and shows those totals. Which rule each fault belongs to. |
-| **The piece is asked alone, and then nested.** | After a diagnosis, each slip's piece has a ladder on its bottom rung, ahead of the other ladders, and the first slip's is at the front. Going on asks the front ladder's rung, and a right answer to that climbs just one. Any other ladder waits as it was, until it's left or its piece is found. The bottom rung is the piece, and each of the three others has the one below as a part. | That each rung can be marked, and that the fault would show on it. Which question comes when no ladder is waiting and nothing is due. |
-| **A piece is only found if it was wrong or unknown, and its parts were right.** | A search starts only from a wrong answer with no diagnosis. A part is listed as right only after a right answer to it, and becomes the suspect only after a wrong one with no diagnosis, or "I don't know". The next step is the suspect's first part that's left to ask, and the suspect is found exactly when there's none. Its ladder is then in front, on its bottom rung, with the fault of any that it had, and the others wait as they were. No step earns a dot or climbs a rung, and leaving a search touches no ladder. | Which parts can be marked alone, and which hold a function or a power. That an error in the piece shows on each rung. That a step shows no solution, and which answers are listed with the found piece. That a part's place in the question leads to it is checked at every step. |
-| **Every search ends, and marks no part twice.** | Each reply ends the search, makes the suspect smaller, or leaves it fewer parts that aren't yet right. A step is never a part that was right, and is smaller than the suspect, and so than every part that was wrong. It can't be tried again. | That a reload comes back to the same step, verdict or found piece. |
-| **A question only comes back once it's missed and a ladder for it is finished, and then just once.** | A ladder that starts or restarts brings back what its piece's last one did, and the whole question that was missed, unless that's a rung or the piece itself. It gains no others. Finishing it adds those that aren't due already to the end of what's due, and nothing else adds any. Only a due question comes back, and only when no ladder is left to bring it back again. It stops being due exactly when it has come back and is marked, skipped or shown. | That a reload loses none of this, and that an earlier page's record opens whole. That the page names the question and the button, with nothing highlighted or typed. |
-| **No new question is drawn while one is due,** unless you choose a rule or the mix. | Just that, and that with no ladder waiting, going on asks the first that's due. | That each button makes the right move. |
-| **The formula that's drawn is the one that's marked.** | A formula's layout is that very expression, with the brackets and dots that it needs, whatever is highlighted. | Turning the layout into MathML, which the page tests read back element by element. That a highlight covers just its part, and that a tidied form has the same values. |
-| **Unreadable input changes nothing.** | It leaves the whole session as it was, and so does any other answer that isn't marked. No move changes the record but an answer to an open question. Erasing it isn't a move, and is only done after a yes. The page saves only in those two ways. | That the page saves nothing then, that two tabs can't both answer one question, and that a tab can't answer one that it isn't showing. |
+| **An unsimplified form is never penalized.** | A readable answer is right exactly when it agrees with the derivative. It's only marked wrong if there's a point where both are defined and they differ. A right answer never costs a dot or adds a slip. | Reading the text, working out values, and the allowance for rounding. The derivative itself, which is checked against measured slopes. |
+| **A wrong answer is marked.** | An answer that differs from the derivative at a point is let off in just two cases: another reading of it is right, or it has a decimal, is within about 1% and has no diagnosis. The reason that's given for not marking an answer is true of it. | Which other readings are tried, and REVIEWS.md has a likely one that isn't. How far an answer's decimals could move it. |
+| **A diagnosis is given only when it reproduces the answer.** | Replaying its slips gives a formula that agrees with the answer, which is checked on every call. Each slip is at a real part of the question, and would spoil the answer by itself. | That the replay makes the fault that it's named for, at that part alone. |
+| **Likely faults are tried at each part.** | Every fault is tried wherever it would spoil the answer. If one slip gives the answer, or any two, or one fault made three times, there's a diagnosis with no more slips than that. A wrong answer is marked with it, unless another reading is right. | Which faults can be made where, and which diagnosis is the likeliest. |
+| **The record agrees with the verdict.** | A marked answer is counted once, with the verdict that it got, and goes on top of the history. Only the likeliest diagnosis adds slips and costs dots, so an answer with none blames no rule. A dot is earned just for a generated question that's right first time, or for finishing a slip's ladder. | Which rule each fault belongs to. |
+| **The piece is asked alone, and then nested.** | After a diagnosis, each slip's piece has a ladder on its bottom rung, ahead of the other ladders, which wait as they were. The first slip's is in front. Going on asks the front ladder's rung, and a right answer climbs just one. The bottom rung is the piece, and each of the other three contains the one below. | That each rung can be marked, and that the fault would show on it. Which new question is drawn. |
+| **Taking an answer apart only finds a piece that was wrong or unknown, and whose parts were right.** | It starts only from a wrong answer with no diagnosis, and follows your replies as the next section's table says. A piece is found exactly when it has no part left to ask. Its ladder then goes in front, on its bottom rung. No step earns a dot or climbs a rung, and stopping touches no ladder. | Which parts are left out as plain constants, or because they can't be marked alone. That an error in the piece shows on each rung. That a step points to its own part of the question is checked at every step. |
+| **Taking an answer apart always ends, and marks no part twice.** | Each reply ends it, narrows it to a smaller part, or leaves fewer parts to ask. A step is never a part that was right, is smaller than every part that was wrong, and can't be tried again. | |
+| **A question only comes back once it's missed and a ladder for it is finished, and then just once.** | A ladder remembers each whole question that started or restarted it, except a rung or its own piece. Finishing it makes those *due*, after any that are due already, and nothing else makes one due. Only a due question comes back, and only when no ladder is waiting. It stays due until it has come back and is marked, skipped or shown. | |
+| **No new question is drawn while one is due,** unless you choose a rule or the mix. | All of that. With no ladder waiting, going on asks the first that's due. | |
+| **The formula that's drawn is the one that's marked.** | A formula is laid out with the brackets and multiplication signs that it needs, whatever is highlighted. | Turning the layout into MathML, and that a highlight covers just its part. That a tidied form, as in a worked solution, has the same values. |
+| **Unreadable input changes nothing.** | An unreadable answer changes nothing, and nor does any other that isn't marked. The record changes only when you answer an open question, or say yes to erasing it. | That an unreadable expression of your own changes nothing. |
 
-The rules about the record, the ladders, the search and what's due are claimed on `Session.play`, which makes every move, and further claims stop a new method from going round it. The proofs are about calls that return, and they stop at state.stet, which passes a move to `play` and saves the result. They don't cover the views, and page tests read back the formulas, highlights, graph and totals. test/colors.py checks that the highlights, the dots and the graph's keys can be seen in light, dark and high contrast, though not what color they are. A saved session of the wrong shape is set aside, but its question isn't checked again, so one that's edited by hand may not be drawn.
+**The page and its saving are only tested,** for all of these rules. That includes what it shows and highlights, what each button does, that a reload loses nothing, that an earlier page's record opens whole, and that two tabs can't both answer one question. test/colors.py checks that the highlights, the dots and the graph's keys can be seen in light, dark and high contrast, though not what color they are. A saved question isn't checked again, so one that's edited by hand may not be drawn.
+
+The rules about the record, the ladders, taking apart and what's due are claimed on `Session.play`, which makes every move, and they hold for calls that return. Further claims say that the page saves only by a move or by erasing, and stop a new method from changing the record, the ladders or what's due. They wouldn't stop one from changing the question that's asked, or a step of taking it apart.
 
 ## Taking an answer apart
 
-The *suspect* is at first the whole question. Its parts, one level down, are asked alone, from left to right and top before bottom, so the parts of a + b + c are a + b and c. Each step is marked, counted and listed like any answer, but a right one earns no dot and climbs no rung.
+Taking an answer apart is a *search* for the bad piece. The *suspect* is at first the whole question. Its parts, one level down, are asked alone, from left to right and top before bottom, so the parts of a + b + c are a + b and c. Each step is marked, counted and listed like any answer, but a right one earns no dot and climbs no rung.
 
 | At a step | What follows |
 |-|-|
@@ -72,9 +78,9 @@ Finishing a ladder makes the question that started it *due*, whether it was gene
 
 The points follow the question, and one question always gets the same ones. The page looks from −100 to 100, in steps of 0.18, for the *stretches* where the question is defined. A corner, where what's inside `|…|` or `cbrt` changes sign, starts a new stretch. Each stretch gets twelve points, of which the outer two are within 0.05 of its ends. If there are more than eight stretches, up to eight stand for them: the first, the last and the widest on each side of the corners. An x that hardly shows at those points gets twelve more where it does. Every question also gets 66 fixed points from about −18 to 18 and 48 more near 0, which count wherever it's defined.
 
-It's proved that the 66 are always among the points. So is that an expression of your own is asked if it's readable, has an x and is within the limits, and they alone give it ten points and show every x in it. Finding the stretches and choosing the other points is only tested.
+It's proved that every question gets the fixed points, and that the other points never get an expression of your own refused when the fixed ones alone would do. Finding the stretches and choosing the other points is only tested.
 
-Agreement at these points is strong evidence, and not a proof, that two functions are equal. An answer that only goes wrong beyond ±100, between two points, or by less than rounding, is marked right. Only five of the points are round numbers, so that a wave such as sin(100πx) can't vanish at all that are compared.
+Agreement at these points is strong evidence, and not a proof, that two functions are equal. An answer that only goes wrong beyond ±100, between two points, or by less than rounding, is marked right. Far from 0 two points can be nearly 30 apart, which is room for all the rise of `tanh(2x - 100)`. Only five of the points are round numbers, so that a wave such as sin(100πx) can't vanish at all that are compared.
 
 ## Where the brief was silent
 
