@@ -1,5 +1,39 @@
 # Reviews
 
+## 2027-01-09, at 5214950
+
+One more bug, a false diagnosis on a rung that the page makes itself. The code hasn't changed since the review below, so its two bugs stand.
+
+### Bugs
+
+**1. On some top rungs, nearly any wrong answer is blamed on two slips that don't give it.**
+
+- *Input:* `(4x - 1)^6` is one of the Chain rule's easy questions, and I asked it as my own. Answer `6(4x - 1)^5`, and climb the ladder. On my 76th ladder, rung 4 was `e^(((4x - 1)^6 + cos(x))/(x + 3))`, which can also be asked as an expression of your own. Answer it with one sign wrong, the one before the last cos(x):
+
+      e^(((4x - 1)^6 + cos(x))/(x + 3)) ((24(4x - 1)^5 - sin(x))(x + 3) - (4x - 1)^6 + cos(x))/(x + 3)^2
+
+- *Right answer:* "no usual slip explains it", with "Take it apart", no dot lost and the ladder still on rung 4. SPEC.md gives a diagnosis "only when that faulty rule reproduces his answer".
+- *The page:* "Two slips explain it", which are "Inner derivative put inside" at (4x − 1)⁶ and at the whole rung. It says that the replay, `e^(((6144 - sin(x))(x + 3) - (4x - 1)^6 - cos(x))/(x + 3)^2)`, "equals your answer". But at 0.7, the x that it quotes, the answer is 1,449,020 and the replay is about 10^720. At 0 the answer is negative, which that replay never is. The slip is counted twice, the Chain rule loses a dot, the ladder goes back to rung 1 under that fault, and a second ladder starts. "Take it apart" isn't offered.
+- *Other answers* get the very same diagnosis, such as the right one with 10 for 24, and even x times the question. For a shorter case, ask `e^((4x - 1)^6/(x + 3))` and answer `x e^((4x - 1)^6/(x + 3))`.
+- *A wrong answer can be marked right, too.* For `e^(((3x + 5)^6 + cos(x))/(x + 4))`, give the derivative with `3x - 5` for `3x + 5` in e's exponent alone. It "equals the derivative at all 22 points compared", though at −1.6 it's about 10^160298 and the slope is 0.42.
+
+It's rare, since it showed on one of some 18,000 generated questions and rungs. But of 324 rungs of this shape, 30 gave a false diagnosis to most of the wrong answers that I tried. It differs from bug 1 below in that the points don't miss anything: the page quotes one at which the answer and the replay are far apart. README.md does say that a value too large to work out counts as undefined, but not that a diagnosis can be false for that reason.
+
+### For the owner to decide
+
+- **A phone can hide the end of a long question.** At 360 pixels wide, the rung `x^4 ln(2x + 5) + x cos(x) - 7 + x^2 + 7x + 6x` seems to end in "+ x² + 7". It scrolls sideways, but the missing "]" is the only sign of that. It happens on the top rung when the piece is a whole hard question, such as `4x^5 - (3x^2 - 6 sin(x))`, and didn't on any of 300 top rungs from random slips. Should a question wrap at its plus signs, as an answer does?
+- **The textbook answer for the cube root of a negative isn't accepted.** For `cbrt(-x^2 - 1)`, `-2x/3 (-x^2 - 1)^(-2/3)` is "undefined almost everywhere". README.md allows that, and the record doesn't change, but nothing says that a negative number has only whole powers here. Should the advice suggest `cbrt`?
+
+### What I tried
+
+The last review went through what's due, so I looked at the rungs, at what the page shows, and at old records. Only the first of these found a bug.
+
+- About 116,000 spoiled answers to generated questions, their rungs and 65 expressions that overflow or vanish. Each diagnosis and each "Right" was checked at 60 digits with mpmath. This and the next ran on a native build of the marking code, and I saw the cases that are quoted above on the released page in Chromium.
+- 9,100 right answers to 2,100 questions and rungs, as SymPy expands, factors and rewrites them. All were right, and so were the 10,400 lines of their worked solutions.
+- The curves, axis labels and quoted values of 110 graphs, against mpmath. I read the Rulebook's formulas too, and gave about 100 answers by hand, with huge, tiny and decimal constants.
+- 120 records that were made by playing four earlier versions of the page. Each opened with the same question, verdict, ladder, dots and record.
+- Double clicks on "Check", "Leave this ladder", "I don't know" and four other buttons at three widths, a held Enter, blocked storage, erasing while another tab is open, and sorting a record of over 100 answers.
+
 ## 2027-01-09, at d5cae38
 
 Two bugs, both in marking. I found none in the question that comes back.
