@@ -205,3 +205,39 @@ test "the derivative is right as the page writes it, tidied or not" (seed: Int) 
   if compare(slope, slope, domain(question)) != :same { return }
   for form in [slope, tidy(slope)] { expect mark(question, written(form)).verdict == :right }
 }
+
+// The slips that a wrong answer is blamed on, which are none if it gets no diagnosis.
+fn blamed(question: Str, typed: Str) -> List<Text> {
+  verdict = mark(parse(question), typed).verdict
+  expect verdict is :wrong(_, _)
+  verdict.likeliest().map(slip => "{slip.fault.name} at {written(slip.piece)}")
+}
+
+test "slips aren't blamed if their replay is too large to work out, and the answer isn't" {
+  steep = "e^((4x - 1)^6/(x + 3))"
+  expect blamed(steep, "x {steep}") == []
+  expect blamed(steep, steep) == ["inner_forgotten at e^((4x - 1)^6/(x + 3))"]
+  expect is_right(steep, "{steep} (24(4x - 1)^5 (x + 3) - (4x - 1)^6)/(x + 3)^2")
+
+  rung = "e^(((4x - 1)^6 + cos(x))/(x + 3))"
+  expect blamed(rung, "{rung} ((24(4x - 1)^5 - sin(x))(x + 3) - (4x - 1)^6 + cos(x))/(x + 3)^2")
+    == []
+  expect is_right(rung, "{rung} ((24(4x - 1)^5 - sin(x))(x + 3) - (4x - 1)^6 - cos(x))/(x + 3)^2")
+}
+
+// Whether it's marked, and right.
+fn passes(question: Str, typed: Str) -> Bool {
+  is_right(question, typed) catch _ { return false }
+}
+
+test "an answer isn't right if it's too large to work out, and the slope isn't" {
+  rung = "e^(((3x + 5)^6 + cos(x))/(x + 4))"
+  inner = "((18(3x + 5)^5 - sin(x))(x + 4) - (3x + 5)^6 - cos(x))/(x + 4)^2"
+  expect not passes(rung, "e^(((3x - 5)^6 + cos(x))/(x + 4)) {inner}")
+  expect is_right(rung, "{rung} {inner}")
+}
+
+test "an answer is still right where it and the slope are 0 at most points, or at all" {
+  expect is_right("sin^2(x) + cos^2(x)", "0")
+  expect is_right("e^(-(x - 50)^2)", "-2(x - 50) e^(-(x - 50)^2)")
+}
