@@ -1,6 +1,9 @@
+import random
 import ../math/notation { written }
 import ../math/samples { sample }
 import ../math/tidy { tidy }
+import ./diagnosis { replay }
+import ./questions { pick }
 
 fn is_right(question: Str, typed: Str) -> Bool { mark(parse(question), typed).verdict is :right }
 
@@ -240,4 +243,45 @@ test "an answer isn't right if it's too large to work out, and the slope isn't" 
 test "an answer is still right where it and the slope are 0 at most points, or at all" {
   expect is_right("sin^2(x) + cos^2(x)", "0")
   expect is_right("e^(-(x - 50)^2)", "-2(x - 50) e^(-(x - 50)^2)")
+}
+
+// E is a power that overflows on one side of its pole, and vanishes on the other. In each answer, D
+// stands for the derivative of E's exponent.
+const round_a_steep_power: List<(Text, Text)> = [
+  ("E", "E D"),
+  ("E + x^2", "E D + 2x"),
+  ("sin(x) E", "cos(x) E + sin(x) E D"),
+  ("E/x", "(x E D - E)/x^2"),
+  ("(E + 1)^2", "2E^2 D + 2E D"),
+]
+
+test "however steep a question is, a verdict holds at the points where its slope can be seen" (
+  seed: Int,
+) {
+  set_time_limit(120s)
+  var rng = random.new(seed)
+  inside: Expr = :quotient(pick(edit rng, "(L)^6; (L)^6 + T(x)"), pick(edit rng, "x + N"))
+  (exponent, slope) = (written(inside), written(derivative(inside)))
+  (around, right) = round_a_steep_power[rng.below(round_a_steep_power.size)]
+  question = around.replace("E", "(e^({exponent}))")
+  expect is_right(question, right.replace("E", "(e^({exponent}))").replace("D", "({slope})"))
+
+  spoiled: List<(Text, Text)> = [
+    (exponent, "1"),
+    (exponent, "x"),
+    ("{exponent} + 900", slope),
+    (slope, slope),
+  ]
+  for (wrong_exponent, wrong_slope) in spoiled {
+    typed = right.replace("E", "(e^({wrong_exponent}))").replace("D", "({wrong_slope})")
+    marked = mark(parse(question), typed) catch _ { continue }
+    :wrong(x, diagnoses) = marked.verdict else panic("{typed} is marked right")
+
+    // The page quotes this x, and says that the replay equals the answer.
+    for slips in diagnoses {
+      expect replay(parse(question), slips) is some(replayed)
+        and are_both_defined(replayed, marked.answer, x)
+        and not differ_at(replayed, marked.answer, x)
+    }
+  }
 }
