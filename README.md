@@ -22,14 +22,14 @@ You can drill one rule, a mix that leans to your weak ones, or an expression of 
 
 ## The rules that it keeps
 
-Answers are compared at a set of *sample points*. Below, two formulas *agree* if they're equal, apart from rounding, at every point where they and the question are defined, and there are at least six such points. **No proof says that formulas which agree are the same function,** and REVIEWS.md has a wrong answer that's marked right, and a false diagnosis, for that reason.
+Answers are compared at a set of *sample points*. Below, two formulas *agree* if they're equal, apart from rounding, at every point where they and the question are defined, and there are at least six such points. Where either is too large to work out, their sizes mustn't be plainly different. **No proof says that formulas which agree are the same function,** and "The sample points" says what can get past.
 
 A *slip* is one fault at one part of a question, and a *diagnosis* is the slips that explain an answer. A *rung* is one of a ladder's four questions, a *step* is a part that's asked while taking an answer apart, and *dots* are each rule's score.
 
 | Rule | Proved | Only tested |
 |-|-|-|
-| **An unsimplified form is never penalized.** | A readable answer is right exactly when it agrees with the derivative. It's only marked wrong if there's a point where both are defined and they differ. A right answer never costs a dot or adds a slip. | Reading the text, working out values, and the allowance for rounding. The derivative itself, which is checked against measured slopes. |
-| **A wrong answer is marked.** | An answer that differs from the derivative at a point is let off in just two cases: another reading of it is right, or it has a decimal, is within about 1% and has no diagnosis. The reason that's given for not marking an answer is true of it. | Which other readings are tried, and REVIEWS.md has a likely one that isn't. How far an answer's decimals could move it. |
+| **An unsimplified form is never penalized.** | A readable answer is right exactly when it agrees with the derivative. It's only marked wrong if there's a point where both are defined and they differ. A right answer never costs a dot or adds a slip. | Reading the text, working out values and sizes, and the allowance for rounding. The derivative itself, which is checked against measured slopes. |
+| **A wrong answer is marked.** | An answer that differs from the derivative at a point where both can be worked out is let off in just two cases: another reading of it is right, or it has a decimal, is within about 1% and has no diagnosis. The reason that's given for not marking an answer is true of it. | Which other readings are tried, and REVIEWS.md has a likely one that isn't. How far an answer's decimals could move it. |
 | **A diagnosis is given only when it reproduces the answer.** | Replaying its slips gives a formula that agrees with the answer, which is checked on every call. Each slip is at a real part of the question, and would spoil the answer by itself. | That the replay makes the fault that it's named for, at that part alone. |
 | **Likely faults are tried at each part.** | Every fault is tried wherever it would spoil the answer. If one slip gives the answer, or any two, or one fault made three times, there's a diagnosis with no more slips than that. A wrong answer is marked with it, unless another reading is right. | Which faults can be made where, and which diagnosis is the likeliest. |
 | **The record agrees with the verdict.** | A marked answer is counted once, with the verdict that it got, and goes on top of the history. Only the likeliest diagnosis adds slips and costs dots, so an answer with none blames no rule. A dot is earned just for a generated question that's right first time, or for finishing a slip's ladder. | Which rule each fault belongs to. |
@@ -80,11 +80,13 @@ The points follow the question, and one question always gets the same ones. The 
 
 It's proved that every question gets the fixed points, and that the other points never get an expression of your own refused when the fixed ones alone would do. Finding the stretches and choosing the other points is only tested.
 
+**A value that's too large to work out still has a size.** At a point where one of two formulas can't be worked out, they don't agree if one is surely over 1% larger than the other. That size has no sign. It's followed through sums, products, quotients, whole powers, sinh and cosh, but not through terms that may cancel, a root or another function of such a value, or an exponent that's too large itself. There the point is passed over, as one where the formula is undefined is.
+
 Agreement at these points is strong evidence, and not a proof, that two functions are equal. An answer that only goes wrong beyond ±100, between two points, or by less than rounding, is marked right. Far from 0 two points can be nearly 30 apart, which is room for all the rise of `tanh(2x - 100)`. Only five of the points are round numbers, so that a wave such as sin(100πx) can't vanish at all that are compared.
 
 ## Where the brief was silent
 
-- **Some readable answers aren't marked,** and get advice in place of a verdict. They are one that would be right with brackets that were probably meant (`1/2sqrt(x)`, `e^2x`, `cos x/2`, `2√3x`), one with a decimal that's within about 1% and that no slips give (`0.693 * 2^x`), and one that shares too few points with the question.
+- **Some readable answers aren't marked,** and get advice in place of a verdict. They are one that would be right with brackets that were probably meant (`1/2sqrt(x)`, `e^2x`, `cos x/2`, `2√3x`), one with a decimal that's within about 1% and that no slips give (`0.693 * 2^x`), one that shares too few points with the question, and one that's only wrong where the numbers are too large to work out.
 - **A root or logarithm without brackets** takes what follows as far as the first x, so `3/(2√3x)` is right for `sqrt(3x)`. If that's wrong, it's also tried with just the number after it, which may be e or π. An answer's first three are tried each way by themselves, and any others all together.
 - **Other doubtful forms,** such as `1e-3` and `1/1+x^2`, are marked and diagnosed as they're previewed. "Did you mean" may give the answer away.
 - **A dot for times is unreadable.** A number can't start with a point after a closing bracket or bar, a raised exponent, x, e or π, so `cos(x^2).2x` gets advice. `.5x` and `x*.5` are read.

@@ -1,5 +1,5 @@
 // Finds where an answer went wrong, by replaying faulty rules at each part of the question.
-import ../math/compare { are_both_defined, compare, differ_at }
+import ../math/compare { are_both_defined, are_far_apart, compare, differ_at }
 import ../math/derivative { derivative, shape_with }
 import ../math/evaluate { evaluate }
 import ../math/expr { Expr, Place }
@@ -38,6 +38,7 @@ pub fn reproduces(question: Expr, slips: [Slip], answer: Expr, points: [F64]) ->
   claim result
     == (replay(question, slips) is some(replayed)
       and (every x in points { not differ_at(replayed, answer, x) })
+      and (every x in points { not are_far_apart(replayed, answer, x) })
       and points.count(x => are_both_defined(replayed, answer, x)) >= 6)
 
   replay(question, slips) is some(replayed) and compare(replayed, answer, points) is :same
@@ -122,24 +123,26 @@ pub fn diagnose(question: Expr, answer: Expr) -> List<Diagnosis> {
     diagnosis.size <= 2 or (diagnosis.size == 3 and is_one_fault(diagnosis))
   }
 
-  (points, slips) = (points_to_try(question, answer), possible_slips(question))
-  singles = slips.filter(slip => reproduces(question, [slip], answer, points))
-  if not singles.is_empty() { return singles.map(slip => [slip]) }
+  (points, slips) = (domain(question), possible_slips(question))
+  singles = reproducing(question, slips.map(slip => [slip]), answer, points)
+  if not singles.is_empty() { return singles }
 
-  doubles = pairs(slips).filter(pair => reproduces(question, pair, answer, points))
+  doubles = reproducing(question, pairs(slips), answer, points)
   if not doubles.is_empty() { return doubles }
 
-  repeats(slips).filter(three => reproduces(question, three, answer, points))
+  reproducing(question, repeats(slips), answer, points)
 }
 
-// Leaving out the points where the answer is undefined saves trying thousands of replays at each.
-fn points_to_try(question: Expr, answer: Expr) -> List<F64> {
-  claim every slips: Diagnosis {
-    reproduces(question, slips, answer, result)
-      == reproduces(question, slips, answer, domain(question))
-  }
+// Starting with just the points where the answer can be worked out saves trying thousands of
+// replays at each of the others.
+fn reproducing(question: Expr, tries: [Diagnosis], answer: Expr, points: [F64]) -> List<Diagnosis> {
+  claim result == tries.filter(slips => reproduces(question, slips, answer, points))
 
-  domain(question).filter(x => evaluate(answer, x) is not none)
+  known = points.filter(x => evaluate(answer, x) is not none)
+  tries.filter(
+    slips => reproduces(question, slips, answer, known)
+      and reproduces(question, slips, answer, points)
+  )
 }
 
 spec fn is_one_fault(slips: [Slip]) -> Bool {

@@ -1,5 +1,5 @@
 // Marks a typed answer, or declines to.
-import ../math/compare { are_both_defined, compare, differ_at }
+import ../math/compare { are_both_defined, are_far_apart, compare, differ_at }
 import ../math/derivative { derivative }
 import ../math/evaluate { evaluate }
 import ../math/expr { Expr }
@@ -30,6 +30,8 @@ pub type Unmarked =
   | needs_brackets(meant: Expr)
   | rounded
   | too_few_points
+  // It's only far from the slope where there aren't two values to quote, or to diagnose it by.
+  | too_large(at: F64)
 
 // Only points where the question is defined count. So 1/x and 1/|x| are both right for ln(x).
 pub fn mark(question: Expr, typed: Str) -> Marked fails Unmarked {
@@ -84,6 +86,10 @@ pub fn mark(question: Expr, typed: Str) -> Marked fails Unmarked {
     within.count(x => are_both_defined(answer, truth, x)) < 6
   }
 
+  claim if reading(typed) is some(answer) and fails :too_large(x) {
+    within.has(x) and are_far_apart(answer, truth, x)
+  }
+
   claim if succeeds and result.verdict is :wrong(_, diagnoses) {
     diagnoses == diagnose(question, result.answer)
       and every diagnosis in diagnoses { reproduces(question, diagnosis, result.answer, within) }
@@ -99,6 +105,7 @@ pub fn mark(question: Expr, typed: Str) -> Marked fails Unmarked {
     fail Unmarked.needs_brackets(meant)
   }
 
+  if comparison is :far_apart(x) { fail Unmarked.too_large(x) }
   :different(x) = comparison else fail Unmarked.too_few_points
   diagnoses = diagnose(question, answer)
   if diagnoses.is_empty() and looks_rounded(answer, slope, points) { fail Unmarked.rounded }

@@ -7,6 +7,9 @@ import ./expr { Expr, Function }
 
 pub data Estimate { value: F64, error: F64 }
 
+// The errors are estimates, so a value is allowed to be this many times as far off.
+pub const caution = 50.0
+
 // What one operation may lose, as a share of its result. It's a few units in the last place.
 const rounding = 1e-15
 
@@ -60,19 +63,21 @@ fn rounded(value: F64) -> Estimate? { trusted(value, 0.0) }
 
 fn Estimate.could_be_zero(self) -> Bool { @value.abs() <= @error }
 
+// An exponent such as 3 - 1 counts as whole if it's within its error of that.
+pub fn Estimate.is_whole(self) -> Bool { (@value - @value.round()).abs() <= @error }
+
 // If the bottom could be 0, the quotient could be anything, however small it came out.
 fn quotient(top: Estimate, bottom: Estimate) -> Estimate? {
   if bottom.could_be_zero() { return none }
   combine(top, bottom, (u, v) => u / v)
 }
 
-// A negative number has only whole powers, so an exponent such as 3 - 1 counts as whole if it's
-// within its error of that. It may still be a little off, so its error counts too.
+// A negative number has only whole powers. The exponent may still be a little off, so its error
+// counts too.
 fn power(base: Estimate, exponent: Estimate) -> Estimate? {
   if base.could_be_zero() and exponent.could_be_zero() { return none }
 
-  nearest = exponent.value.round()
-  is_whole = (exponent.value - nearest).abs() <= exponent.error
+  (nearest, is_whole) = (exponent.value.round(), exponent.is_whole())
   combine(base, exponent, (u, v) => if u < 0.0 and is_whole {
     (-1.0).pow(nearest) * (-u).pow(v)
   } else {

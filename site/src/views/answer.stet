@@ -1,5 +1,6 @@
 // The field that an answer is typed in, with a preview of how it's being read.
 import ../drill/marking { Unmarked, reading }
+import ../math/evidence { with_minus }
 import ../state
 import ./formula { Formula }
 
@@ -52,6 +53,9 @@ view Complaint(reason: Unmarked) {
       }
       :rounded => "That's close, but a decimal in it looks rounded. Write it exactly, like 1/3 or ln(2)."
       :too_few_points => "That's undefined almost everywhere that the question is defined."
+      :too_large(x) => {
+        "At x = {with_minus("{x}")} that's far from the true slope, but the numbers there are too large to work out, so it can't be marked."
+      }
     }
     <small>"Your record hasn't changed."</small>
   </p>

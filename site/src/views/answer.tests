@@ -64,3 +64,18 @@ test "a root or a logarithm that was meant to take just its number gets Did you 
   answer(tab, "3/(2√3x)")
   expect tab.is_visible("Right")
 }
+
+test "an answer that's only wrong where it's too large to work out says so, and changes nothing" {
+  tab = open_tab("/")
+  ask_own(tab, "e^(((3x + 5)^6 + cos(x))/(x + 4))")
+  before = tab.stored(:local, "derivatives")
+  answer(
+    tab,
+    "e^(((3x - 5)^6 + cos(x))/(x + 4)) ((18(3x + 5)^5 - sin(x))(x + 4) - (3x + 5)^6 - cos(x))/(x + 4)^2",
+  )
+  expect tab.has_text(
+    role(:alert),
+    "At x = −0.6 that's far from the true slope, but the numbers there are too large",
+  )
+  expect tab.stored(:local, "derivatives") == before
+}
