@@ -285,3 +285,21 @@ test "however steep a question is, a verdict holds at the points where its slope
     }
   }
 }
+
+test "a forgotten inner derivative is diagnosed, though all of the question's rise is far from 0" {
+  for inside in ["2x - 100", "3x - 90", "5(x - 30)", "10x - 200"] {
+    expect blamed("tanh({inside})", "1 - tanh^2({inside})") == ["inner_forgotten at tanh({inside})"]
+  }
+
+  expect blamed("tanh(2x - 100)", "sech^2(2x - 100)") == ["inner_forgotten at tanh(2x - 100)"]
+  expect blamed("tanh(2x - 100)", "tanh^2(2x - 100) - 1") == []
+  expect is_right("tanh(2x - 100)", "2 - 2tanh^2(2x - 100)")
+}
+
+test "and it isn't blamed for an answer that only matches it on either side of that rise" {
+  question = "ln(cosh(2x - 100))"
+  expect blamed(question, "cosh(2x - 100)/sinh(2x - 100)") == []
+  expect blamed(question, "2cosh(2x - 100)/sinh(2x - 100)") == []
+  expect blamed(question, "tanh(2x - 100)") == ["inner_forgotten at cosh(2x - 100)"]
+  expect is_right(question, "2tanh(2x - 100)")
+}
