@@ -142,3 +142,30 @@ test "an expression that's constant only as a whole, or any generated one, can b
   var rng = random.new(seed)
   expect read_own(written(generate(edit rng, rule, level))) succeeds
 }
+
+// Each has a question, its slope, and an answer that's only visibly wrong while K u is near 0.
+const rises: List<(Text, Text, Text)> = [
+  ("tanh(K u)", "K - K tanh^2(K u)", "1 - tanh^2(K u)"),
+  ("x^2 + tanh(K u)", "2x + K - K tanh^2(K u)", "2x + K tanh^2(K u) - K"),
+  ("sech(K u)", "-K sech(K u) tanh(K u)", "-K sech(K u)/tanh(K u)"),
+  ("ln(cosh(K u))", "K tanh(K u)", "K/tanh(K u)"),
+  ("ln|sinh(K u)|", "K/tanh(K u)", "K tanh(K u)"),
+  ("ln(1 + e^(K u))", "K/(1 + e^(-K u))", "K/(1 + e^(-K u))^2"),
+  ("1/(1 + 2^(K u))", "-K ln(2)/(2 + 2^(K u) + 2^(-K u))", "-K ln(2)/(2^(K u) + 2^(-K u))"),
+]
+
+type Steepness = Int where 2 <= it <= 300
+
+test "an answer that's only wrong while the question rises is marked wrong, wherever that is" (
+  center: Hundredths,
+  steepness: Steepness,
+  is_falling: Bool,
+) {
+  set_time_limit(120s)
+  factor = if is_falling { "(-{steepness})" } else { "{steepness}" }
+  for (own, slope, wrong) in rises {
+    question = parse(moved(own.replace("K", factor), center))
+    expect mark(question, moved(slope.replace("K", factor), center)).verdict is :right
+    expect mark(question, moved(wrong.replace("K", factor), center)).verdict is :wrong(_, _)
+  }
+}
