@@ -76,13 +76,13 @@ Finishing a ladder makes the question that started it *due*, whether it was gene
 
 ## The sample points
 
-The points follow the question, and one question always gets the same ones. The page looks from −100 to 100, in steps of 0.18, for the *stretches* where the question is defined. A corner, where what's inside `|…|` or `cbrt` changes sign, starts a new stretch. Each stretch gets twelve points, of which the outer two are within 0.05 of its ends. If there are more than eight stretches, up to eight stand for them: the first, the last and the widest on each side of the corners. An x that hardly shows at those points gets twelve more where it does. Every question also gets 66 fixed points from about −18 to 18 and 48 more near 0, which count wherever it's defined.
+The points follow the question, and one question always gets the same ones. The page looks from −100 to 100, in steps of 0.18, for the *stretches* where the question is defined. A corner, where what's inside `|…|` or `cbrt` changes sign, starts a new stretch. Each stretch gets twelve points, of which the outer two are within 0.05 of its ends. If there are more than eight stretches, up to eight stand for them: the first, the last and the widest on each side of the corners. An x that hardly shows at those points gets twelve more where it does. So does an exponent, or the argument of sinh, cosh, tanh or sech, that's between −10 and 10 at fewer than six points. Its twelve go on the widest stretch where it is, since that holds all the rise of a question such as `tanh(2x - 100)`. Every question also gets 66 fixed points from about −18 to 18 and 48 more near 0, which count wherever it's defined.
 
 It's proved that every question gets the fixed points, and that the other points never get an expression of your own refused when the fixed ones alone would do. Finding the stretches and choosing the other points is only tested.
 
 **A value that's too large to work out still has a size.** At a point where one of two formulas can't be worked out, they don't agree if one is surely over 1% larger than the other. That size has no sign. It's followed through sums, products, quotients, whole powers, sinh and cosh, but not through terms that may cancel, a root or another function of such a value, or an exponent that's too large itself. There the point is passed over, as one where the formula is undefined is.
 
-Agreement at these points is strong evidence, and not a proof, that two functions are equal. An answer that only goes wrong beyond ±100, between two points, or by less than rounding, is marked right. Far from 0 two points can be nearly 30 apart, which is room for all the rise of `tanh(2x - 100)`. Only five of the points are round numbers, so that a wave such as sin(100πx) can't vanish at all that are compared.
+Agreement at these points is strong evidence, and not a proof, that two functions are equal. An answer that only goes wrong beyond ±100, between two points, or by less than rounding, is marked right. Far from 0 two points can be nearly 30 apart. That's room for a rise where no exponent is near 0, as at 50 in `ln(e^(3x) + e^150)`, for an exponent's second rise, or for one that's only in the answer. Only five of the points are round numbers, so that a wave such as sin(100πx) can't vanish at all that are compared.
 
 ## Where the brief was silent
 

@@ -4,7 +4,7 @@ import ./compare { differ_at, enough_points }
 import ./derivative { derivative, slopes_with_an_x_held }
 import ./evaluate { evaluate }
 import ./expr { Expr }
-import ./stretches { Stretch, scan, stretches, widest }
+import ./stretches { Kind, Stretch, scan, stretches, widest }
 
 // Every question gets these. They crowd near 0, where most have their detail. The easy ones come
 // first, because the first point of difference is shown.
@@ -55,7 +55,38 @@ fn following(question: Expr) -> List<F64> {
     if widest(showing) is some(stretch) { points.extend(across(stretch)) }
   }
 
+  // All the rise of tanh(2x - 100) fits between two points, and on either side it's as good as
+  // flat.
+  for exponent in exponents(question) {
+    seen = fixed_points.count(x => side_at(question, exponent, x) == rising)
+      + points.count(x => side_at(question, exponent, x) == rising)
+    if seen >= enough_points { continue }
+
+    rises = scan(x => side_at(question, exponent, x)).filter(stretch => stretch.kind == rising)
+    if widest(rises) is some(stretch) { points.extend(across(stretch)) }
+  }
+
   points
+}
+
+// Each exponent with an x in it. A hyperbolic function's argument is one too.
+fn exponents(expr: Expr) -> List<Expr> {
+  deeper = expr.operands().flat_map(operand => exponents(operand))
+  match expr {
+    :power(_, u) | :call(:sinh | :cosh | :tanh | :sech, u) if u.varies() => deeper + [u]
+    else => deeper
+  }
+}
+
+// The kind of a point where an exponent is from -10 to 10.
+const rising: Kind = [true, true]
+
+// Whether the exponent is above -10, and whether it's below 10. Telling the two sides apart lets a
+// scan find a rise that's narrower than its steps.
+fn side_at(question: Expr, exponent: Expr, x: F64) -> Kind? {
+  u = (try evaluate(exponent, x)).value
+  if u.abs() < 10.0 and evaluate(question, x) is none { return none }
+  [u > -10.0, u < 10.0]
 }
 
 fn shows_at(question: Expr, held: Expr, slope: Expr, x: F64) -> Bool {
