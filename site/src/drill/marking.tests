@@ -303,3 +303,9 @@ test "and it isn't blamed for an answer that only matches it on either side of t
   expect blamed(question, "tanh(2x - 100)") == ["inner_forgotten at cosh(2x - 100)"]
   expect is_right(question, "2tanh(2x - 100)")
 }
+
+test "an answer whose brackets leave no doubt is marked as it's read" {
+  question = "x^(3/2) + sqrt(x)"
+  expect blamed(question, "3/2 x^(1/2) + (1/2)sqrt(x)") == ["exponent_not_lowered at sqrt(x)"]
+  expect is_right(question, "3/2 x^(1/2) + 1/2 x^(-1/2)")
+}

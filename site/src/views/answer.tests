@@ -79,3 +79,26 @@ test "an answer that's only wrong where it's too large to work out says so, and 
   )
   expect tab.stored(:local, "derivatives") == before
 }
+
+test "a divisor that lacks brackets gets Did you mean, though the other fractions need none" {
+  meanings: List<(Text, Text, Text)> = [
+    ("x^(3/2) + sqrt(x)", "3/2 x^(1/2) + 1/2sqrt(x)", "3/2 x^(1/2) + 1/(2 sqrt(x))"),
+    ("x^(-(1/3)) + 3 sqrt(x)", "-1/3 x^(-4/3) + 3/2sqrt(x)", "(-1)/3 x^((-4)/3) + 3/(2 sqrt(x))"),
+    (
+      "sqrt(x) sin(x)",
+      "1/2sqrt(x) sin(x) + sqrt(x) cos(x)",
+      "1/(2 sqrt(x)) sin(x) + sqrt(x) cos(x)",
+    ),
+    ("x^(3/2) + ln(x)/3", "3/2 x^(1/2) + 1/3x", "3/2 x^(1/2) + 1/(3x)"),
+    ("sqrt(x) + sqrt(x + 1)", "1/2sqrt(x) + 1/2sqrt(x + 1)", "1/(2 sqrt(x)) + 1/(2 sqrt(x + 1))"),
+  ]
+  tab = open_tab("/")
+  for (own, typed, meant) in meanings {
+    ask_own(tab, own)
+    before = tab.stored(:local, "derivatives")
+    answer(tab, typed)
+    expect tab.count(role(:alert), showing: "Did you mean") == 1
+    expect formula(tab, ".complaint .formula") == meant
+    expect tab.stored(:local, "derivatives") == before
+  }
+}
