@@ -309,3 +309,24 @@ test "an answer whose brackets leave no doubt is marked as it's read" {
   expect blamed(question, "3/2 x^(1/2) + (1/2)sqrt(x)") == ["exponent_not_lowered at sqrt(x)"]
   expect is_right(question, "3/2 x^(1/2) + 1/2 x^(-1/2)")
 }
+
+// Each factor comes after a space or a *.
+fn more_factors(edit rng: random.Rng, count: Int) -> Text {
+  choices = ["pi", "e^3", "sqrt(2)", "ln(5)", "(e + 2)", "(1/3 pi + 1)", "|1 - pi|", "cos^2(1)"]
+  var text = ""
+  for _ in 0..count {
+    text.add("{if rng.chance(0.3) { "*" } else { " " }}{choices[rng.below(choices.size)]}")
+  }
+
+  text
+}
+
+// The answer has no x, so that it's the derivative of x times itself, whatever is in it.
+test "leaving the brackets off any one divisor never makes a right answer wrong" (seed: Int) {
+  var rng = random.new(seed)
+  divisor = "{2 + rng.below(6)}{more_factors(edit rng, 1 + rng.below(3))}"
+  rest = more_factors(edit rng, rng.below(3)) + if rng.chance(0.3) { "/5 pi" } else { "" }
+  around = ["U", "3/2 pi + U", "U - 2/3 e^2", "1/4 pi (1 + U)", "2^(U) + 1/2 e"][rng.below(5)]
+  question = parse("x ({around.replace("U", "7/({divisor}){rest}")})")
+  expect mark(question, around.replace("U", "7/{divisor}{rest}")) fails :needs_brackets(_)
+}
