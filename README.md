@@ -29,7 +29,7 @@ A *slip* is one fault at one part of a question, and a *diagnosis* is the slips 
 | Rule | Proved | Only tested |
 |-|-|-|
 | **An unsimplified form is never penalized.** | A readable answer is right exactly when it agrees with the derivative. It's only marked wrong if there's a point where both are defined and they differ. A right answer never costs a dot or adds a slip. | Reading the text, working out values and sizes, and the allowance for rounding. The derivative itself, which is checked against measured slopes. |
-| **A wrong answer is marked.** | An answer that differs from the derivative at a point where both can be worked out is let off in just two cases: another reading of it is right, or it has a decimal, is within about 1% and has no diagnosis. The reason that's given for not marking an answer is true of it. | Which other readings are tried, and REVIEWS.md has a likely one that isn't. How far an answer's decimals could move it. |
+| **A wrong answer is marked.** | An answer that differs from the derivative at a point where both can be worked out is let off in just two cases: another reading of it is right, or it has a decimal, is within about 1% and has no diagnosis. The reason that's given for not marking an answer is true of it. | Which other readings are tried. How far an answer's decimals could move it. |
 | **A diagnosis is given only when it reproduces the answer.** | Replaying its slips gives a formula that agrees with the answer, which is checked on every call. Each slip is at a real part of the question, and would spoil the answer by itself. | That the replay makes the fault that it's named for, at that part alone. |
 | **Likely faults are tried at each part.** | Every fault is tried wherever it would spoil the answer. If one slip gives the answer, or any two, or one fault made three times, there's a diagnosis with no more slips than that. A wrong answer is marked with it, unless another reading is right. | Which faults can be made where, and which diagnosis is the likeliest. |
 | **The record agrees with the verdict.** | A marked answer is counted once, with the verdict that it got, and goes on top of the history. Only the likeliest diagnosis adds slips and costs dots, so an answer with none blames no rule. A dot is earned just for a generated question that's right first time, or for finishing a slip's ladder. | Which rule each fault belongs to. |
@@ -87,6 +87,7 @@ Agreement at these points is strong evidence, and not a proof, that two function
 ## Where the brief was silent
 
 - **Some readable answers aren't marked,** and get advice in place of a verdict. They are one that would be right with brackets that were probably meant (`1/2sqrt(x)`, `e^2x`, `cos x/2`, `2√3x`), one with a decimal that's within about 1% and that no slips give (`0.693 * 2^x`), one that shares too few points with the question, and one that's only wrong where the numbers are too large to work out.
+- **A divisor without brackets** is just its first factor. If that's wrong, one pair of brackets is tried round the first two or more factors after each `/` in turn, whether or not they have `*` between them, and never past the next `/`. So `3/2 x^(1/2) + 1/2sqrt(x)` gets "Did you mean" for `x^(3/2) + sqrt(x)`, and so does `1/2*sqrt(x)` for `sqrt(x)`. An answer that needs two pairs, or one and other brackets too, is marked as it's read, unless it's right with every divisor taking all the factors that follow it with no sign.
 - **A root or logarithm without brackets** takes what follows as far as the first x, so `3/(2√3x)` is right for `sqrt(3x)`. If that's wrong, it's also tried with just the number after it, which may be e or π. An answer's first three are tried each way by themselves, and any others all together.
 - **Other doubtful forms,** such as `1e-3` and `1/1+x^2`, are marked and diagnosed as they're previewed. "Did you mean" may give the answer away.
 - **A dot for times is unreadable.** A number can't start with a point after a closing bracket or bar, a raised exponent, x, e or π, so `cos(x^2).2x` gets advice. `.5x` and `x*.5` are read.

@@ -3,7 +3,7 @@ import ../math/compare { are_both_defined, are_far_apart, compare, differ_at }
 import ../math/derivative { derivative }
 import ../math/evaluate { evaluate }
 import ../math/expr { Expr }
-import ../math/parse { Habits, narrowings, parse }
+import ../math/parse { Habits, narrowings, parse, with_a_divisor_bracketed }
 import ../math/points { domain, sample_points }
 import ../math/rounding { is_within_about_a_percent, looks_rounded }
 import ./diagnosis { Diagnosis, diagnose, reproduces }
@@ -127,7 +127,8 @@ fn other_readings(typed: Str) -> List<Expr> {
     Habits { wide_arguments: true, wide_divisors: true },
     Habits { wide_arguments: true, wide_divisors: true, wide_exponents: true },
   ]
-  narrowings(typed)
+  by_habit = narrowings(typed)
     .flat_map(narrowed => habits.map(habit => Habits { ..habit, narrowed: copy narrowed }))
     .filter_map(habit => reading(typed, habits: habit))
+  by_habit + with_a_divisor_bracketed(typed)
 }

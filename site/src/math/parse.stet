@@ -31,16 +31,23 @@ pub fn narrowings(text: Str) -> List<List<Int>> {
   choices
 }
 
+// Each reading with one more pair of brackets, round the first two or more factors after a /.
+pub fn with_a_divisor_bracketed(text: Str) -> List<Expr> {
+  words = tokens.split(without_label(text)) catch _ { return [] }
+  var plain = Reader { words, habits: Habits {} }
+  _ = plain.whole() catch _ { return [] }
+  plain.longer_divisors.filter_map(((start, end)) => {
+    var bracketed = Reader { words: copy words, habits: Habits {} }
+    bracketed.words.insert(end, Word { token: :close, text: ")", follows_space: false })
+    bracketed.words.insert(start, Word { token: :open, text: "(", follows_space: false })
+    bracketed.whole() catch _ { return none }
+  })
+}
+
 pub fn parse(text: Str, habits: Habits = Habits {}) -> Expr fails Unreadable {
   if text.size > longest_text { refuse("That's too long for me to read.") }
   var reader = Reader { words: tokens.split(without_label(text)), habits }
-  if reader.words.is_empty() { refuse("Type an expression first.") }
-
-  expr = reader.sum() catch TooDeep(_) { refuse(too_deep) }
-  if reader.peek() == :close { refuse("There's a closing bracket with no opening one.") }
-  if reader.peek() is not none { reader.refuse_next() }
-  if expr.depth() > deepest_expression { refuse(too_deep) }
-  expr
+  reader.whole()
 }
 
 const too_deep = "That has too many levels for me to read."
@@ -56,7 +63,24 @@ fn without_label(text: Str) -> Str {
   if labels.has(plain) { rest } else { text }
 }
 
-type Reader { words: List<Word>, habits: Habits, at: Int = 0, is_between_bars: Bool = false }
+type Reader {
+  words: List<Word>,
+  habits: Habits,
+  at: Int = 0,
+  is_between_bars: Bool = false,
+  // Where each run of two or more factors that follows a / starts and ends, among the words.
+  longer_divisors: List<(Int, Int)> = [],
+}
+
+fn Reader.whole(edit self) -> Expr fails Unreadable {
+  if @words.is_empty() { refuse("Type an expression first.") }
+
+  expr = @sum() catch TooDeep(_) { refuse(too_deep) }
+  if @peek() == :close { refuse("There's a closing bracket with no opening one.") }
+  if @peek() is not none { @refuse_next() }
+  if expr.depth() > deepest_expression { refuse(too_deep) }
+  expr
+}
 
 fn Reader.peek(self, ahead: Int = 0) -> Token? { @words.get(@at + ahead)?.token }
 
@@ -88,17 +112,23 @@ fn Reader.sum(edit self) -> Expr {
 }
 
 fn Reader.term(edit self) -> Expr {
-  var term = @factor()
+  var term = @factor(), divisor_start: Int? = none
   loop {
     if @eat(:slash) {
+      divisor_start = @at
       term = :quotient(term, @divisor())
-    } else if @eat(:times) {
+      continue
+    }
+
+    if @eat(:times) {
       term = :product(term, @factor())
     } else if @is_at_factor() {
       term = :product(term, @adjacent_factor(term))
     } else {
       return term
     }
+
+    if divisor_start is some(start) { @longer_divisors.push((start, @at)) }
   }
 }
 

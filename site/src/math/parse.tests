@@ -84,6 +84,17 @@ test "each of the first three bare roots or logarithms is narrowed by itself, an
   expect parse("√2x + ln 3x", habits: Habits { narrowed: [4] }) == parse("√(2x) + ln(3) x")
 }
 
+test "brackets are tried round two or more factors after each slash, as far as the next sign or slash" {
+  expect with_a_divisor_bracketed("y = 1/2x^2*sin 3x - x/4e/5 + (1/2)x")
+    == [
+      "1/(2x^2)*sin 3x - x/4e/5 + (1/2)x",
+      "1/(2x^2*sin 3x) - x/4e/5 + (1/2)x",
+      "1/2x^2*sin 3x - x/(4e)/5 + (1/2)x",
+    ].map(text => parse(text))[..]
+  expect with_a_divisor_bracketed("|1/-2x| x") == [parse("|1/(-2x)| x")]
+  for text in ["1/2 + x", "1/2x +", "1/2t"] { expect with_a_divisor_bracketed(text) == [] }
+}
+
 test "unreadable text gets advice" {
   expect advice_for("  ") == "Type an expression first."
   expect advice_for("2x +") == "Something is missing after “+”."
@@ -146,5 +157,6 @@ const scraps: List<Text> = [
 
 test "no text makes the reader panic" (picks: List<u8>, noise: Text, habits: Habits) {
   _ = parse(picks.map(pick => scraps[pick % scraps.size]).join(""), habits: habits) catch _ {}
+  _ = with_a_divisor_bracketed(picks.map(pick => scraps[pick % scraps.size]).join(""))
   _ = advice_for(noise)
 }
