@@ -144,3 +144,16 @@ test "a found piece's ladder keeps its fault, and its rungs unless they'd hide t
   check_error_shows(rebuilt, mistake)
   check_error_shows(rebuilt, parse("1/(2sqrt(x^2))"))
 }
+
+test "holding a tiny piece's second factor still is marked wrong on every rung" {
+  var rng = random.new(each(0..12))
+  piece = parse("e^(-x) sqrt(x - 60)")
+  [slip] = mark(piece, "-e^(-x) sqrt(x - 60)").verdict.likeliest() else panic("one slip gives it")
+  expect slip.fault == :first_term_only
+  ladder = Ladder(edit rng, slip)
+  for step, rung in ladder.rungs() {
+    slipped = carried(rung, ladder.place_in(step), parse("-e^(-x) sqrt(x - 60)"))
+    expect mark(rung, written(slipped)).verdict is :wrong(_, _)
+    expect mark(rung, written(derivative(rung))).verdict is :right
+  }
+}
