@@ -157,3 +157,41 @@ test "holding a tiny piece's second factor still is marked wrong on every rung" 
     expect mark(rung, written(derivative(rung))).verdict is :right
   }
 }
+
+// Each makes a question so small, or so large, that a term or a function round it may hide a slip.
+const scalings: List<Text> = [
+  "10^-30 (Q)",
+  "(Q) e^(-x^2 - 90)",
+  "e^(-x) sqrt(x - 60) (Q)",
+  "(Q)/10^200",
+  "10^200 (Q)",
+]
+
+test "whatever the size of its piece, the slip that started a ladder is marked wrong on each rung" (
+  seed: Int,
+  rule: Rule,
+) {
+  set_time_limit(120s)
+  var rng = random.new(seed)
+  scaling = scalings[rng.below(scalings.size)]
+  question = parse(scaling.replace("Q", written(generate(edit rng, rule, :easy))))
+  slip = rng.choice(possible_slips(question).filter(it => it.place.is_empty())) else return
+  ladder = Ladder(edit rng, slip)
+  for step, rung in ladder.rungs() {
+    slipped = replay(rung, [Slip { ..slip, place: ladder.place_in(step) }]) else panic("it applies")
+    expect mark(rung, written(slipped)).verdict is :wrong(_, _)
+    expect mark(rung, written(derivative(rung))).verdict is :right
+  }
+}
+
+// From one end to the other, the slip goes from plain to invisible beside a term.
+test "and so it is where a term would only just show it, even if the answer is long-winded" {
+  var rng = random.new(each(0..3))
+  piece = parse("e^(-x) sqrt(x - {each(44..=64)}/2)")
+  slip = Slip { fault: :first_term_only, place: [], piece }
+  ladder = Ladder(edit rng, slip)
+  for step, rung in ladder.rungs() {
+    slipped = replay(rung, [Slip { ..slip, place: ladder.place_in(step) }]) else panic("it applies")
+    expect mark(rung, "3({written(slipped)}) - 2({written(slipped)})").verdict is :wrong(_, _)
+  }
+}
