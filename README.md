@@ -95,6 +95,7 @@ Agreement at these points is strong evidence, and not a proof, that two function
 - **If different slips give the same answer,** the likeliest is highlighted and recorded, and up to two others are named. If none does, the page shows a point where the answer is wrong, blames no rule, and offers to take it apart.
 - **Differentiating a constant** is a fault of Sums and constants. It's tried at each function or power with no x that's a term or a factor, even on top of a fraction or below it, and not at one that's a whole argument, base or exponent. That's differentiated as if its argument or base were x, so `ln(5)` gives 1/5, and the true rules carry that outwards. Any other one slip that gives the same answer is taken to be likelier. The constant is then asked alone, where 0 is right.
 - **A slip on a ladder** starts that piece's ladder from the bottom. Any other ladder waits at its rung, until it's finished or left. A rung whose solution was shown still has to be answered.
+- **The slip that started a ladder is marked wrong on each rung.** A rung is only used if a hundredth of the slip's error would show on it. If none that's tried will do, the rung doubles the one below, which can only hide a slip that's as small as rounding in the piece itself. A ladder that an earlier page saved keeps its rungs.
 - **Each rule has up to five dots,** which set how hard its questions are. It earns one for a generated question that's right first time, and one for a finished ladder that one of its slips started. A diagnosed answer costs each rule that it slipped on one. Skipping or showing a solution isn't recorded.
 - **An expression of your own can be asked** if it's defined on a stretch at least 0.2 wide from −100 to 100, and is within the limits below. A narrower stretch will do if it happens to be found. It's refused if it has no x, or if an x in it makes no difference there that rounding wouldn't hide, as in `x^0`, `e^(-(x - 200)^2)` or `e^x + ln(x - 50)`. A value that's too large to work out counts as undefined.
 - **The graph** shows where the question is defined near 0. If it's hardly defined there, the graph shows its widest stretch, or the 16 units of that which are nearest 0. For a wrong answer it widens to take in the x that's quoted, or moves there if it would then be over 16 units wide. It says so if your curve is wholly above or below the picture. A sample point gets no dot if that would crowd one that's drawn already.

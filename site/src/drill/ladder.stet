@@ -54,7 +54,7 @@ pub fn Ladder.new(edit rng: Rng, slip: Slip) -> Ladder {
   claim identical(result.piece, slip.piece) and result.fault == slip.fault and result.step == 0
 
   bottom = Rung { expr: slip.piece, errors: faulty_slopes(slip.piece, slip.fault) }
-  Ladder { fault: slip.fault, piece: slip.piece, wraps: wraps_for(edit rng, bottom, :plus(:x)) }
+  Ladder { fault: slip.fault, piece: slip.piece, wraps: wraps_for(edit rng, bottom) }
 }
 
 // The ladder for a piece that was found. `mistake` is the wrong answer that it got, if it got one,
@@ -69,8 +69,7 @@ pub fn Ladder.for_found(edit rng: Rng, piece: Expr, mistake: Expr?, had: read La
     return Ladder { ..ladder, piece, step: 0 }
   }
 
-  // Any term would hide an error in 10^-20 x^2, but a multiple hides nothing.
-  Ladder { fault, piece, wraps: wraps_for(edit rng, bottom, :times(:whole(2))) }
+  Ladder { fault, piece, wraps: wraps_for(edit rng, bottom) }
 }
 
 // A new ladder takes over the questions of any that its piece had, and adds the one just missed.
@@ -127,9 +126,13 @@ fn Rung.inside(self, wrap: Wrap) -> Rung {
 }
 
 // It's a fair question on which every error would show. Even a term may hide one, as e^x does
-// beside (x - 60)^(3/2).
+// beside (x - 60)^(3/2). A hundredth of each has to show, since a longer answer or the next rung
+// has more rounding to hide it in.
 fn Rung.is_telling(self) -> Bool {
-  is_fair(@expr) and showing(@expr, @errors).size == @errors.size
+  truth = derivative(@expr)
+  faint: List<Expr> =
+    @errors.map(error => :sum(truth, :quotient(:difference(error, truth), :whole(100))))
+  is_fair(@expr) and showing(@expr, faint).size == faint.size
 }
 
 fn Rung.stays_telling_in(self, wraps: [Wrap]) -> Bool {
@@ -163,7 +166,10 @@ fn likely_errors(piece: Expr, mistake: Expr?) -> List<Expr> {
   showing(piece, errors)
 }
 
-fn wraps_for(edit rng: Rng, bottom: Rung, last_resort: Wrap) -> List<Wrap> {
+// Any term would hide an error in 10^-20 x^2, but a multiple hides nothing.
+const last_resort = Wrap.times(:whole(2))
+
+fn wraps_for(edit rng: Rng, bottom: Rung) -> List<Wrap> {
   claim result.size == rung_count - 1
 
   var kinds = [Kind.factor, Kind.function]
