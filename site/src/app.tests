@@ -441,6 +441,20 @@ test "a long question shrinks to fit a phone" {
   expect not tab.overflows_horizontally(css(".question"))
 }
 
+const long_sum = "x^4 ln(2x + 5) + x cos(x) - 7 + x^2 + 7x + 6x"
+
+test "one that still doesn't fit wraps at its plus and minus signs, with its highlight in view" {
+  tab = open_tab("/")
+  tab.resize(360, 740)
+  expect tab.count(css(".question math")) == 1
+  ask_own(tab, long_sum)
+  expect question(tab) == long_sum and not tab.overflows_horizontally(css(".question"))
+  answer(tab, "4x^3 ln(2x + 5) + 2x^4/(2x + 5) + cos(x) - x sin(x) + 2x + 7 + 6x")
+  expect tab.has_text(css(".slip h3"), "The x of a linear term kept")
+  expect tab.texts(css(".question .highlight")) == ["6x"]
+  expect not tab.overflows_horizontally(css(".question"))
+}
+
 test "choosing a rule from the bottom of a phone's page brings the question into view" {
   tab = open_tab("/")
   tab.resize(360, 740)
