@@ -1,6 +1,7 @@
 import test_tabs { BrowserTab, css, open_tab }
 import ../drawing { drawn, is_drawn_as }
-import ../driving { answer, ask_own }
+import ../driving { answer, answer_rightly, ask_own, take_apart }
+import ../math/derivative { derivative }
 import ../math/expr { Function }
 import ../math/notation { written }
 import ../math/parse { parse }
@@ -86,4 +87,63 @@ test "the styles leave a fraction stacked, an exponent raised and a root's sign 
     and exponent.x >= base.x + base.width - 1.0
     and exponent.height < base.height
   expect inside.x > root.x + 5.0
+}
+
+// The sign that there's more to scroll to is a line of its own, below all that's drawn.
+fn has_scroll_sign(tab: BrowserTab, selector: Str) -> Bool {
+  box = tab.bounding_box(css(selector))
+  tab.bounding_boxes(css("{selector} math"))
+    .all(part => part.y + part.height + 16.0 < box.y + box.height)
+}
+
+const terms: List<Text> = [
+  "sin(2x)", " - cos(x)", " + 1/x", " + arctan(x)", " - sinh(x)", " + arccos(x)", " + ln(x)",
+  " - 7",
+]
+
+test "a sum of any length is all in view on a phone, whichever of its terms are highlighted" {
+  set_time_limit(120s)
+  tab = open_tab("/")
+  tab.resize(each(320, 360), 740)
+  for count in 2..=terms.size {
+    take_apart(tab, terms[..count].join(""), "100")
+    for selector in [".question", ".whole .formula"] {
+      expect not tab.overflows_horizontally(css(selector)) and not has_scroll_sign(tab, selector)
+    }
+
+    expect tab.count(css(".whole .highlight")) == 1
+    expect is_drawn_as(tab, ".whole .formula", parse(terms[..count].join("")))
+  }
+
+  // The whole sum is a slip's piece, and then it's carried up a ladder.
+  ask_own(tab, terms.join(""))
+  answer(tab, "{written(derivative(parse(terms.join(""))))} - 7")
+  for button in ["Try that piece alone", "Next rung", "Next rung", "Next rung"] {
+    expect not tab.overflows_horizontally(css(".question, .piece, .ladder .formula"))
+    tab.click(button)
+    answer_rightly(tab)
+  }
+
+  expect not tab.overflows_horizontally(css(".question"))
+}
+
+test "a formula says that there's more to scroll to exactly when some of it is out of view" {
+  set_time_limit(120s)
+  tab = open_tab("/")
+  tab.resize(360, 740)
+  expect not has_scroll_sign(tab, ".question")
+  var seen = Set<Bool>()
+  for count in 1..=terms.size {
+    for around in ["sqrt(U)", "x + (U)^2"] {
+      text = around.replace("U", terms[..count].join(""))
+      ask_own(tab, text)
+      tab.paste("Your derivative", text)
+      for selector in [".question", ".preview"] {
+        expect has_scroll_sign(tab, selector) == tab.overflows_horizontally(css(selector))
+        seen.add(has_scroll_sign(tab, selector))
+      }
+    }
+  }
+
+  expect seen.size == 2
 }
