@@ -101,6 +101,7 @@ Agreement at these points is strong evidence, and not a proof, that two function
 - **The graph** shows where the question is defined near 0. If it's hardly defined there, the graph shows its widest stretch, or the 16 units of that which are nearest 0. For a wrong answer it widens to take in the x that's quoted, or moves there if it would then be over 16 units wide. It says so if your curve is wholly above or below the picture. A sample point gets no dot if that would crowd one that's drawn already.
 - **A saved answer is marked again when the page opens.** If an update means that it gets no verdict, the worked solution is shown, unless a search is going on. If it gets another verdict, that's shown, and starts no ladder. Either way the record and any search stay as they were.
 - **If the saved record can't be read,** the drill starts afresh, and says so above the first question until a move is saved. That save keeps the old text in the browser, under `derivatives.unread`.
+- **A formula that doesn't fit wraps at its outermost plus and minus signs,** even inside a highlight. The question first shrinks to fit, as far as it stays easy to read. A term is never broken, so a formula with one that's still too wide scrolls sideways, and says "Scroll for more" below it.
 - **A half-typed answer isn't saved.** It lasts while you look at the other screens, but a reload or a new question loses it.
 - **Everyone's first question is x² sin(3x).** The rest are generated.
 - **Limits.** An answer can be 600 bytes long and 60 levels deep. An expression of your own can have 30 parts in 12 levels. A rung has no such limit, so each time that a whole top rung is found, its ladder's top rung is larger still. The record lists the latest 100 answers, and counts them all. Any number of questions can be due.

@@ -29,12 +29,12 @@ fn children(tab: BrowserTab, parent: Str) -> List<Text> {
 fn element(tab: BrowserTab, selector: Str) -> Text {
   if tab.texts(css("{selector}:is(mi, mn, mo)")) is [text] { return text }
 
-  tag = ["mrow", "math", "msup", "mfrac", "msqrt", "mspace"].first_where(
+  tag = ["span", "mrow", "math", "msup", "mfrac", "msqrt", "mspace"].first_where(
     name => tab.count(css("{selector}:is({name})")) == 1
   ) else panic("{selector} is hidden, or isn't MathML that this can read")
   parts = children(tab, selector)
   match (tag, parts[..]) {
-    ("mrow" | "math", _) => parts.join("")
+    ("span" | "mrow" | "math", _) => parts.join("")
     ("msup", [base, exponent]) => "{base}^({exponent})"
     ("mfrac", [top, bottom]) => "(({top})/({bottom}))"
     ("msqrt", _) => "√({parts.join("")})"

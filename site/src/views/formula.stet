@@ -6,9 +6,7 @@ pub view Formula(expr: Expr, highlights: List<Place> = [], ...span) {
   live notation = lay_out(expr, highlights: highlights)
 
   <span class="formula" role="math" aria-label={@notation.text()} ...>
-    for i, term in @notation.terms() key i {
-      <math displaystyle="true"><Part notation={term}/></math>
-    }
+    <span class="terms"><Terms notation={@notation}/></span>
   </span>
 }
 
@@ -17,13 +15,43 @@ pub view Differentiate(expr: Expr, highlights: List<Place> = [], ...span) {
   live notation = lay_out(expr, highlights: highlights)
 
   <span class="formula" role="math" aria-label="d/dx {@notation.text()}" ...>
-    <math displaystyle="true">
-      <mfrac class="operator"><mi>"d"</mi><mrow><mi>"d"</mi><mi>"x"</mi></mrow></mfrac>
-      <mrow>
-        <mo class="operator">"["</mo><Part notation={@notation}/><mo class="operator">"]"</mo>
-      </mrow>
-    </math>
+    if expr is :sum(_, _) | :difference(_, _) {
+      // Brackets that may be on different lines can't stretch to what's between them.
+      size = if @notation.text().has('/') { "2.4em" } else { "1.2em" }
+      <span class="unbroken">
+        <span class="terms">
+          <math displaystyle="true">
+            <Operator/><mo class="operator" minsize={size} maxsize={size}>"["</mo>
+          </math>
+          <Terms notation={@notation}/>
+        </span>
+        <math displaystyle="true"><mo class="operator" minsize={size} maxsize={size}>"]"</mo></math>
+      </span>
+    } else {
+      <math displaystyle="true">
+        <Operator/>
+        <mrow>
+          <mo class="operator">"["</mo><Part notation={@notation}/><mo class="operator">"]"</mo>
+        </mrow>
+      </math>
+    }
   </span>
+}
+
+view Operator() {
+  <mfrac class="operator"><mi>"d"</mi><mrow><mi>"d"</mi><mi>"x"</mi></mrow></mfrac>
+}
+
+// A line can break between two <math>s, and not inside one. So a highlight that covers several
+// terms goes round theirs.
+view Terms(notation: Notation) {
+  for i, term in notation.terms() key i {
+    if term is :highlight(inside) and inside.terms().size > 1 {
+      <span class="highlight"><Terms notation={inside}/></span>
+    } else {
+      <math displaystyle="true"><Part notation={term}/></math>
+    }
+  }
 }
 
 pub view Equation(subject: Expr, slope: Expr, ...span) {
