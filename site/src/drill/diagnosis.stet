@@ -136,7 +136,13 @@ pub fn diagnose(question: Expr, answer: Expr) -> List<Diagnosis> {
 // Starting with just the points where the answer can be worked out saves trying thousands of
 // replays at each of the others.
 fn reproducing(question: Expr, tries: [Diagnosis], answer: Expr, points: [F64]) -> List<Diagnosis> {
-  claim result == tries.filter(slips => reproduces(question, slips, answer, points))
+  claim every slips in result {
+    tries.has(slips) and reproduces(question, slips, answer, points)
+  }
+
+  claim every slips in tries {
+    if reproduces(question, slips, answer, points) { result.has(slips) }
+  }
 
   known = points.filter(x => evaluate(answer, x) is not none)
   tries.filter(

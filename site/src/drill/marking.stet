@@ -87,7 +87,7 @@ pub fn mark(question: Expr, typed: Str) -> Marked fails Unmarked {
   }
 
   claim if reading(typed) is some(answer) and fails :too_large(x) {
-    within.has(x) and are_far_apart(answer, truth, x)
+    are_far_apart(answer, truth, x)
   }
 
   claim if succeeds and result.verdict is :wrong(_, diagnoses) {

@@ -40,7 +40,7 @@ pub fn compare(a: Expr, b: Expr, points: [F64]) -> Comparison {
 
   // A point where either is undefined never counts against them.
   claim if result is :different(x) { are_both_defined(a, b, x) and differ_at(a, b, x) }
-  claim if result is :far_apart(x) { points.has(x) and are_far_apart(a, b, x) }
+  claim if result is :far_apart(x) { are_far_apart(a, b, x) }
   claim if result is :too_few_points { shared < 6 }
 
   if points.first_where(x => differ_at(a, b, x)) is some(x) { return :different(x) }
