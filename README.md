@@ -82,7 +82,7 @@ It's proved that every question gets the fixed points, and that the other points
 
 **A value that's too large to work out still has a size.** At a point where one of two formulas can't be worked out, they don't agree if one is surely over 1% larger than the other. That size has no sign. It's followed through sums, products, quotients, whole powers, sinh and cosh, but not through terms that may cancel, a root or another function of such a value, or an exponent that's too large itself. There the point is passed over, as one where the formula is undefined is.
 
-Agreement at these points is strong evidence, and not a proof, that two functions are equal. An answer that only goes wrong beyond ±100, between two points, or by less than rounding, is marked right. Far from 0 two points can be nearly 30 apart. That's room for a rise where no exponent is near 0, as at 50 in `ln(e^(3x) + e^150)`, for an exponent's second rise, or for one that's only in the answer. Only five of the points are round numbers, so that a wave such as sin(100πx) can't vanish at all that are compared.
+Agreement at these points is strong evidence, and not a proof, that two functions are equal. An answer that only goes wrong beyond ±100, between two points, or by less than rounding, is marked right. So an expression that only changes beyond ±100, such as `|x - 200|`, may pass wrong answers. Far from 0 two points can be nearly 30 apart. That's room for a rise where no exponent is near 0, as at 50 in `ln(e^(3x) + e^150)`, for an exponent's second rise, or for one that's only in the answer. Only five of the points are round numbers, so that a wave such as sin(100πx) can't vanish at all that are compared.
 
 ## Where the brief was silent
 
@@ -92,15 +92,18 @@ Agreement at these points is strong evidence, and not a proof, that two function
 - **Other doubtful forms,** such as `1e-3` and `1/1+x^2`, are marked and diagnosed as they're previewed. "Did you mean" may give the answer away.
 - **A dot for times is unreadable.** A number can't start with a point after a closing bracket or bar, a raised exponent, x, e or π, so `cos(x^2).2x` gets advice. `.5x` and `x*.5` are read.
 - **Within about 1%** means within 1.2% at three quarters of the points that are compared. Near a zero or a pole a rounded decimal can be further off than that, so at the other points the gap may be as large as changing each decimal by 1.2% could make it, and no larger.
+- **An answer that's undefined on part of the question's domain** is marked on the rest, with no remark. So `2ln(x) + 2` is right for `x ln(x^2)`.
+- **A negative number has only whole powers.** So `(-8)^(1/3)` is undefined, and `cbrt(-8)` is −2.
 - **If different slips give the same answer,** the likeliest is highlighted and recorded, and up to two others are named. If none does, the page shows a point where the answer is wrong, blames no rule, and offers to take it apart.
 - **Differentiating a constant** is a fault of Sums and constants. It's tried at each function or power with no x that's a term or a factor, even on top of a fraction or below it, and not at one that's a whole argument, base or exponent. That's differentiated as if its argument or base were x, so `ln(5)` gives 1/5, and the true rules carry that outwards. Any other one slip that gives the same answer is taken to be likelier. The constant is then asked alone, where 0 is right.
 - **A slip on a ladder** starts that piece's ladder from the bottom. Any other ladder waits at its rung, until it's finished or left. A rung whose solution was shown still has to be answered.
 - **The slip that started a ladder is marked wrong on each rung.** A rung is only used if a hundredth of the slip's error would show on it. If none that's tried will do, the rung doubles the one below, which can only hide a slip that's as small as rounding in the piece itself. A ladder that an earlier page saved keeps its rungs.
 - **Each rule has up to five dots,** which set how hard its questions are. It earns one for a generated question that's right first time, and one for a finished ladder that one of its slips started. A diagnosed answer costs each rule that it slipped on one. Skipping or showing a solution isn't recorded.
-- **An expression of your own can be asked** if it's defined on a stretch at least 0.2 wide from −100 to 100, and is within the limits below. A narrower stretch will do if it happens to be found. It's refused if it has no x, or if an x in it makes no difference there that rounding wouldn't hide, as in `x^0`, `e^(-(x - 200)^2)` or `e^x + ln(x - 50)`. A value that's too large to work out counts as undefined.
+- **An expression of your own can be asked** if it's defined on a stretch at least 0.2 wide from −100 to 100, and is within the limits below. A narrower stretch will do if it happens to be found. It's refused if it has no x, or if an x in it makes no difference there that rounding wouldn't hide, as in `x^0`, `e^(-(x - 200)^2)` or `e^x + ln(x - 50)`. Where its value is too large to work out, it counts as undefined.
 - **The graph** shows where the question is defined near 0. If it's hardly defined there, the graph shows its widest stretch, or the 16 units of that which are nearest 0. For a wrong answer it widens to take in the x that's quoted, or moves there if it would then be over 16 units wide. It says so if your curve is wholly above or below the picture. A sample point gets no dot if that would crowd one that's drawn already.
 - **A saved answer is marked again when the page opens.** If an update means that it gets no verdict, the worked solution is shown, unless a search is going on. If it gets another verdict, that's shown, and starts no ladder. Either way the record and any search stay as they were.
 - **If the saved record can't be read,** the drill starts afresh, and says so above the first question until a move is saved. That save keeps the old text in the browser, under `derivatives.unread`.
+- **An earlier page needn't read a later page's record,** and may set it aside as unreadable.
 - **A formula that doesn't fit wraps at its outermost plus and minus signs,** even inside a highlight. The question first shrinks to fit, as far as it stays easy to read. A term is never broken, so a formula with one that's still too wide scrolls sideways, and says "Scroll for more" below it.
 - **A half-typed answer isn't saved.** It lasts while you look at the other screens, but a reload or a new question loses it.
 - **Everyone's first question is x² sin(3x).** The rest are generated.

@@ -1,5 +1,7 @@
 # Reviews
 
+The bugs below have since been mended, and README.md has what the owner decided.
+
 ## 2027-01-09, at 5214950
 
 One more bug, a false diagnosis on a rung that the page makes itself. The code hasn't changed since the review below, so its two bugs stand.

@@ -268,6 +268,38 @@ test "an earlier page's ladder brings nothing back, and nor does its search of a
   expect tab.texts(css(".outcome button")) == ["Next question"]
 }
 
+// The page saved this when it blamed a divisor's missing brackets on a slip, and when a ladder's
+// rungs could hide its slip.
+const hiding_record = `{"number":4,"question":{"sum":[{"power":["x",{"quotient":[{"whole":3`
+  + `},{"whole":2}]}]},{"call":["sqrt","x"]}]},"origin":"own","stage":{"answered":"3/2 x^(1/2) + `
+  + `1/2sqrt(x)"},"is_first_try":true,"ladders":[{"fault":"exponent_not_lowered","piece":{"call":`
+  + `["sqrt","x"]},"wraps":[{"plus":{"product":[{"whole":5},"x"]}},{"times":{"call":["cos","x"]}}`
+  + `,{"inside":"ln"}],"step":0,"brings_back":[{"sum":[{"power":["x",{"quotient":[{"whole":3},{"w`
+  + `hole":2}]}]},{"call":["sqrt","x"]}]}]},{"fault":"first_term_only","piece":{"product":[{"powe`
+  + `r":["e",{"negation":"x"}]},{"call":["sqrt",{"difference":["x",{"whole":60}]}]}]},"wraps":[{"`
+  + `plus":"x"},{"plus":"x"},{"plus":"x"}],"step":1,"brings_back":[]}],"due":[],"record":{"answer`
+  + `ed":3,"right":1,"traced":2,"ladders_climbed":0,"slips":[["first_term_only",1],["exponent_not`
+  + `_lowered",1]],"history":[{"number":3,"question":{"sum":[{"power":["x",{"quotient":[{"whole":`
+  + `3},{"whole":2}]}]},{"call":["sqrt","x"]}]},"typed":"3/2 x^(1/2) + 1/2sqrt(x)","outcome":{"tr`
+  + `aced":["exponent_not_lowered"]}},{"number":2,"question":{"product":[{"power":["e",{"negation`
+  + `":"x"}]},{"call":["sqrt",{"difference":["x",{"whole":60}]}]}]},"typed":"e^(-x) (-1) sqrt(x -`
+  + ` 60) + e^(-x) * 1/(2 sqrt(x - 60)) (1 - 0)","outcome":"right"},{"number":1,"question":{"prod`
+  + `uct":[{"power":["e",{"negation":"x"}]},{"call":["sqrt",{"difference":["x",{"whole":60}]}]}]}`
+  + `,"typed":"-e^(-x) sqrt(x - 60)","outcome":{"traced":["first_term_only"]}}],"strengths":[["pr`
+  + `oduct",0],["powers",0]]}}`
+
+test "a record opens whole, though its last answer would now get advice and its ladder new rungs" {
+  tab = open_tab("/")
+  tab.store(:local, "derivatives", hiding_record)
+  tab.reload()
+  expect question(tab) == "x^(3/2) + sqrt(x)" and tab.is_visible("From the inside out")
+  expect totals(tab) == ["3", "1", "2", "0"] and tab.stored(:local, "derivatives") == hiding_record
+  tab.click("Next rung")
+  expect question(tab) == "sqrt(x)"
+  tab.click("Leave this ladder")
+  expect question(tab) == "e^(-x) sqrt(x - 60) + x" and tab.count(css(".ladder .climbed")) == 1
+}
+
 test "a reload comes back to the same step, verdict or found piece" {
   set_time_limit(120s)
   tab = open_tab("/")
@@ -343,7 +375,7 @@ test "whatever answer was saved, each button under the question does something" 
   if each(true, false) { ask_own(tab, "sin(3x)") }
   asking = tab.stored(:local, "derivatives") else panic("the moves were saved")
 
-  // These are right, diagnosed, undiagnosed, and unmarked for each of the four reasons.
+  // These are right, diagnosed, undiagnosed, and unmarked for four reasons.
   for typed in ["3cos(3x)", "cos(3x)", "7", "3 +", "3x cos(3x)/1x", "2.999cos(3x)", "1/0"] {
     saved = asking.replace(`"asking"`, `{"answered":"` + typed + `"}`)
     tab.store(:local, "derivatives", saved)
