@@ -147,3 +147,14 @@ test "a formula says that there's more to scroll to exactly when some of it is o
 
   expect seen.size == 2
 }
+
+test "so does one in the record, whose cells may be narrow or grow" {
+  tab = open_tab("/")
+  tab.resize(360, 740)
+  ask_own(tab, "sin ".repeat(11) + "x")
+  answer(tab, "cos cos cos x")
+  tab.click("Your record")
+  (long, short) = (".history [aria-label^=sin]", ".history [aria-label^=cos]")
+  expect has_scroll_sign(tab, long) and not has_scroll_sign(tab, short)
+  expect not tab.overflows_horizontally(css(short))
+}
