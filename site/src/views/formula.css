@@ -35,6 +35,8 @@
 
 math {
   flex: none;
+  /* A table's cells let words break, which would make a formula seem narrower than it's drawn. */
+  overflow-wrap: normal;
   font-family: "Latin Modern Math", "STIX Two Math", "Cambria Math", "DejaVu Math TeX Gyre", math;
 }
 

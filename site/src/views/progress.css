@@ -27,6 +27,9 @@ i { grid-column: 1 / -1; height: 0.5rem; border-radius: 0.25rem; background: var
 .history { --background: var(--card); display: grid; grid-template-columns: minmax(0, 1fr); gap: 0.5rem; grid-column: 2 / -1 }
 .history h2 { margin: 0 }
 .history :global(td) { padding-block: 0.4rem; white-space: normal }
+/* A cell would grow to fit its formula, and be cut off with no sign. */
+.history { container-type: inline-size }
+.history :global(.formula) { max-width: 100cqi }
 .outcome { color: var(--wrong) }
 .outcome.is-right { color: var(--right) }
 
