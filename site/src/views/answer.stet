@@ -54,7 +54,7 @@ view Complaint(reason: Unmarked) {
       :rounded => "That's close, but a decimal in it looks rounded. Write it exactly, like 1/3 or ln(2)."
       :too_few_points => "That's undefined almost everywhere that the question is defined."
       :too_large(x) => {
-        "At x = {with_minus("{x}")} that's far from the true slope, but the numbers there are too large to work out, so it can't be marked."
+        "At x = {with_minus("{x}")} that differs from the true slope, but the numbers there are too large to work out, so it can't be marked."
       }
     }
     <small>"Your record hasn't changed."</small>

@@ -75,7 +75,7 @@ test "an answer that's only wrong where it's too large to work out says so, and 
   )
   expect tab.has_text(
     role(:alert),
-    "At x = −0.6 that's far from the true slope, but the numbers there are too large",
+    "At x = −0.6 that differs from the true slope, but the numbers there are too large",
   )
   expect tab.stored(:local, "derivatives") == before
 }
