@@ -102,3 +102,59 @@ test "a divisor that lacks brackets gets Did you mean, though the other fraction
     expect tab.stored(:local, "derivatives") == before
   }
 }
+
+test "a divisor whose factors are joined by * gets Did you mean, unless two of them need brackets" {
+  tab = open_tab("/")
+  ask_own(tab, "sqrt(x)")
+  before = tab.stored(:local, "derivatives")
+  answer(tab, "1/2*sqrt(x)")
+  expect tab.count(role(:alert), showing: "Did you mean") == 1
+  expect formula(tab, ".complaint .formula") == "1/(2 sqrt(x))"
+  expect tab.stored(:local, "derivatives") == before
+
+  ask_own(tab, "sqrt(x) + sqrt(x + 1)")
+  answer(tab, "1/2*sqrt(x) + 1/2*sqrt(x + 1)")
+  expect tab.is_visible("Two slips explain it")
+  expect tab.count(css(".slip h3"), showing: "Exponent not lowered") == 2
+  expect formula(tab, ".slip:nth-of-type(1) .piece") == "sqrt(x)"
+  expect formula(tab, ".slip:nth-of-type(2) .piece") == "sqrt(x + 1)"
+}
+
+test "a divisor and an exponent can both lack brackets, unless the divisor has a * in it" {
+  tab = open_tab("/")
+  ask_own(tab, "sqrt(x) + e^(2x)")
+  answer(tab, "1/2sqrt(x) + 2e^2x")
+  expect tab.count(role(:alert), showing: "Did you mean") == 1
+  expect formula(tab, ".complaint .formula") == "1/(2 sqrt(x)) + 2e^(2x)"
+  answer(tab, "1/2*sqrt(x) + 2e^2x")
+  expect tab.is_visible("Not right, and no usual slip explains it")
+  expect tab.is_visible("At x = 0.7, your answer is 10.76 and the true slope is 8.71.")
+}
+
+test "an answer is only called rounded if it has a decimal, and is within 1.2%" {
+  tab = open_tab("/")
+  ask_own(tab, "3^x")
+  before = tab.stored(:local, "derivatives")
+  answer(tab, "1.09 * 3^x")
+  expect tab.has_text(role(:alert), "a decimal in it looks rounded")
+  expect tab.stored(:local, "derivatives") == before
+  answer(tab, "1.08 * 3^x")
+  expect tab.is_visible("Not right, and no usual slip explains it")
+  tab.click("Try again")
+  answer(tab, "11/10 * 3^x")
+  expect tab.is_visible("Not right, and no usual slip explains it")
+  expect tab.is_visible("At x = 0.7, your answer is 2.373 and the true slope is 2.370.")
+}
+
+test "an answer that's undefined on half of the domain is marked, but not one that is on all of it" {
+  tab = open_tab("/")
+  ask_own(tab, "x ln(x^2)")
+  answer(tab, "2ln(x) + 2")
+  expect tab.is_visible("It equals the derivative at all 65 points compared.")
+
+  ask_own(tab, "cbrt(-x^2 - 1)")
+  before = tab.stored(:local, "derivatives")
+  answer(tab, "-2x/3 (-x^2 - 1)^(-2/3)")
+  expect tab.has_text(role(:alert), "undefined almost everywhere")
+  expect tab.stored(:local, "derivatives") == before
+}

@@ -1,5 +1,7 @@
 import test_tabs { BrowserTab, css, open_tab }
-import ../driving { answer, answer_rightly, formula, inner_forgotten, question, take_apart, totals }
+import ../driving {
+  answer, answer_rightly, ask_own, formula, inner_forgotten, question, take_apart, totals,
+}
 
 with test_tabs
 
@@ -136,6 +138,23 @@ test "the whole question may be found, even with no step" {
   expect formula(tab, ".true .slope") == "sec(x) tan(x)" and tab.is_focused("Try that piece alone")
   expect formula(tab, ".ladder [aria-current] .formula") == "sec(x)"
   expect tab.is_visible("Then 1 more ladder.") and totals(tab) == ["3", "1", "0", "0"]
+}
+
+test "a constant is blamed and asked as the bottom of a fraction, and not as an exponent" {
+  set_time_limit(120s)
+  tab = open_tab("/")
+  ask_own(tab, "x/sqrt(2)")
+  answer(tab, "(sqrt(2) - x/(2sqrt(2)))/2")
+  expect tab.has_text(css(".slip h3"), "Constant differentiated")
+  expect formula(tab, ".slip .piece") == "sqrt(2)"
+
+  take_apart(tab, "x/sqrt(2)", "100")
+  expect question(tab) == "sqrt(2)"
+  answer(tab, "0")
+  expect found_in(tab, "x/sqrt(2)") == "x/sqrt(2)"
+
+  take_apart(tab, "x^sqrt(2)", "sqrt(2) x^(sqrt(2) - 1) + x^sqrt(2) ln(x)/(2sqrt(2))")
+  expect found_in(tab, "x^(sqrt(2))") == "x^(sqrt(2))" and solved(tab) == []
 }
 
 test "a wrong step that has no parts is found, with the point where it's wrong" {

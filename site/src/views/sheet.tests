@@ -1,4 +1,5 @@
 import test_tabs { BrowserTab, css, open_tab }
+import ../drawing { drawn }
 import ../driving { answer, answer_rightly, ask_own, inner_forgotten, question, take_apart, totals }
 
 with test_tabs
@@ -158,6 +159,28 @@ test "choosing a rule puts a question off, unreadable input leaves it, and its s
   tab.click("Show the solution")
   tab.click("Next question")
   expect tab.texts(css(".topic")) == ["Quotient rule"] and tab.is_visible("Check")
+}
+
+test "a search, a ladder and a question that's due all last through a reload, and come in that order" {
+  set_time_limit(120s)
+  tab = open_tab("/")
+  answer(tab, inner_forgotten)
+  finish_ladder(tab, "sin(3x)")
+  ask_own(tab, "x e^(2x)")
+  answer(tab, forgets_the_two)
+  tab.click("Try that piece alone")
+  answer_rightly(tab)
+  take_apart(tab, "x^2 ln(5)", "2x/5")
+  answer(tab, "2x")
+  tab.click("Next part")
+  tab.reload()
+  expect question(tab) == "ln(5)" and tab.is_visible("Taking it apart: one part alone")
+  expect totals(tab) == ["9", "6", "2", "1"] and tab.count(css(".lit")) == 0
+  tab.click("Stop")
+  expect tab.is_visible("Rung 2 of 4: the piece inside something larger")
+  expect drawn(tab, ".question .highlight") == "e^(2x)"
+  tab.click("Leave this ladder")
+  expect missed(tab) == "x^2 sin(3x)"
 }
 
 test "two tabs share what's due, and one that missed a skip can't skip the next question too" {

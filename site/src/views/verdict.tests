@@ -75,6 +75,30 @@ test "a right answer is shown a tidy form, unless it's in that form already" {
   expect other.is_visible("It equals the derivative at all 126 points compared.")
 }
 
+test "each rise or hidden x that's far from 0 adds twelve to the points that are compared" {
+  worked: List<(Text, Text, Int)> = [
+    ("tanh(2x - 100)", "2sech^2(2x - 100)", 138),
+    ("x + e^(-(x - 50)^2)", "1 - 2(x - 50)e^(-(x - 50)^2)", 138),
+    ("x + e^(-(x - 50)^2) + tanh(2x + 60)", "1 - 2(x - 50)e^(-(x - 50)^2) + 2sech^2(2x + 60)", 150),
+  ]
+  tab = open_tab("/")
+  for (own, typed, count) in worked {
+    ask_own(tab, own)
+    answer(tab, typed)
+    expect tab.is_visible("It equals the derivative at all {count} points compared.")
+  }
+}
+
+test "an answer that's only wrong at a rise or a hidden x is quoted a point there" {
+  tab = open_tab("/")
+  ask_own(tab, "tanh(2x - 100)")
+  answer(tab, "1 - tanh^2(2x - 100)")
+  expect tab.is_visible("At x = 51.18031498721, your answer is 0.03 and the true slope is 0.07.")
+  ask_own(tab, "x + e^(-(x - 50)^2)")
+  answer(tab, "1")
+  expect tab.is_visible("At x = 51.34306399532, your answer is 1.00 and the true slope is 0.56.")
+}
+
 test "a constant that's differentiated is highlighted, asked alone, and then nested" {
   tab = open_tab("/")
   ask_own(tab, "x^2 + ln(5)")
