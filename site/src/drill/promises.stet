@@ -5,11 +5,25 @@ import ../math/expr { Expr }
 import ./diagnosis { Diagnosis, Slip }
 import ./faults { Fault }
 import ./ladder { Ladder }
-import ./marking { Verdict }
+import ./marking { Verdict, mark }
 import ./questions { can_be_marked }
 import ./record { Record }
 import ./rules { Rule }
 import ./search { Reply, Search, Solved, holds_function_or_power }
+import ./session { Move, Session }
+
+// Answers and the record
+
+// The verdict that a move gets, which is none unless it's a markable answer to an open question.
+pub spec fn verdict_on(move: Move, before: Session) -> Verdict? {
+  if move is :answer(typed)
+      and before.stage is :asking
+      and mark(before.question, typed) returns marked {
+    marked.verdict
+  } else {
+    none
+  }
+}
 
 pub spec fn is_counted(verdict: Verdict, before: Record, after: Record) -> Bool {
   after.answered == before.answered + 1
@@ -55,10 +69,27 @@ pub spec fn blames_just(diagnosis: Diagnosis, before: Record, after: Record) -> 
   are_slips_counted and are_dots_lost and after.ladders_climbed == before.ladders_climbed
 }
 
+// The rule that a right answer to the question would earn a dot for.
+pub spec fn rule_to_reward(session: Session) -> Rule? {
+  if session.origin is :rule(rule) and session.is_first_try { return rule }
+  if rung_being_asked(session) is some(ladder) and ladder.step == 3 {
+    ladder.fault?.rule
+  } else {
+    none
+  }
+}
+
 pub spec fn earns_just(rewarded: Rule?, before: Record, after: Record) -> Bool {
   every rule: Rule {
     after.strength(rule) == min(5, before.strength(rule) + if rewarded == rule { 1 } else { 0 })
   }
+}
+
+// Ladders
+
+// The front ladder, if the question is the rung that it's waiting at.
+pub spec fn rung_being_asked(session: Session) -> Ladder? {
+  if session.origin is :rung(ladder) and session.ladders.first() == ladder { ladder } else { none }
 }
 
 pub spec fn is_one_rung_higher(front: Ladder, before: [Ladder], after: [Ladder]) -> Bool {
@@ -69,6 +100,22 @@ pub spec fn is_one_rung_higher(front: Ladder, before: [Ladder], after: [Ladder])
     and higher.fault == front.fault
     and higher.brings_back == front.brings_back
     and after[1..] == before[1..]
+}
+
+pub spec fn is_slipped_on(diagnosis: [Slip], piece: Expr) -> Bool {
+  any slip in diagnosis { slip.piece == piece }
+}
+
+pub spec fn are_slipped_first(diagnosis: [Slip], ladders: [Ladder]) -> Bool {
+  every i in 0..ladders.size {
+    every j in i..ladders.size {
+      if is_slipped_on(diagnosis, ladders[j].piece) { is_slipped_on(diagnosis, ladders[i].piece) }
+    }
+  }
+}
+
+pub spec fn unslipped(diagnosis: [Slip], ladders: [Ladder]) -> [Ladder] {
+  ladders.filter(ladder => not is_slipped_on(diagnosis, ladder.piece))
 }
 
 // Each piece that was slipped on has a ladder on its bottom rung, in front of all the others, which
@@ -103,6 +150,39 @@ pub spec fn drills_found(piece: Expr, before: [Ladder], after: [Ladder]) -> Bool
     and after[1..] == before.filter(ladder => ladder.piece != piece)
 }
 
+pub proof fn unslipped_in_turn(diagnosis: [Slip], ladders: [Ladder]) {
+  require diagnosis.size > 0
+  claim unslipped(diagnosis, ladders)
+    == unslipped(diagnosis[1..], ladders).filter(ladder => ladder.piece != diagnosis[0].piece)
+  claim unslipped(diagnosis, ladders)
+    == unslipped(diagnosis, ladders.filter(ladder => ladder.piece != diagnosis[0].piece))
+}
+
+pub proof fn stay_first(diagnosis: [Slip], ladders: [Ladder]) {
+  require diagnosis.size > 0 and are_slipped_first(diagnosis[1..], ladders)
+  claim are_slipped_first(diagnosis, ladders.filter(ladder => ladder.piece != diagnosis[0].piece))
+}
+
+// The questions that come back
+
+// The question that a wrong answer or a found piece counts as missing: the whole one, and no rung.
+pub spec fn question_missed(session: Session) -> Expr? {
+  search = session.search() else {
+    return if session.origin is :rung(_) { none } else { session.question }
+  }
+
+  is_rung = match search.is_of_rung {
+    some(was_rung) => was_rung
+    none => session.ladders.first() is some(front) and front.rungs()[front.step] == search.whole
+  }
+
+  if is_rung { none } else { search.whole }
+}
+
+pub spec fn awaited(piece: Expr, ladders: [Ladder]) -> [Expr] {
+  if ladders.first_where(it => it.piece == piece) is some(ladder) { ladder.brings_back } else { [] }
+}
+
 // The ladder brings back what its piece's last one did, and then the question that was just missed,
 // unless that's among them or is the piece itself.
 pub spec fn is_started_by(missed: Expr?, before: [Ladder], ladder: Ladder) -> Bool {
@@ -112,10 +192,6 @@ pub spec fn is_started_by(missed: Expr?, before: [Ladder], ladder: Ladder) -> Bo
   } else {
     ladder.brings_back == had
   }
-}
-
-pub spec fn awaited(piece: Expr, ladders: [Ladder]) -> [Expr] {
-  if ladders.first_where(it => it.piece == piece) is some(ladder) { ladder.brings_back } else { [] }
 }
 
 pub spec fn are_started_by(
@@ -145,6 +221,64 @@ pub spec fn after_falling_due(questions: [Expr], due: [Expr]) -> [Expr] {
   last = questions.last() else return due
   earlier = after_falling_due(questions[..questions.size - 1], due)
   if earlier.has(last) { earlier } else { earlier + [last] }
+}
+
+// The question has come back, and the move marks an answer to it, skips it or shows its solution.
+pub spec fn settles(move: Move, before: Session) -> Bool {
+  before.origin is :missed
+    and (verdict_on(move, before) is not none
+      or move is :next | :leave_ladder
+      or (move is :show_solution and before.stage is :asking))
+}
+
+// Searches
+
+// The wrong answer with no diagnosis that a move takes apart, if it does.
+pub spec fn answer_taken_apart(move: Move, before: Session) -> Text? {
+  if move is :take_apart
+      and before.search() is none
+      and before.stage is :answered(typed)
+      and mark(before.question, typed) returns marked
+      and marked.verdict is :wrong(_, []) {
+    typed
+  } else {
+    none
+  }
+}
+
+// What a move says of the step that's open, if it says anything.
+pub spec fn reply_in(move: Move, before: Session) -> Reply? {
+  if before.search() is none or before.stage is not :asking { return none }
+  if move is :dont_know { return :unknown }
+  :answer(typed) = move else return none
+  match verdict_on(move, before) {
+    none => none
+    some(:right) => :right(typed)
+    some(:wrong(_, [])) => :wrong(typed)
+    some(:wrong(_, _)) => :diagnosed
+  }
+}
+
+// A step that's open is the one that its search is waiting for.
+pub spec fn is_in_step(session: Session) -> Bool {
+  if session.origin is :step(search, place) and session.stage is :asking {
+    search.progress is :next(part) and part.place == place and part.expr == session.question
+  } else {
+    true
+  }
+}
+
+pub spec fn finds(move: Move, before: Session, after: Session) -> Bool {
+  after.search()?.progress is some(:found)
+    and (answer_taken_apart(move, before) is not none or reply_in(move, before) is not none)
+}
+
+// A search's next part is asked at once, except that a step's verdict waits for `next_part`.
+pub spec fn steps_on(move: Move, before: Session, after: Session) -> Bool {
+  after.search()?.progress is some(:next(_))
+    and (answer_taken_apart(move, before) is not none
+      or reply_in(move, before) is some(:unknown)
+      or (move is :next_part and before.stage is not :asking))
 }
 
 pub spec fn is_solved(search: Search, part: Expr) -> Bool {
@@ -211,33 +345,4 @@ pub spec fn is_nearer_the_end(before: Search, after: Search) -> Bool {
     or (after.suspect == before.suspect
       and parts.count(part => is_solved(after, part))
         > parts.count(part => is_solved(before, part)))
-}
-
-pub spec fn is_slipped_on(diagnosis: [Slip], piece: Expr) -> Bool {
-  any slip in diagnosis { slip.piece == piece }
-}
-
-pub spec fn are_slipped_first(diagnosis: [Slip], ladders: [Ladder]) -> Bool {
-  every i in 0..ladders.size {
-    every j in i..ladders.size {
-      if is_slipped_on(diagnosis, ladders[j].piece) { is_slipped_on(diagnosis, ladders[i].piece) }
-    }
-  }
-}
-
-pub spec fn unslipped(diagnosis: [Slip], ladders: [Ladder]) -> [Ladder] {
-  ladders.filter(ladder => not is_slipped_on(diagnosis, ladder.piece))
-}
-
-pub proof fn unslipped_in_turn(diagnosis: [Slip], ladders: [Ladder]) {
-  require diagnosis.size > 0
-  claim unslipped(diagnosis, ladders)
-    == unslipped(diagnosis[1..], ladders).filter(ladder => ladder.piece != diagnosis[0].piece)
-  claim unslipped(diagnosis, ladders)
-    == unslipped(diagnosis, ladders.filter(ladder => ladder.piece != diagnosis[0].piece))
-}
-
-pub proof fn stay_first(diagnosis: [Slip], ladders: [Ladder]) {
-  require diagnosis.size > 0 and are_slipped_first(diagnosis[1..], ladders)
-  claim are_slipped_first(diagnosis, ladders.filter(ladder => ladder.piece != diagnosis[0].piece))
 }

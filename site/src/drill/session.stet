@@ -1,4 +1,5 @@
-// Everything that's kept between visits, and the moves that change it.
+// Everything that's kept between visits, and the moves that change it. The page makes each move
+// through `Session.play`, which is in session/play.stet with its claims.
 import json { Json }
 import random { Rng }
 import ../math/expr { Expr, Place }
@@ -8,15 +9,18 @@ import ./faults { Fault }
 import ./ladder { Ladder }
 import ./marking { Marked, Unmarked, Verdict, mark, reading }
 import ./promises {
-  gain_only, after_falling_due, are_started_by, is_started_by, are_slipped_first, blames_just,
-  drills_found, drills_its_faults, earns_just, follows, has_ladders_for, is_counted, is_listed,
-  is_nearer_the_end, is_one_rung_higher, is_slipped_on, is_solved, starts_from, stay_first,
-  unslipped, unslipped_in_turn,
+  after_falling_due, answer_taken_apart, are_slipped_first, are_started_by, blames_just,
+  drills_found, drills_its_faults, earns_just, finds, follows, gain_only, has_ladders_for,
+  is_counted, is_in_step, is_listed, is_nearer_the_end, is_one_rung_higher, is_slipped_on,
+  is_solved, is_started_by, question_missed, reply_in, rule_to_reward, rung_being_asked, settles,
+  starts_from, stay_first, steps_on, unslipped, unslipped_in_turn, verdict_on,
 }
 import ./questions { generate }
 import ./record { Record, full_strength }
 import ./rules { Rule }
 import ./search { Reply, Search }
+
+part session/play
 
 // Why a question is being asked. A rung has its ladder as it stood then. A step has its search as
 // it stands now, and its own place in the question that's being taken apart.
@@ -48,7 +52,7 @@ pub type Session {
   pub readonly question: Expr = opener,
   pub readonly origin: Origin = :rule(:product),
   pub readonly stage: Stage = :asking,
-  is_first_try: Bool = true,
+  pub readonly is_first_try: Bool = true,
   // The ladders that aren't finished. The first one has the next question.
   pub readonly ladders: List<Ladder> = [],
   // The missed questions whose ladders are finished, in the order that they fell due. One stays
@@ -60,10 +64,12 @@ pub type Session {
   // A search that's over has no open step.
   claim if @origin is :step(search, _) and @stage is :asking { search.progress is :next(_) }
   // A method that's added later can't go round `play` and its claims.
-  claim every method except [play, answer, reward, reply, follow] {
+  claim every method except [play, carry_out, answer, reward, reply, follow] {
     identical(@record, old @record) and identical(@ladders, old @ladders)
   }
-  claim every method except [play, answer, reward, settle, go_on] { identical(@due, old @due) }
+  claim every method except [play, carry_out, answer, reward, settle, go_on] {
+    identical(@due, old @due)
+  }
 
 pub Session is Json
 
@@ -87,283 +93,7 @@ pub fn Session.search(self) -> Search? {
   if @origin is :step(search, _) { search } else { none }
 }
 
-// The verdict that a move gets, which is none unless it's a markable answer to an open question.
-spec fn verdict_on(move: Move, before: Session) -> Verdict? {
-  if move is :answer(typed)
-      and before.stage is :asking
-      and mark(before.question, typed) returns marked {
-    marked.verdict
-  } else {
-    none
-  }
-}
-
-// The front ladder, if the question is the rung that it's waiting at.
-spec fn rung_being_asked(session: Session) -> Ladder? {
-  if session.origin is :rung(ladder) and session.ladders.first() == ladder { ladder } else { none }
-}
-
-// The rule that a right answer to the question would earn a dot for.
-spec fn rule_to_reward(session: Session) -> Rule? {
-  if session.origin is :rule(rule) and session.is_first_try { return rule }
-  if rung_being_asked(session) is some(ladder) and ladder.step == 3 {
-    ladder.fault?.rule
-  } else {
-    none
-  }
-}
-
-// The wrong answer with no diagnosis that a move takes apart, if it does.
-spec fn answer_taken_apart(move: Move, before: Session) -> Text? {
-  if move is :take_apart
-      and before.search() is none
-      and before.stage is :answered(typed)
-      and mark(before.question, typed) returns marked
-      and marked.verdict is :wrong(_, []) {
-    typed
-  } else {
-    none
-  }
-}
-
-// What a move says of the step that's open, if it says anything.
-spec fn reply_in(move: Move, before: Session) -> Reply? {
-  if before.search() is none or before.stage is not :asking { return none }
-  if move is :dont_know { return :unknown }
-  :answer(typed) = move else return none
-  match verdict_on(move, before) {
-    none => none
-    some(:right) => :right(typed)
-    some(:wrong(_, [])) => :wrong(typed)
-    some(:wrong(_, _)) => :diagnosed
-  }
-}
-
-// The question that a wrong answer or a found piece counts as missing: the whole one, and no rung.
-spec fn question_missed(session: Session) -> Expr? {
-  search = session.search() else {
-    return if session.origin is :rung(_) { none } else { session.question }
-  }
-
-  is_rung = match search.is_of_rung {
-    some(was_rung) => was_rung
-    none => session.ladders.first() is some(front) and front.rungs()[front.step] == search.whole
-  }
-
-  if is_rung { none } else { search.whole }
-}
-
-// The question has come back, and the move marks an answer to it, skips it or shows its solution.
-spec fn settles(move: Move, before: Session) -> Bool {
-  before.origin is :missed
-    and (verdict_on(move, before) is not none
-      or move is :next | :leave_ladder
-      or (move is :show_solution and before.stage is :asking))
-}
-
-// A step that's open is the one that its search is waiting for.
-spec fn is_in_step(session: Session) -> Bool {
-  if session.origin is :step(search, place) and session.stage is :asking {
-    search.progress is :next(part) and part.place == place and part.expr == session.question
-  } else {
-    true
-  }
-}
-
-spec fn finds(move: Move, before: Session, after: Session) -> Bool {
-  after.search()?.progress is some(:found)
-    and (answer_taken_apart(move, before) is not none or reply_in(move, before) is not none)
-}
-
-// A search's next part is asked at once, except that a step's verdict waits for `next_part`.
-spec fn steps_on(move: Move, before: Session, after: Session) -> Bool {
-  after.search()?.progress is some(:next(_))
-    and (answer_taken_apart(move, before) is not none
-      or reply_in(move, before) is some(:unknown)
-      or (move is :next_part and before.stage is not :asking))
-}
-
-// The page calls only this, so the drill's rules are claimed here and not on its helpers.
-pub fn Session.play(edit self, move: Move, seed: Int) fails Unmarked {
-  spec verdict = verdict_on(move, old self)
-  spec taken_apart = answer_taken_apart(move, old self)
-  spec reply = reply_in(move, old self)
-  spec is_searching = taken_apart is not none or reply is not none
-  spec is_leaving = move is :next | :leave_ladder | :choose(_) | :ask_own(_)
-
-  // Unreadable input changes nothing, and nor does any other answer that isn't marked.
-  claim if move is :answer(typed) and reading(typed) is none { identical(self, old self) }
-  claim if move is :answer(_) and verdict is none { identical(self, old self) }
-  claim if fails { identical(self, old self) }
-  claim fails
-    == (move is :answer(typed) and old @stage is :asking and mark(old @question, typed) fails)
-
-  // Only an answer to an open question reaches the record, so none is counted twice.
-  claim if move is not :answer(_) or old @stage is not :asking { identical(@record, old @record) }
-
-  // The verdict that the page then shows is the one that's recorded, for this question and answer.
-  claim if move is :answer(typed) and verdict is some(given) {
-    @question == old @question
-      and @stage == :answered(typed)
-      and @marked() is some(shown)
-      and identical(shown.verdict, given)
-  }
-
-  claim if verdict is some(given) { is_counted(given, old @record, @record) }
-  claim if move is :answer(typed) and verdict is some(given) {
-    is_listed(@question, typed, given, old @record, @record)
-  }
-
-  // A wrong answer is blamed on just the diagnosis that's highlighted.
-  claim if verdict is some(wrong) and wrong is :wrong(_, _) {
-    blames_just(wrong.likeliest(), old @record, @record)
-  }
-
-  // An answer with no diagnosis blames no rule, and starts no ladder unless it finds a piece.
-  claim if verdict is some(:wrong(_, [])) {
-    identical(@record.slips, old @record.slips)
-      and (finds(move, old self, self) or identical(@ladders, old @ladders))
-      and every rule: Rule { @record.strength(rule) == (old @record).strength(rule) }
-  }
-
-  // A right answer never costs anything.
-  claim if verdict is some(:right) {
-    @record.right == old @record.right + 1
-      and identical(@record.slips, old @record.slips)
-      and every rule: Rule { @record.strength(rule) >= (old @record).strength(rule) }
-  }
-
-  // The piece that was diagnosed is the next thing to be asked, and it's asked alone.
-  claim if verdict is some(:wrong(_, [[slip, ..], ..])) {
-    @ladders.first() is some(ladder) and ladder.rungs()[ladder.step] == slip.piece
-  }
-
-  claim if verdict is some(wrong) and wrong is :wrong(_, _) and not finds(move, old self, self) {
-    has_ladders_for(wrong.likeliest(), old @ladders, @ladders)
-      and drills_its_faults(wrong.likeliest(), @ladders)
-  }
-
-  // A right answer to the front ladder's rung climbs just that rung. Any other leaves them all,
-  // unless it finds a piece.
-  spec answered_rung = if verdict is some(:right) { rung_being_asked(old self) } else { none }
-  claim if answered_rung is some(ladder) { is_one_rung_higher(ladder, old @ladders, @ladders) }
-  claim if verdict is some(:right) and answered_rung is none and not finds(move, old self, self) {
-    identical(@ladders, old @ladders)
-  }
-
-  // A dot is earned for a generated question that's right first time, or for a finished ladder.
-  claim if verdict is some(:right) { earns_just(rule_to_reward(old self), old @record, @record) }
-  claim @record.ladders_climbed
-    == old @record.ladders_climbed
-      + if answered_rung is some(ladder) and ladder.step == 3 { 1 } else { 0 }
-
-  // No other move touches a ladder, except to leave the one that's being asked or to find a piece.
-  claim if move is :leave_ladder and old @origin is :rung(left) {
-    @ladders == (old @ladders).filter(ladder => ladder.piece != left.piece)
-  } else {
-    move is :answer(_) or finds(move, old self, self) or identical(@ladders, old @ladders)
-  }
-
-  // Going on always asks the waiting ladder's rung.
-  claim if move is :next | :leave_ladder and @ladders.first() is some(ladder) {
-    @question == ladder.rungs()[ladder.step] and @origin == :rung(ladder)
-  }
-
-  // A ladder that's started or restarted brings back the question that was missed.
-  spec missed = question_missed(old self)
-  claim if verdict is some(wrong) and wrong is :wrong(_, _) {
-    are_started_by(missed, wrong.likeliest(), old @ladders, @ladders)
-  }
-
-  claim if finds(move, old self, self) {
-    @ladders.first() is some(front) and is_started_by(missed, old @ladders, front)
-  }
-
-  // Its questions fall due when it's finished, and each stays so until it's back and dealt with.
-  spec finished = if answered_rung is some(top) and top.step == 3 { answered_rung } else { none }
-  claim if finished is some(ladder) {
-    @due == after_falling_due(ladder.brings_back, old @due)
-  } else if settles(move, old self) {
-    @due == (old @due).filter(question => question != old @question)
-  } else {
-    identical(@due, old @due)
-  }
-
-  // With no ladder waiting, going on asks the first that's due.
-  claim if move is :next | :leave_ladder and @ladders.is_empty() and @due.first() is some(first) {
-    @question == first and @origin is :missed
-  }
-
-  // No question comes back that wasn't missed, or whose ladder wasn't finished.
-  spec is_missing = verdict is some(:wrong(_, _)) or is_searching
-  claim gain_only(if is_missing { missed } else { none }, old @ladders, @ladders)
-  claim every question in @due {
-    (old @due).has(question) or (finished is some(ladder) and ladder.brings_back.has(question))
-  }
-
-  // When one comes back, no ladder is left that could bring it back a second time.
-  claim if @number != old @number and @origin is :missed {
-    (old @due).has(@question) and @ladders.is_empty()
-  }
-
-  // No new question is drawn while one is due, unless a rule is chosen.
-  claim if @number != old @number and @origin is :rule(_) { @due.is_empty() or move is :choose(_) }
-
-  // A search starts from a wrong answer with no diagnosis, and follows the replies to its steps.
-  claim if taken_apart is some(typed) {
-    @search() is some(search)
-      and starts_from(old @question, typed, search)
-      and search.is_of_rung == (old @origin is :rung(_))
-  }
-
-  claim if reply is some(given) {
-    old @search() is some(before) and @search() is some(after) and follows(before, given, after)
-  }
-
-  claim if is_in_step(old self) { is_in_step(self) }
-  claim if is_leaving { @search() is none } else { is_searching or @search() == old @search() }
-  claim if finds(move, old self, self) and @search() is some(search) {
-    drills_found(search.suspect.expr, old @ladders, @ladders)
-  }
-
-  // Every search ends, and marks no part twice. A step is never one that was right, and it's
-  // smaller than any that was wrong, since each of those became the suspect.
-  claim if reply is not none and old @search() is some(before) and @search() is some(after) {
-    is_nearer_the_end(before, after)
-      and before.progress is :next(step)
-      and not is_solved(before, step.expr)
-      and step.expr.size() < before.suspect.expr.size()
-  }
-
-  // Nothing in a search earns a dot or finishes a ladder.
-  claim if old @search() is not none {
-    @record.ladders_climbed == old @record.ladders_climbed
-      and every rule: Rule { @record.strength(rule) <= (old @record).strength(rule) }
-  }
-
-  // A new question is open, and a question that's opened again is no longer on its first try.
-  claim if is_leaving or steps_on(move, old self, self) {
-    @number == old @number + 1 and @stage is :asking and @is_first_try
-  } else {
-    @number == old @number
-      and @question == old @question
-      and (is_searching or @origin == old @origin)
-      and @is_first_try
-        == (old @is_first_try and not (old @stage is not :asking and @stage is :asking))
-  }
-
-  // A step has no second try, and its solution can't be asked for.
-  claim if move is :show_solution | :try_again and old @search() is not none {
-    identical(self, old self)
-  } else {
-    (if move is :show_solution { @stage is not :asking })
-      and (if move is :try_again { @stage is :asking })
-  }
-
-  claim if move is :ask_own(question) { @question == question and @origin is :own }
-  claim if move is :choose(some(rule)) { @origin == :rule(rule) }
-
-  var rng = random.new(seed)
+fn Session.carry_out(edit self, edit rng: Rng, move: Move) fails Unmarked {
   match move {
     :answer(typed) => if @stage is :asking { @answer(edit rng, typed) }
     :show_solution => if @stage is :asking and @origin is not :step(_, _) {
