@@ -150,19 +150,6 @@ pub spec fn drills_found(piece: Expr, before: [Ladder], after: [Ladder]) -> Bool
     and after[1..] == before.filter(ladder => ladder.piece != piece)
 }
 
-pub proof fn unslipped_in_turn(diagnosis: [Slip], ladders: [Ladder]) {
-  require diagnosis.size > 0
-  claim unslipped(diagnosis, ladders)
-    == unslipped(diagnosis[1..], ladders).filter(ladder => ladder.piece != diagnosis[0].piece)
-  claim unslipped(diagnosis, ladders)
-    == unslipped(diagnosis, ladders.filter(ladder => ladder.piece != diagnosis[0].piece))
-}
-
-pub proof fn stay_first(diagnosis: [Slip], ladders: [Ladder]) {
-  require diagnosis.size > 0 and are_slipped_first(diagnosis[1..], ladders)
-  claim are_slipped_first(diagnosis, ladders.filter(ladder => ladder.piece != diagnosis[0].piece))
-}
-
 // The questions that come back
 
 // The question that a wrong answer or a found piece counts as missing: the whole one, and no rung.

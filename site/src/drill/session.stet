@@ -4,23 +4,23 @@ import json { Json }
 import random { Rng }
 import ../math/expr { Expr, Place }
 import ../math/notation { written }
-import ./diagnosis { Diagnosis }
+import ./diagnosis { Diagnosis, Slip }
 import ./faults { Fault }
 import ./ladder { Ladder }
 import ./marking { Marked, Unmarked, Verdict, mark, reading }
 import ./promises {
-  after_falling_due, answer_taken_apart, are_slipped_first, are_started_by, blames_just,
+  after_falling_due, answer_taken_apart, are_slipped_first, are_started_by, awaited, blames_just,
   drills_found, drills_its_faults, earns_just, finds, follows, gain_only, has_ladders_for,
   is_counted, is_in_step, is_listed, is_nearer_the_end, is_one_rung_higher, is_slipped_on,
   is_solved, is_started_by, question_missed, reply_in, rule_to_reward, rung_being_asked, settles,
-  starts_from, stay_first, steps_on, unslipped, unslipped_in_turn, verdict_on,
+  starts_from, steps_on, unslipped, verdict_on,
 }
 import ./questions { generate }
 import ./record { Record, full_strength }
 import ./rules { Rule }
 import ./search { Reply, Search }
 
-part session/play
+part session/play, session/ladders, session/due, session/apart
 
 // Why a question is being asked. A rung has its ladder as it stood then. A step has its search as
 // it stands now, and its own place in the question that's being taken apart.
@@ -64,10 +64,10 @@ pub type Session {
   // A search that's over has no open step.
   claim if @origin is :step(search, _) and @stage is :asking { search.progress is :next(_) }
   // A method that's added later can't go round `play` and its claims.
-  claim every method except [play, carry_out, answer, reward, reply, follow] {
+  claim every method except [play, carry_out, answer, climb, finish_front_ladder, reply, follow] {
     identical(@record, old @record) and identical(@ladders, old @ladders)
   }
-  claim every method except [play, carry_out, answer, reward, settle, go_on] {
+  claim every method except [play, carry_out, answer, climb, finish_front_ladder, settle, go_on] {
     identical(@due, old @due)
   }
 
@@ -138,7 +138,8 @@ fn Session.answer(edit self, edit rng: Rng, typed: Str) fails Unmarked {
     :right => {
       @record.add(@question, typed, :right)
       prove rule_to_reward(self) == rule_to_reward(old self)
-      @reward()
+      if @origin is :rule(rule) and @is_first_try { @record.strengthen(rule) }
+      @climb()
       prove earns_just(rule_to_reward(old self), old @record, @record)
       prove if @origin is :step(_, _) {
         identical(@ladders, old @ladders) and question_missed(self) == question_missed(old self)
@@ -172,129 +173,6 @@ fn Session.answer(edit self, edit rng: Rng, typed: Str) fails Unmarked {
       prove gain_only(question_missed(old self), old @ladders, @ladders)
     }
   }
-}
-
-fn Session.reward(edit self) {
-  claim earns_just(rule_to_reward(old self), old @record, @record)
-  claim gain_only(none, old @ladders, @ladders)
-
-  match @origin {
-    :rule(rule) => if @is_first_try { @record.strengthen(rule) }
-    :own | :step(_, _) | :missed => {}
-    :rung(ladder) => {
-      // Trying a rung again after it was climbed mustn't climb it twice.
-      if @ladders.first() != ladder { return }
-      if ladder.climbed() is some(higher) {
-        @ladders[0] = higher
-      } else {
-        _ = @ladders.remove(0)
-        @record.finish_ladder(ladder.fault)
-        @due = with_each_due(ladder.brings_back, @due)
-      }
-    }
-  }
-}
-
-fn with_each_due(questions: [Expr], due: [Expr]) -> List<Expr> {
-  claim result == after_falling_due(questions, due)
-  claim every question in result { due.has(question) or questions.has(question) }
-
-  var longer = due.list()
-  for question in questions { longer.push_unique(question) }
-  longer
-}
-
-// If the question is one that has come back, it's no longer due.
-fn Session.settle(edit self) {
-  if @origin is :missed { @due.retain(question => question != @question) }
-}
-
-// If the question is a step, this tells its search what came of it.
-fn Session.reply(edit self, edit rng: Rng, reply: Reply) {
-  proved require @stage is not :asking
-  claim gain_only(question_missed(old self), old @ladders, @ladders)
-  claim if reply is :diagnosed or old @origin is not :step(_, _) {
-    identical(@ladders, old @ladders)
-  }
-
-  :step(search, place) = @origin else return
-  @follow(edit rng, search.after(reply), copy place)
-}
-
-// A piece's ladder starts the moment that it's found, so that leaving then can't lose it.
-fn Session.follow(edit self, edit rng: Rng, take search: Search, take place: Place) {
-  proved require @stage is not :asking
-  claim gain_only(question_missed(old self), old @ladders, @ladders)
-
-  if search.progress is :found {
-    piece = search.suspect.expr
-    mistake = if search.mistake is some(typed) { reading(typed) } else { none }
-    had: read Ladder? = @ladders.first_where(ladder => ladder.piece == piece)
-    front = Ladder.for_found(edit rng, piece, mistake, had).started_by(@to_bring_back(), had)
-    @ladders = [front] + @ladders.filter(ladder => ladder.piece != piece)
-  }
-
-  @origin = :step(search, place)
-}
-
-// The question that a ladder would bring back if it started now. That's never a rung or a step.
-fn Session.to_bring_back(self) -> Expr? {
-  claim result == question_missed(self)
-
-  match @origin {
-    :rung(_) => none
-    :step(search, _) => {
-      // If an earlier page didn't say, a rung is still in front, since a search moves no ladder.
-      is_of_rung = search.is_of_rung
-        else (@ladders.first() is some(front) and front.rungs()[front.step] == search.whole)
-      if is_of_rung { none } else { search.whole }
-    }
-    :rule(_) | :own | :missed => @question
-  }
-}
-
-fn Session.ask_next_part(edit self) {
-  if @search() is some(search) and search.progress is :next(part) {
-    @ask(part.expr, :step(search, part.place))
-  }
-}
-
-// Each piece that was slipped on gets a ladder in front of the others, in place of any that it had.
-fn with_ladders_for(
-  edit rng: Rng,
-  diagnosis: Diagnosis,
-  missed: Expr?,
-  waiting: [Ladder],
-) -> List<Ladder> {
-  claim if diagnosis.first() is some(slip) {
-    result.first() is some(ladder) and ladder.piece == slip.piece and ladder.step == 0
-  }
-
-  claim has_ladders_for(diagnosis, waiting, result)
-  claim drills_its_faults(diagnosis, result)
-  claim are_started_by(missed, diagnosis, waiting, result)
-  claim gain_only(missed, waiting, result)
-
-  [slip, ..] = diagnosis else return waiting.list()
-  later = with_ladders_for(edit rng, diagnosis[1..].list(), missed, waiting)
-  spec others = later.filter(ladder => ladder.piece != slip.piece)
-  had: read Ladder? = waiting.first_where(ladder => ladder.piece == slip.piece)
-  front = Ladder(edit rng, slip).started_by(missed, had)
-  ladders = [front] + later.filter(ladder => ladder.piece != slip.piece)
-  proof unslipped_in_turn(diagnosis, later)
-  proof unslipped_in_turn(diagnosis, waiting)
-  proof stay_first(diagnosis, later)
-  prove every other in diagnosis {
-    any ladder in ladders { ladder.piece == other.piece }
-  }
-
-  prove every ladder in ladders {
-    if is_slipped_on(diagnosis, ladder.piece) { ladder.step == 0 }
-  }
-
-  prove are_slipped_first(diagnosis, ladders)
-  prove unslipped(diagnosis, ladders) == unslipped(diagnosis, others)
-  ladders
 }
 
 fn Session.go_on(edit self, edit rng: Rng) {
