@@ -1,10 +1,9 @@
 // Steps and questions that the page tests share.
 import test_tabs { BrowserTab, css }
 import ./drawing { is_drawn_as }
-import ./drill/marking { reading }
 import ./math/derivative { derivative }
 import ./math/notation { written }
-import ./math/parse { parse }
+import ./math/parse { parse, reading }
 
 pub fn answer(tab: BrowserTab, typed: Str) {
   tab.type("Your derivative", typed)

@@ -3,8 +3,9 @@ import ../math/compare { are_both_defined, are_far_apart, compare, differ_at }
 import ../math/derivative { derivative }
 import ../math/evaluate { evaluate }
 import ../math/expr { Expr }
-import ../math/parse { Habits, narrowings, parse, with_a_divisor_bracketed }
+import ../math/parse { parse, reading }
 import ../math/points { domain, sample_points }
+import ../math/readings { other_readings }
 import ../math/rounding { is_within_about_a_percent, looks_rounded }
 import ./diagnosis { Diagnosis, diagnose, reproduces }
 
@@ -110,25 +111,4 @@ pub fn mark(question: Expr, typed: Str) -> Marked fails Unmarked {
   diagnoses = diagnose(question, answer)
   if diagnoses.is_empty() and looks_rounded(answer, slope, points) { fail Unmarked.rounded }
   Marked { answer, verdict: :wrong(x, diagnoses) }
-}
-
-pub fn reading(typed: Str, habits: Habits = Habits {}) -> Expr? {
-  parse(typed, habits: habits) catch _ { return none }
-}
-
-fn other_readings(typed: Str) -> List<Expr> {
-  habits = [
-    Habits {},
-    Habits { wide_exponents: true },
-    Habits { wide_divisors: true },
-    Habits { wide_divisors: true, wide_exponents: true },
-    Habits { wide_arguments: true },
-    Habits { wide_arguments: true, wide_exponents: true },
-    Habits { wide_arguments: true, wide_divisors: true },
-    Habits { wide_arguments: true, wide_divisors: true, wide_exponents: true },
-  ]
-  by_habit = narrowings(typed)
-    .flat_map(narrowed => habits.map(habit => Habits { ..habit, narrowed: copy narrowed }))
-    .filter_map(habit => reading(typed, habits: habit))
-  by_habit + with_a_divisor_bracketed(typed)
 }

@@ -66,6 +66,12 @@ test "nor is one that needs several habits at once" {
   expect mark(parse("sqrt(x) + 2 sin(x/2)"), "1/2x^1/2 + cos x/2") fails :needs_brackets(_)
 }
 
+// Both 1/(2π) and 1/(2π * 1) would be right.
+test "of two readings that are right, the first that's tried is offered" {
+  expect mark(parse("x/(2pi)"), "1/2pi*1") fails :needs_brackets(meant)
+    and meant == parse("1/(2pi)*1")
+}
+
 // Each term can be meant two ways, so each question needs just one combination of habits.
 test "whichever way each doubtful part of an answer was meant, it isn't marked wrong" {
   typed = "x^3/2 + 1/2x + cos x/2 + √3x"

@@ -4,10 +4,11 @@ import json { Json }
 import random { Rng }
 import ../math/expr { Expr, Place }
 import ../math/notation { written }
+import ../math/parse { reading }
 import ./diagnosis { Diagnosis, Slip }
 import ./faults { Fault }
 import ./ladder { Ladder }
-import ./marking { Marked, Unmarked, Verdict, mark, reading }
+import ./marking { Marked, Unmarked, Verdict, mark }
 import ./promises {
   after_falling_due, answer_taken_apart, are_slipped_first, are_started_by, awaited, blames_just,
   drills_found, drills_its_faults, earns_just, finds, follows, gain_only, has_ladders_for,

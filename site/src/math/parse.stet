@@ -5,49 +5,48 @@ import ./tokens { Token, Unreadable, Word }
 const longest_text = 600
 const deepest_expression = 60
 
-// By convention, 1/2x is half of x, e^2x is e² times x and cos x/2 is half of cos(x). People often
-// mean more of what follows to be included, and these settings read it their way.
-pub data Habits {
-  wide_divisors: Bool = false,
-  wide_exponents: Bool = false,
-  wide_arguments: Bool = false,
-  // In 2√3x they may mean less. The functions at these positions take just the number that follows.
-  narrowed: List<Int> = [],
+// A way in which people mean something other than the convention. A position is a word's.
+pub type Habit =
+  // e^2x is e^(2x), and not e² times x.
+  | wide_exponents
+  // 1/2x is 1/(2x), and not half of x.
+  | wide_divisors
+  // cos x/2 is cos(x/2), and not half of cos(x).
+  | wide_arguments
+  // The function at this position takes just the number that follows, so 2√3x is 2√(3) x.
+  | narrow_argument(at: Int)
+  // A pair of brackets was left out, round the words from `start` until `end`.
+  | brackets(start: Int, end: Int)
+
+pub fn parse(text: Str) -> Expr fails Unreadable { parse_words(words_in(text), []) }
+
+// How the text is read by convention, or none if it's unreadable.
+pub fn reading(text: Str) -> Expr? {
+  parse(text) catch _ { return none }
 }
 
-// Each choice of the text's roots and logarithms to narrow, starting with none. Every one doubles
-// the choices, so the fourth and any after it go together.
-pub fn narrowings(text: Str) -> List<List<Int>> {
-  words = tokens.split(without_label(text)) catch _ { return [] }
-  var groups = List<List<Int>>()
-  for at, word in words {
-    if word.token is not :function(:sqrt | :cbrt | :ln) { continue }
-    if words.get(at + 1)?.token is some(:open | :bar | :value(:x)) { continue }
-    if groups.size < 4 { groups.push([at]) } else { groups[3].push(at) }
+pub fn words_in(text: Str) -> List<Word> fails Unreadable {
+  if text.size > longest_text { refuse("That's too long for me to read.") }
+  tokens.split(without_label(text))
+}
+
+pub fn parse_words(take words: List<Word>, take habits: List<Habit>) -> Expr fails Unreadable {
+  for habit in habits {
+    :brackets(start, end) = habit else continue
+    words.insert(end, Word { token: :close, text: ")", follows_space: false })
+    words.insert(start, Word { token: :open, text: "(", follows_space: false })
   }
 
-  var choices: List<List<Int>> = [[]]
-  for group in groups { choices += choices.map(choice => choice + group) }
-  choices
-}
-
-// Each reading with one more pair of brackets, round the first two or more factors after a /.
-pub fn with_a_divisor_bracketed(text: Str) -> List<Expr> {
-  words = tokens.split(without_label(text)) catch _ { return [] }
-  var plain = Reader { words, habits: Habits {} }
-  _ = plain.whole() catch _ { return [] }
-  plain.longer_divisors.filter_map(((start, end)) => {
-    var bracketed = Reader { words: copy words, habits: Habits {} }
-    bracketed.words.insert(end, Word { token: :close, text: ")", follows_space: false })
-    bracketed.words.insert(start, Word { token: :open, text: "(", follows_space: false })
-    bracketed.whole() catch _ { return none }
-  })
-}
-
-pub fn parse(text: Str, habits: Habits = Habits {}) -> Expr fails Unreadable {
-  if text.size > longest_text { refuse("That's too long for me to read.") }
-  var reader = Reader { words: tokens.split(without_label(text)), habits }
+  var reader = Reader { words, habits }
   reader.whole()
+}
+
+// Brackets round the first two or more factors after each /, in the order that they would close.
+// It takes a reader to tell where a factor ends, since a | may either open or close.
+pub fn divisor_brackets(take words: List<Word>) -> List<Habit> {
+  var reader = Reader { words, habits: [], is_surveying: true }
+  _ = reader.whole() catch _ { return [] }
+  reader.divisor_brackets
 }
 
 const too_deep = "That has too many levels for me to read."
@@ -65,11 +64,12 @@ fn without_label(text: Str) -> Str {
 
 type Reader {
   words: List<Word>,
-  habits: Habits,
+  habits: List<Habit>,
   at: Int = 0,
   is_between_bars: Bool = false,
-  // Where each run of two or more factors that follows a / starts and ends, among the words.
-  longer_divisors: List<(Int, Int)> = [],
+  // Only a reader that's surveying notes where a divisor's brackets could go.
+  is_surveying: Bool = false,
+  divisor_brackets: List<Habit> = [],
 }
 
 fn Reader.whole(edit self) -> Expr fails Unreadable {
@@ -115,7 +115,7 @@ fn Reader.term(edit self) -> Expr {
   var term = @factor(), divisor_start: Int? = none
   loop {
     if @eat(:slash) {
-      divisor_start = @at
+      if @is_surveying { divisor_start = @at }
       term = :quotient(term, @divisor())
       continue
     }
@@ -128,13 +128,13 @@ fn Reader.term(edit self) -> Expr {
       return term
     }
 
-    if divisor_start is some(start) { @longer_divisors.push((start, @at)) }
+    if divisor_start is some(start) { @divisor_brackets.push(:brackets(start, @at)) }
   }
 }
 
 fn Reader.divisor(edit self) -> Expr {
   var divisor = @factor()
-  while @habits.wide_divisors and @is_at_factor() {
+  while @habits.has(:wide_divisors) and @is_at_factor() {
     divisor = :product(divisor, @adjacent_factor(divisor))
   }
 
@@ -196,7 +196,7 @@ fn Reader.factor(edit self) -> Expr {
 fn Reader.exponent(edit self) -> Expr {
   exponent = @factor()
   is_numeral = is_number(if exponent is :negation(inner) { inner } else { exponent })
-  if not (@habits.wide_exponents and is_numeral and @is_attached()) { return exponent }
+  if not (@habits.has(:wide_exponents) and is_numeral and @is_attached()) { return exponent }
 
   if @peek() == :value(:x) { return :product(exponent, @factor()) }
   if @peek(ahead: 1) is some(:value(:whole(_))) and @eat(:slash) {
@@ -241,7 +241,7 @@ fn Reader.enclosed(edit self, closer: Token, if_unclosed: Str) -> Expr {
 
 // What follows a function's name, which may have a power on it, as in sin^2 x.
 fn Reader.call(edit self, function: Function) -> Expr {
-  is_narrow = @habits.narrowed.has(@at - 1)
+  is_narrow = @habits.has(:narrow_argument(@at - 1))
   if not @eat(:caret) { return :call(function, @argument(is_narrow: is_narrow)) }
   exponent: Expr = if @eat(:minus) { :negation(@atom()) } else { @atom() }
   if exponent == :negation(:whole(1)) {
@@ -282,7 +282,7 @@ fn Reader.argument(edit self, is_narrow: Bool = false) -> Expr {
 // A wide argument runs to its first x, and then on to a space, a +, - or *, or another function.
 fn Reader.widened(edit self, take start: Expr) -> Expr {
   var argument = start
-  while @habits.wide_arguments and (@is_attached() or not argument.varies()) {
+  while @habits.has(:wide_arguments) and (@is_attached() or not argument.varies()) {
     if @eat(:slash) {
       argument = :quotient(argument, @factor())
     } else if not argument.varies() and @eat(:times) {

@@ -1,4 +1,5 @@
 import ./notation { written }
+import ./readings { other_readings }
 
 fn advice_for(text: Str) -> Text {
   _ = parse(text) catch problem { return problem.advice }
@@ -55,13 +56,14 @@ test "each other spelling means what it should" {
   }
 }
 
-test "a habit takes more into a divisor or an exponent" {
-  expect parse("1/2sqrt(x) + x", habits: Habits { wide_divisors: true })
-    == parse("1/(2sqrt(x)) + x")
-  wide = Habits { wide_exponents: true }
-  expect parse("2e^-2x", habits: wide) == parse("2e^(-2x)")
-  expect parse("x^1/2", habits: wide) == parse("x^(1/2)")
-  expect parse("x^2 x + x^2/x", habits: wide) == parse("x^2 x + x^2/x")
+fn read_with(habit: Habit, text: Str) -> Expr { parse_words(words_in(text), [habit]) }
+
+test "a habit takes more into a divisor or an exponent, or less into one logarithm" {
+  expect read_with(:wide_divisors, "1/2sqrt(x) + x") == parse("1/(2sqrt(x)) + x")
+  expect read_with(:wide_exponents, "2e^-2x") == parse("2e^(-2x)")
+  expect read_with(:wide_exponents, "x^1/2") == parse("x^(1/2)")
+  expect read_with(:wide_exponents, "x^2 x + x^2/x") == parse("x^2 x + x^2/x")
+  expect read_with(:narrow_argument(4), "√2x + ln 3x") == parse("√(2x) + ln(3) x")
 }
 
 test "a wide argument stops at a space, a sign or a function, and leaves brackets as they are" {
@@ -71,28 +73,7 @@ test "a wide argument stops at a space, a sign or a function, and leaves bracket
     ("cosxsinx", "cos(x) sin(x)"),
     ("cos(x)/2 + e^(x)/2 + x^2/2", "cos(x)/2 + (e^x)/2 + (x^2)/2"),
   ]
-  for (bare, bracketed) in forms {
-    expect parse(bare, habits: Habits { wide_arguments: true }) == parse(bracketed)
-  }
-}
-
-test "each of the first three bare roots or logarithms is narrowed by itself, and the rest together" {
-  expect narrowings("sin 2x + √x + √(2x) + ln|2x|") == [[]]
-  expect narrowings("y = √2x + ln 3x") == [[], [0], [4], [0, 4]]
-  many = narrowings("√2x".repeat(50))
-  expect many.size == 16 and many[15].size == 50
-  expect parse("√2x + ln 3x", habits: Habits { narrowed: [4] }) == parse("√(2x) + ln(3) x")
-}
-
-test "brackets are tried round two or more factors after each slash, as far as the next sign or slash" {
-  expect with_a_divisor_bracketed("y = 1/2x^2*sin 3x - x/4e/5 + (1/2)x")
-    == [
-      "1/(2x^2)*sin 3x - x/4e/5 + (1/2)x",
-      "1/(2x^2*sin 3x) - x/4e/5 + (1/2)x",
-      "1/2x^2*sin 3x - x/(4e)/5 + (1/2)x",
-    ].map(text => parse(text))[..]
-  expect with_a_divisor_bracketed("|1/-2x| x") == [parse("|1/(-2x)| x")]
-  for text in ["1/2 + x", "1/2x +", "1/2t"] { expect with_a_divisor_bracketed(text) == [] }
+  for (bare, bracketed) in forms { expect read_with(:wide_arguments, bare) == parse(bracketed) }
 }
 
 test "unreadable text gets advice" {
@@ -155,8 +136,11 @@ const scraps: List<Text> = [
   "x", "2", ".", "e", "sin", "exp", "(", ")", "|", "^", "-", "+", "*", "/", " ", "²", "=", "é",
 ]
 
-test "no text makes the reader panic" (picks: List<u8>, noise: Text, habits: Habits) {
-  _ = parse(picks.map(pick => scraps[pick % scraps.size]).join(""), habits: habits) catch _ {}
-  _ = with_a_divisor_bracketed(picks.map(pick => scraps[pick % scraps.size]).join(""))
+test "no text makes the reader panic" (picks: List<u8>, noise: Text, habits: List<Habit>) {
+  text = picks.map(pick => scraps[pick % scraps.size]).join("")
+
+  // Brackets have to be placed among the text's own words, as `other_readings` places them.
+  _ = parse_words(words_in(text), habits.filter(habit => habit is not :brackets(_, _))) catch _ {}
+  _ = other_readings(text)
   _ = advice_for(noise)
 }

@@ -1,6 +1,7 @@
 // The field that an answer is typed in, with a preview of how it's being read.
-import ../drill/marking { Unmarked, reading }
+import ../drill/marking { Unmarked }
 import ../math/evidence { with_minus }
+import ../math/parse { reading }
 import ../state
 import ./formula { Formula }
 

@@ -1,9 +1,10 @@
 // What the page shows of a search: where a step is, what's right so far, and the piece that's
 // found.
-import ../drill/marking { Marked, reading }
+import ../drill/marking { Marked }
 import ../drill/search { Search, Solved }
 import ../drill/statement { Statement }
 import ../math/expr { Expr, Place }
+import ../math/parse { reading }
 import ./formula { Differentiate, Equation, Formula }
 import ./plot { Plot }
 import ./verdict { Findings, TrueRule }

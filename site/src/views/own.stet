@@ -1,7 +1,7 @@
 // Lets someone be drilled on an expression of their own, such as one from a change under review.
 import widgets/dialog
-import ../drill/marking { reading }
 import ../drill/questions { read_own }
+import ../math/parse { reading }
 import ../state
 import ./formula { Differentiate }
 

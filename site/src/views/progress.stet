@@ -2,9 +2,9 @@
 import fields
 import extra/data_table
 import widgets/dialog
-import ../drill/marking { reading }
 import ../drill/record { Entry, Outcome, Record, answers_kept }
 import ../math/notation { written }
+import ../math/parse { reading }
 import ../state
 import ./formula { Formula }
 
