@@ -104,7 +104,7 @@ pub fn Ladder.climbed(self) -> Ladder? {
   Ladder { ..self, step: try Step.of(@step + 1) }
 }
 
-type Kind = term | factor | function
+type WrapKind = term | factor | function
 
 // A slip on a rung can start a new ladder from the whole of that rung. So that questions can't grow
 // for ever that way, a rung above this size only gains a term, and a plain sum has no fault of its
@@ -172,7 +172,7 @@ const last_resort = Wrap.times(:whole(2))
 fn wraps_for(edit rng: Rng, bottom: Rung) -> List<Wrap> {
   claim result.size == rung_count - 1
 
-  var kinds = [Kind.factor, Kind.function]
+  var kinds = [WrapKind.factor, WrapKind.function]
   rng.shuffle(edit kinds)
   first = next_wrap(edit rng, bottom, :term) else last_resort
   second = next_wrap(edit rng, bottom.inside(first), kinds[0]) else last_resort
@@ -181,7 +181,7 @@ fn wraps_for(edit rng: Rng, bottom: Rung) -> List<Wrap> {
 }
 
 // A wrap that makes a telling rung from the one below, if one turns up.
-fn next_wrap(edit rng: Rng, below: Rung, kind: Kind) -> Wrap? {
+fn next_wrap(edit rng: Rng, below: Rung, kind: WrapKind) -> Wrap? {
   for tried in [if below.expr.size() <= largest_to_wrap { kind } else { :term }, :term] {
     for _ in 0..8 {
       wrap = any_wrap(edit rng, tried, below.expr)
@@ -201,7 +201,7 @@ fn has_function(expr: Expr) -> Bool {
   expr is :e | :call(_, _) or expr.operands().any(operand => has_function(operand))
 }
 
-fn any_wrap(edit rng: Rng, kind: Kind, inner: Expr) -> Wrap {
+fn any_wrap(edit rng: Rng, kind: WrapKind, inner: Expr) -> Wrap {
   match (kind, rng.below(6)) {
     (:term, _) => any_term(edit rng, inner)
     (:factor, 0) => :over(pick(edit rng, "x; x + N"))

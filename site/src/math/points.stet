@@ -4,7 +4,7 @@ import ./compare { differ_at, enough_points }
 import ./derivative { derivative, slopes_with_an_x_held }
 import ./evaluate { evaluate }
 import ./expr { Expr }
-import ./stretches { Kind, Stretch, scan, stretches, widest }
+import ./stretches { Sides, Stretch, scan, stretches, widest }
 
 // Every question gets these. They crowd near 0, where most have their detail. The easy ones come
 // first, because the first point of difference is shown.
@@ -47,26 +47,35 @@ fn following(question: Expr) -> List<F64> {
   // An x may only make a difference in one place, as the second in x + e^(-(x - 50)^2) does.
   slope = derivative(question)
   for held in slopes_with_an_x_held(question) {
-    seen = fixed_points.count(x => shows_at(question, held, slope, x))
-      + points.count(x => shows_at(question, held, slope, x))
-    if seen >= enough_points { continue }
-
-    showing = scan(x => if shows_at(question, held, slope, x) { some([]) } else { none })
-    if widest(showing) is some(stretch) { points.extend(across(stretch)) }
+    top_up(edit points, true, x => shows_at(question, held, slope, x))
   }
 
   // All the rise of tanh(2x - 100) fits between two points, and on either side it's as good as
   // flat.
   for exponent in exponents(question) {
-    seen = fixed_points.count(x => side_at(question, exponent, x) == rising)
-      + points.count(x => side_at(question, exponent, x) == rising)
-    if seen >= enough_points { continue }
-
-    rises = scan(x => side_at(question, exponent, x)).filter(stretch => stretch.kind == rising)
-    if widest(rises) is some(stretch) { points.extend(across(stretch)) }
+    top_up(edit points, Phase.rising, x => phase_at(question, exponent, x))
   }
 
   points
+}
+
+// If too few of these points and the fixed ones have the label that's wanted, this adds twelve
+// across the widest stretch that has it.
+fn top_up<Label: Equal + Copy + Owned>(
+  edit points: List<F64>,
+  wanted: Label,
+  label_at: fn(F64) -> Label?,
+) {
+  seen = fixed_points.count(x => label_at(x) == wanted) + points.count(x => label_at(x) == wanted)
+  if seen >= enough_points { return }
+
+  found = scan(label_at).filter(stretch => stretch.label == wanted)
+  if widest(found) is some(stretch) { points.extend(across(stretch)) }
+}
+
+// Whether holding one x still, which gives the slope `held`, makes a difference at this point.
+fn shows_at(question: Expr, held: Expr, slope: Expr, x: F64) -> Bool {
+  evaluate(question, x) is not none and differ_at(held, slope, x)
 }
 
 // Each exponent with an x in it. A hyperbolic function's argument is one too.
@@ -78,36 +87,34 @@ fn exponents(expr: Expr) -> List<Expr> {
   }
 }
 
-// The kind of a point where an exponent is from -10 to 10.
-const rising: Kind = [true, true]
+// An exponent is rising between -10 and 10. Telling below from above lets a scan find a rise that's
+// narrower than its steps.
+type Phase = below | rising | above
 
-// Whether the exponent is above -10, and whether it's below 10. Telling the two sides apart lets a
-// scan find a rise that's narrower than its steps.
-fn side_at(question: Expr, exponent: Expr, x: F64) -> Kind? {
+// A rise only counts where the question is defined.
+fn phase_at(question: Expr, exponent: Expr, x: F64) -> Phase? {
   u = (try evaluate(exponent, x)).value
-  if u.abs() < 10.0 and evaluate(question, x) is none { return none }
-  [u > -10.0, u < 10.0]
-}
-
-fn shows_at(question: Expr, held: Expr, slope: Expr, x: F64) -> Bool {
-  evaluate(question, x) is not none and differ_at(held, slope, x)
+  if u <= -10.0 { return :below }
+  if u >= 10.0 { return :above }
+  if evaluate(question, x) is none { none } else { :rising }
 }
 
 const most_stretches = 8
 
 // A wave such as ln(sin(9x)) has hundreds of stretches, and a wrong answer may be tried against
-// thousands of replays at each point. So those at the ends, and one of each kind, stand for them.
-fn worth_sampling(all: [Stretch]) -> List<Stretch> {
+// thousands of replays at each point. So those at the ends, and the widest on each side of the
+// corners, stand for them.
+fn worth_sampling(all: [Stretch<Sides>]) -> List<Stretch<Sides>> {
   if all.size <= most_stretches { return all.list() }
 
   ends = [all[0], all[all.size - 1]]
-  kinds = all.group_by(stretch => stretch.kind).values().filter_map(alike => widest(alike))
-  (ends.list() + kinds.filter(stretch => not ends.has(stretch))).first_items(most_stretches).list()
+  sides = all.group_by(stretch => stretch.label).values().filter_map(alike => widest(alike))
+  (ends.list() + sides.filter(stretch => not ends.has(stretch))).first_items(most_stretches).list()
 }
 
 // Ten points across the stretch, and one inside each end, by less than 0.05. An end may be a pole,
 // and any closer, a rounded decimal that moves the pole would look like a wrong answer.
-fn across(stretch: Stretch) -> List<F64> {
+fn across<Label>(stretch: Stretch<Label>) -> List<F64> {
   margin = min(stretch.width(), 5.0) / (100.0 * golden_ratio)
   spread(stretch.low, stretch.high, 10)
     + [stretch.low + margin, stretch.high - margin].map(x => x.round_to(11))
