@@ -4,7 +4,7 @@ import ../math/derivative { derivative, shape_with }
 import ../math/evaluate { evaluate }
 import ../math/expr { Expr, Place }
 import ../math/points { domain }
-import ./faults { Fault, faulty_slope }
+import ./faults { Fault, faulty_slope, leaves_constants_in_doubt }
 
 // One fault, made at one part of a question.
 pub data Slip { fault: Fault, place: Place, piece: Expr }
@@ -14,20 +14,23 @@ pub type Diagnosis = List<Slip>
 
 // The derivative that someone gets by making just these slips, and following the true rules
 // everywhere else. It's none if they can't all be made.
-pub fn replay(question: Expr, slips: [Slip]) -> Expr? { replay_at(question, [], slips) }
+pub fn replay(question: Expr, slips: [Slip]) -> Expr? {
+  if slips.any(slip => is_out_of_place(question, slip)) { return none }
+  replay_at(question, [], slips)
+}
+
+// Other faults depend only on their own part, but a constant's also depends on what's round it.
+fn is_out_of_place(question: Expr, slip: Slip) -> Bool {
+  slip.fault == :constant_as_variable
+    and not slip.place.is_empty()
+    and question.part_at(slip.place[..slip.place.size - 1]) is some(parent)
+    and not leaves_constants_in_doubt(parent)
+}
 
 fn replay_at(part: Expr, place: Place, slips: [Slip]) -> Expr? {
   var slopes = List<Expr>()
   for position, operand in part.operands() {
-    inner = copy place + [position]
-
-    // A constant is mistaken as a term or a factor, and not as an argument, a base or an exponent.
-    if part is :call(_, _) | :power(_, _)
-        and slips.any(slip => slip.fault == :constant_as_variable and slip.place == inner) {
-      return none
-    }
-
-    slopes.push(try replay_at(operand, inner, slips))
+    slopes.push(try replay_at(operand, copy place + [position], slips))
   }
 
   faults = slips.filter(slip => slip.place == place).map(slip => slip.fault)

@@ -51,6 +51,10 @@ pub table Fault        | rule: Rule    | title: Str                             
   constant_as_variable | :sums         | "Constant differentiated"              | "ln(5)"
 }
 
+// Whether a constant that's one of this expression's operands might be taken to change. It might as
+// a term or a factor, and not as an argument, a base or an exponent.
+pub fn leaves_constants_in_doubt(parent: Expr) -> Bool { parent is not :call(_, _) | :power(_, _) }
+
 // The derivative that comes of making these faults at one part. A function of a function can have
 // two at once, one in the outer derivative and one in the chain rule. This is none if some fault
 // can't be made here.

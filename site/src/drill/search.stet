@@ -2,6 +2,7 @@
 // that's wrong though its own parts are right.
 import json { Json }
 import ../math/expr { Expr, Place }
+import ./faults { leaves_constants_in_doubt }
 import ./promises { asks_first_part_left, follows, is_nearer_the_end, starts_from }
 import ./questions { can_be_marked }
 
@@ -96,15 +97,10 @@ fn progress_in(suspect: Part, solved: [Solved]) -> Progress {
   :found
 }
 
-// As with slips, a constant is only in doubt as a term or a factor, and not as an argument, a base
-// or an exponent.
 fn is_worth_asking(part: Expr, parent: Expr) -> Bool {
-  if part == :x { return false }
-  if not part.varies() {
-    if parent is :call(_, _) | :power(_, _) or not holds_function_or_power(part) { return false }
-  }
-
-  can_be_marked(part)
+  part != :x
+    and (part.varies() or (leaves_constants_in_doubt(parent) and holds_function_or_power(part)))
+    and can_be_marked(part)
 }
 
 pub fn holds_function_or_power(expr: Expr) -> Bool {
