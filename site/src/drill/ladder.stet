@@ -2,13 +2,12 @@
 // expressions.
 import json { Json }
 import random { Rng }
-import ../math/compare { compare }
 import ../math/derivative { derivative, shape_with, slopes_with_an_x_held }
 import ../math/expr { Expr, Function, Place }
-import ../math/points { domain }
 import ../math/stretches { corner_insides }
 import ./diagnosis { Slip, replay }
 import ./faults { Fault }
+import ./marking { AnswerKey }
 import ./questions { is_fair, pick }
 
 pub const rung_count = 4
@@ -129,22 +128,20 @@ fn Rung.inside(self, wrap: Wrap) -> Rung {
 // beside (x - 60)^(3/2). A hundredth of each has to show, since a longer answer or the next rung
 // has more rounding to hide it in.
 fn Rung.is_telling(self) -> Bool {
-  truth = derivative(@expr)
-  faint: List<Expr> =
-    @errors.map(error => :sum(truth, :quotient(:difference(error, truth), :whole(100))))
-  is_fair(@expr) and showing(@expr, faint).size == faint.size
+  if not is_fair(@expr) { return false }
+
+  key = AnswerKey(@expr)
+  @errors.all(error => key.rejects(a_hundredth_as_wrong(error, key.slope)))
+}
+
+fn a_hundredth_as_wrong(error: Expr, truth: Expr) -> Expr {
+  :sum(truth, :quotient(:difference(error, truth), :whole(100)))
 }
 
 fn Rung.stays_telling_in(self, wraps: [Wrap]) -> Bool {
   [wrap, ..] = wraps else return true
   above = @inside(wrap)
   above.is_telling() and above.stays_telling_in(wraps[1..])
-}
-
-// The slopes that would be marked wrong for the question.
-fn showing(question: Expr, slopes: [Expr]) -> List<Expr> {
-  (truth, points) = (derivative(question), domain(question))
-  slopes.filter(slope => compare(slope, truth, points) is :different(_))
 }
 
 fn faulty_slopes(piece: Expr, fault: Fault?) -> List<Expr> {
@@ -155,15 +152,15 @@ fn faulty_slopes(piece: Expr, fault: Fault?) -> List<Expr> {
 // No rule says what went wrong in a found piece, so these stand for whatever could: the mistake
 // that was made, a stray term, any x overlooked, and a wrong sign on just one side of a corner.
 fn likely_errors(piece: Expr, mistake: Expr?) -> List<Expr> {
-  slope = derivative(piece)
-  var errors = slopes_with_an_x_held(piece) + [:sum(slope, :whole(1))]
+  key = AnswerKey(piece)
+  var errors = slopes_with_an_x_held(piece) + [:sum(key.slope, :whole(1))]
   if mistake is some(made) { errors.push(made) }
   for inside in corner_insides(piece) {
-    one_sided: Expr = :product(slope, :quotient(inside, :call(:abs, inside)))
+    one_sided: Expr = :product(key.slope, :quotient(inside, :call(:abs, inside)))
     errors.extend([one_sided, :negation(one_sided)])
   }
 
-  showing(piece, errors)
+  errors.filter(error => key.rejects(error))
 }
 
 // Any term would hide an error in 10^-20 x^2, but a multiple hides nothing.

@@ -1,5 +1,7 @@
+import ../math/compare { compare }
 import ../math/notation { written }
 import ../math/parse { parse }
+import ../math/points { domain }
 import ./diagnosis { possible_slips, spoils }
 import ./marking { mark }
 import ./questions { Level, generate }

@@ -1,5 +1,5 @@
 // Marks a typed answer, or declines to.
-import ../math/compare { are_both_defined, are_far_apart, compare, differ_at }
+import ../math/compare { Comparison, are_both_defined, are_far_apart, compare, differ_at }
 import ../math/derivative { derivative }
 import ../math/evaluate { evaluate }
 import ../math/expr { Expr }
@@ -34,7 +34,19 @@ pub type Unmarked =
   // It's only far from the slope where there aren't two values to quote, or to diagnose it by.
   | too_large(at: F64)
 
+// What answers to a question are compared with. It takes a while to make, so keep it for several.
+pub data AnswerKey { slope: Expr, points: List<F64> }
+
 // Only points where the question is defined count. So 1/x and 1/|x| are both right for ln(x).
+pub fn AnswerKey.new(question: Expr) -> AnswerKey {
+  AnswerKey { slope: derivative(question), points: domain(question) }
+}
+
+fn AnswerKey.check(self, answer: Expr) -> Comparison { compare(answer, @slope, @points) }
+
+// Whether an answer with these values would be marked wrong, unless `mark` let it off.
+pub fn AnswerKey.rejects(self, answer: Expr) -> Bool { @check(answer) is :different(_) }
+
 pub fn mark(question: Expr, typed: Str) -> Marked fails Unmarked {
   spec within = sample_points(question).filter(x => evaluate(question, x) is not none)
   spec truth = derivative(question)
@@ -97,18 +109,17 @@ pub fn mark(question: Expr, typed: Str) -> Marked fails Unmarked {
   }
 
   answer = parse(typed) catch problem { fail Unmarked.unreadable(problem.advice) }
-  (points, slope) = (domain(question), derivative(question))
-  comparison = compare(answer, slope, points)
+  key = AnswerKey(question)
+  comparison = key.check(answer)
   if comparison is :same { return Marked { answer, verdict: :right } }
 
-  if other_readings(typed).first_where(other => compare(other, slope, points) is :same)
-      is some(meant) {
+  if other_readings(typed).first_where(other => key.check(other) is :same) is some(meant) {
     fail Unmarked.needs_brackets(meant)
   }
 
   if comparison is :far_apart(x) { fail Unmarked.too_large(x) }
   :different(x) = comparison else fail Unmarked.too_few_points
   diagnoses = diagnose(question, answer)
-  if diagnoses.is_empty() and looks_rounded(answer, slope, points) { fail Unmarked.rounded }
+  if diagnoses.is_empty() and looks_rounded(answer, key.slope, key.points) { fail Unmarked.rounded }
   Marked { answer, verdict: :wrong(x, diagnoses) }
 }

@@ -1,12 +1,13 @@
 // Makes up questions, by filling in patterns.
 import random { Rng }
-import ../math/compare { are_both_defined, compare, differ_at }
+import ../math/compare { are_both_defined, differ_at }
 import ../math/derivative { derivative, slopes_with_an_x_held }
 import ../math/evaluate { evaluate }
 import ../math/expr { Expr }
 import ../math/parse { parse }
-import ../math/points { domain, fixed_points, sample_points }
+import ../math/points { fixed_points, sample_points }
 import ../math/tokens { Unreadable }
+import ./marking { AnswerKey }
 import ./rules { Rule }
 
 pub type Level = easy | medium | hard
@@ -67,8 +68,8 @@ pub fn can_be_marked(question: Expr) -> Bool {
 // Whether taking any one x for a constant would be marked wrong. It wouldn't in e^(-(x - 200)^2),
 // whose slope is too small to see at any sample point.
 fn does_every_x_show(question: Expr) -> Bool {
-  (slope, points) = (derivative(question), domain(question))
-  slopes_with_an_x_held(question).all(held => compare(held, slope, points) is :different(_))
+  key = AnswerKey(question)
+  slopes_with_an_x_held(question).all(held => key.rejects(held))
 }
 
 // Beyond these, an expression has too many pairs of slips to try while someone waits.

@@ -59,12 +59,20 @@ pub fn scan<Label: Equal + Copy + Owned>(label_at: fn(F64) -> Label?) -> List<St
 
   probes
     .chunks_by(probe => probe.label)
-    .filter_map(run => Stretch { low: run[0].x, high: run[run.size - 1].x, label: try run[0].label })
+    .filter_map(run => Stretch {
+      low: run[0].x,
+      high: run[run.size - 1].x,
+      label: try run[0].label,
+    })
     .filter(stretch => stretch.low < stretch.high)
 }
 
 // The two sides of where the left one's label ends, which are a thousandth as far apart as these.
-fn astride_edge<Label: Equal + Copy + Owned>(left: Probe<Label>, right: Probe<Label>, label_at: fn(F64) -> Label?) -> List<Probe<Label>> {
+fn astride_edge<Label: Equal + Copy + Owned>(
+  left: Probe<Label>,
+  right: Probe<Label>,
+  label_at: fn(F64) -> Label?,
+) -> List<Probe<Label>> {
   var inside = copy left, outside = copy right
   for _ in 0..10 {
     x = (inside.x + outside.x) / 2.0
