@@ -51,18 +51,3 @@ pub fn compare(a: Expr, b: Expr, points: [F64]) -> Comparison {
     :too_few_points
   }
 }
-
-// Whether they're within about 1% at most points, as 0.693 is to ln(2). It can't ask that of every
-// point, since near a zero the smallest change is a large share.
-pub fn are_close(a: Expr, b: Expr, points: [F64]) -> Bool {
-  shared = points.count(x => are_both_defined(a, b, x))
-  shared >= enough_points and 4 * points.count(x => is_close_at(a, b, x)) >= 3 * shared
-}
-
-pub fn is_close_at(a: Expr, b: Expr, x: F64) -> Bool {
-  evaluate(a, x) is some(u) and evaluate(b, x) is some(v) and relative_gap(u, v) <= 0.012
-}
-
-fn relative_gap(u: Estimate, v: Estimate) -> F64 {
-  (u.value - v.value).abs() / max(u.value.abs(), v.value.abs())
-}

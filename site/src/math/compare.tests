@@ -63,12 +63,6 @@ test "it takes six shared points to be the same" {
   expect compared("x", "x + 0ln(x - 8)") == :same
 }
 
-test "a rounded constant is close, and a wrong one isn't" {
-  expect are_close(parse("2^x ln 2"), parse("0.69 * 2^x"), fixed_points)
-  expect not are_close(parse("2^x ln 2"), parse("0.65 * 2^x"), fixed_points)
-  expect not are_close(parse("x"), parse("1/0"), fixed_points)
-}
-
 test "a roundabout form of any expression is never found different" (a: Expr, b: Expr) {
   roundabout: List<Expr> = [
     :difference(:sum(a, b), b),

@@ -1,7 +1,10 @@
 // Tells an answer with a rounded decimal in it, such as 0.693 for ln(2), from one that's wrong.
-import ./compare { are_both_defined, are_close, differ_at, is_close_at }
-import ./evaluate { evaluate }
+import ./compare { are_both_defined, differ_at, enough_points }
+import ./evaluate { Estimate, evaluate }
 import ./expr { Expr }
+
+// How far out a rounded decimal may be, as a share of its size. This is what "about 1%" means.
+const allowance = 0.012
 
 // What README.md allows to go unmarked. It has its own limits, so that loosening the code's breaks
 // a proof.
@@ -55,11 +58,27 @@ fn has_decimal(expr: Expr) -> Bool {
   expr is :decimal(_) or expr.operands().any(operand => has_decimal(operand))
 }
 
+// Whether they're within about 1% at most points, as 0.693 is to ln(2). It can't ask that of every
+// point, since near a zero the smallest change is a large share.
+fn are_close(a: Expr, b: Expr, points: [F64]) -> Bool {
+  shared = points.count(x => are_both_defined(a, b, x))
+  shared >= enough_points and 4 * points.count(x => is_close_at(a, b, x)) >= 3 * shared
+}
+
+fn is_close_at(a: Expr, b: Expr, x: F64) -> Bool {
+  evaluate(a, x) is some(u) and evaluate(b, x) is some(v) and relative_gap(u, v) <= allowance
+}
+
+fn relative_gap(u: Estimate, v: Estimate) -> F64 {
+  (u.value - v.value).abs() / max(u.value.abs(), v.value.abs())
+}
+
+const furthest_factors: List<Expr> = [:decimal("{1.0 - allowance}"), :decimal("{1.0 + allowance}")]
+
 // Whether the answer would move by as much as it's off at x, if its decimals were about 1% out.
 fn could_decimals_explain(answer: Expr, truth: Expr, x: F64) -> Bool {
   (some(given), some(wanted)) = (evaluate(answer, x), evaluate(truth, x)) else return false
-  factors: List<Expr> = [:decimal("0.988"), :decimal("1.012")]
-  factors.any(factor => {
+  furthest_factors.any(factor => {
     moved = nudged(answer, factor).filter_map(form => evaluate(form, x)?.value)
     (given.value - wanted.value).abs() <= moved.sum(value => (value - given.value).abs())
   })

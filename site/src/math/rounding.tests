@@ -4,6 +4,12 @@ import ./parse { parse }
 import ./points { fixed_points }
 import ./samples { sample }
 
+test "a rounded constant is close, and a wrong one isn't" {
+  expect are_close(parse("2^x ln 2"), parse("0.69 * 2^x"), fixed_points)
+  expect not are_close(parse("2^x ln 2"), parse("0.65 * 2^x"), fixed_points)
+  expect not are_close(parse("x"), parse("1/0"), fixed_points)
+}
+
 fn explains(answer: Str, truth: Str, x: F64) -> Bool {
   could_decimals_explain(parse(answer), parse(truth), x)
 }
