@@ -136,8 +136,7 @@ pub fn diagnose(question: Expr, answer: Expr) -> List<Diagnosis> {
   reproducing(question, repeats(slips), answer, points)
 }
 
-// Starting with just the points where the answer can be worked out saves trying thousands of
-// replays at each of the others.
+// The tries that give the answer.
 fn reproducing(question: Expr, tries: [Diagnosis], answer: Expr, points: [F64]) -> List<Diagnosis> {
   claim every slips in result {
     tries.has(slips) and reproduces(question, slips, answer, points)
@@ -147,11 +146,14 @@ fn reproducing(question: Expr, tries: [Diagnosis], answer: Expr, points: [F64]) 
     if reproduces(question, slips, answer, points) { result.has(slips) }
   }
 
+  // Starting with just the points where the answer can be worked out saves trying thousands of
+  // replays at each of the others.
   known = points.filter(x => evaluate(answer, x) is not none)
-  tries.filter(
-    slips => reproduces(question, slips, answer, known)
-      and reproduces(question, slips, answer, points)
-  )
+  shortlist = tries.filter(slips => reproduces(question, slips, answer, known))
+
+  // The others still count, since an answer that's too large to work out there has a size, and a
+  // replay's may be plainly different.
+  shortlist.filter(slips => reproduces(question, slips, answer, points))
 }
 
 spec fn is_one_fault(slips: [Slip]) -> Bool {
