@@ -39,6 +39,7 @@
   color: var(--wrong);
 }
 
+.given.is-right { color: var(--right) }
 .given small { flex: none; font-size: 0.85rem; color: var(--muted-foreground) }
 
 .work { display: grid; grid-template-columns: minmax(0, 1fr); gap: 0.9rem; padding: 1.5rem }
@@ -46,23 +47,6 @@
 /* Whatever takes the focus brings the question above it into view too. */
 .work :global(:is(input, .primary)) { scroll-margin-top: 20rem }
 
-footer { display: flex; flex-wrap: wrap; justify-content: end; gap: 0.25rem }
-
-.outcome { display: flex; flex-wrap: wrap; align-items: center; gap: 0.5rem; color: var(--wrong) }
-.buttons { display: flex; flex-wrap: wrap; gap: 0.5rem }
-.outcome.is-shown { color: inherit }
-.given.is-right, .outcome.is-right { color: var(--right) }
-
-h2 {
-  display: flex;
-  align-items: center;
-  gap: 0.5rem;
-  margin: 0 auto 0 0;
-  font-size: 1.5rem;
-  color: inherit;
-}
-
 @media (max-width: 40rem) {
   .paper, .work { padding-inline: 1rem }
-  h2 { font-size: 1.25rem }
 }

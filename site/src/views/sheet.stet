@@ -1,18 +1,15 @@
 // The question that's being asked, and whatever comes of answering it.
-import icons { Icon }
 import ../drill/diagnosis { Diagnosis }
 import ../drill/ladder { Ladder, rung_count }
 import ../drill/marking { Marked }
-import ../drill/search { Search }
-import ../drill/session { Move, Origin, Session }
+import ../drill/session { Origin, Session }
 import ../math/expr { Expr, Place }
 import ../math/notation { written }
 import ../state
-import ./answer { AnswerForm }
-import ./apart { FoundPiece, RightAnswers, Whole }
+import ./apart { Found, SearchStep, Whole }
 import ./closer { Closer, Solution }
+import ./controls { Asking, Heading, Onward }
 import ./formula { Differentiate, Formula }
-import ./plot { Plot }
 import ./verdict { Findings, headline }
 import ./welcome { Welcome }
 
@@ -20,44 +17,32 @@ pub view Sheet() {
   // After a reload, trying again starts from the answer that was saved.
   var draft: Text = if state.session.stage is :answered(typed) { typed } else { "" }
 
-  live search = state.session.search()
-
   fn fill_in(text: Str) {
     @draft = text
     Window.focus("answer")
   }
 
   <article class="sheet">
-    <div class="paper">
-      <p class="topic">{topic(state.session.origin)}</p>
-      if @search is some(search) and search.progress is :found {
-        <Posed question={search.whole} highlights={[search.suspect.place]} is_faint={false}/>
-      } else {
-        <Question/>
-      }
-    </div>
-    <div class="work">
-      if @search is some(search) and search.progress is :found {
-        <Found search={search}/>
-      } else if @search is some(search) and search.progress is :next(_) {
-        <Step search={search} draft={edit @draft}/>
-      } else if state.marked is some(marked) {
-        <Outcome marked={marked}/>
-      } else if state.session.stage is not :asking {
-        // An answer that an earlier version marked may get no verdict now, and comes here too.
-        <Shown/>
-      } else {
-        <AnswerForm draft={edit @draft}/>
-        <footer>
-          <button class="ghost" on.click={state.play(:show_solution)}>"Show the solution"</button>
-          <Skip/>
-        </footer>
-      }
-    </div>
+    if state.session.search() is some(search) and search.progress is :found {
+      <Paper>
+        <Posed question={search.whole} highlights={[copy search.suspect.place]} is_faint={false}/>
+      </Paper>
+      <div class="work"><Found search={search}/></div>
+    } else {
+      <Paper><Question/></Paper>
+      <div class="work"><Work draft={edit @draft}/></div>
+    }
   </article>
   if state.session.number == 1 and state.session.stage is :asking {
     <Welcome on.fill={fill_in(value)}/>
   }
+}
+
+view Paper(children: view()) {
+  <div class="paper">
+    <p class="topic">{topic(state.session.origin)}</p>
+    children()
+  </div>
 }
 
 fn topic(origin: Origin) -> Text {
@@ -104,22 +89,24 @@ view Posed(question: Expr, highlights: List<Place>, is_faint: Bool) {
   />
 }
 
-// The headline, with the buttons that lead on from it. It takes its color from any verdict.
-view Heading(title: Str, children: view()) {
-  live is_right = state.marked?.verdict is some(:right)
-
-  <header class="outcome" class.is-right={@is_right} class.is-shown={state.marked is none}>
-    <h2 id="outcome">
-      if state.marked is not none {
-        <Icon name={if @is_right { icons.circle_check } else { icons.search }}/>
-      }
-      "{title}"
-    </h2>
-    <div class="buttons">children()</div>
-  </header>
+// What's below the question: the field to answer it in, or what came of it.
+view Work(edit draft: Text) {
+  if state.session.search() is some(search) and search.progress is :next(_) {
+    <SearchStep search={search} draft={edit @draft}/>
+  } else if state.marked is some(marked) {
+    <Answered marked={marked}/>
+  } else if state.session.stage is not :asking {
+    // An answer that an earlier version marked may get no verdict now, and comes here too.
+    <Shown/>
+  } else {
+    <Asking draft={edit @draft}>
+      <button class="ghost" on.click={state.play(:show_solution)}>"Show the solution"</button>
+      <Skip/>
+    </Asking>
+  }
 }
 
-view Outcome(marked: Marked) {
+view Answered(marked: Marked) {
   live is_at_top = marked.verdict is :right and is_top_rung(state.session.origin)
 
   <Heading
@@ -161,46 +148,6 @@ view Shown() {
   <Solution question={state.session.question}/>
 }
 
-// A step of a search that's going on. A solution or the slips tried would give the next one away.
-view Step(search: Search, edit draft: Text) {
-  if state.session.stage is :asking {
-    <AnswerForm draft={edit @draft}/>
-    <footer>
-      <button class="ghost" on.click={state.play(:dont_know)}>"I don't know"</button>
-      <Stop/>
-    </footer>
-  } else {
-    <Heading title={state.marked.map(marked => headline(marked)) else "That part is answered"}>
-      <Stop/>
-      <Onward move={:next_part}>"Next part"</Onward>
-    </Heading>
-  }
-  if state.marked is some(marked) {
-    <Findings question={state.session.question} marked={marked}/>
-  }
-  <RightAnswers title="Right so far" answers={search.solved}/>
-  if state.marked is some(marked) {
-    <Plot question={state.session.question} marked={marked}/>
-  }
-}
-
-view Stop() {
-  <button class="ghost" on.click={state.play(:next)}>"Stop"</button>
-}
-
-view Found(search: Search) {
-  live title = match state.marked?.verdict {
-    none => "The piece is found"
-    some(:right) => "Right, and the piece is found"
-    some(:wrong(_, _)) => "Not right, and the piece is found"
-  }
-
-  <Heading title={@title}>
-    <Onward move={:next}>"Try that piece alone"</Onward>
-  </Heading>
-  <FoundPiece search={search} marked={state.marked}/>
-}
-
 // A saved answer that an earlier version couldn't diagnose has started no ladder.
 fn is_up_next(diagnosis: Diagnosis, ladders: [Ladder]) -> Bool {
   diagnosis.first() is some(slip) and ladders.first()?.piece == slip.piece
@@ -219,12 +166,4 @@ view Skip() {
   } else {
     <button class="ghost" on.click={state.play(:next)}>"Skip"</button>
   }
-}
-
-// It takes the focus, so that Enter goes on, and a screen reader reads the outcome with it.
-view Onward(move: Move, children: view()) {
-  <button class="primary" aria-describedby="outcome" autofocus on.click={state.play(move)}>
-    children()
-    <Icon name={icons.corner_down_left}/>
-  </button>
 }
