@@ -1,5 +1,6 @@
 import test_tabs { css, open_tab }
-import ./driving { answer, answer_rightly, ask_own, inner_forgotten, question, take_apart, totals }
+import ./drill/examples { inner_forgotten }
+import ./driving { answer, answer_rightly, ask_own, climb, question, take_apart, totals }
 
 with test_tabs
 
@@ -173,12 +174,7 @@ test "a record that an earlier page saved opens whole, with its dots, history an
   tab.click("Drill")
   tab.click("Skip")
   expect question(tab) == "ln(x - 4) + x^2" and tab.count(css(".ladder .climbed")) == 1
-  for _ in 0..2 {
-    answer_rightly(tab)
-    tab.click("Next rung")
-  }
-
-  answer_rightly(tab)
+  climb(tab, 3)
   expect tab.is_visible("Right, and that's the top of the ladder")
 }
 
@@ -253,12 +249,7 @@ test "an earlier page's ladder brings nothing back, and nor does its search of a
   expect not tab.is_visible(notice) and totals(tab) == ["2", "0", "1", "0"]
   tab.click("I don't know")
   tab.click("Try that piece alone")
-  for _ in 0..7 {
-    answer_rightly(tab)
-    tab.click("Next rung")
-  }
-
-  answer_rightly(tab)
+  climb(tab, 8)
   if is_own {
     tab.click("Back to the question")
     expect question(tab) == "x sec(x)"

@@ -23,6 +23,22 @@ pub fn question(tab: BrowserTab) -> Text { formula(tab, ".question").replace("d/
 // Answers whatever is on the screen, without simplifying.
 pub fn answer_rightly(tab: BrowserTab) { answer(tab, written(derivative(parse(question(tab))))) }
 
+// Answers this many rungs rightly, starting with the one that's asked, and stops at the last
+// verdict.
+pub fn climb(tab: BrowserTab, rungs: Int) {
+  for climbed in 0..rungs {
+    if climbed > 0 { tab.click("Next rung") }
+    answer_rightly(tab)
+  }
+}
+
+// From the verdict that starts the piece's ladder, this answers its four rungs rightly.
+pub fn finish_ladder(tab: BrowserTab, piece: Str) {
+  tab.click("Try that piece alone")
+  expect question(tab) == piece
+  climb(tab, 4)
+}
+
 pub fn ask_own(tab: BrowserTab, expression: Str) {
   tab.click("An expression of your own…")
   tab.type("Expression in x", expression)
@@ -43,6 +59,3 @@ pub fn totals(tab: BrowserTab) -> List<Text> {
   tab.click("Drill")
   figures
 }
-
-// A slip on the first question, which is x² sin(3x).
-pub const inner_forgotten = "2x sin(3x) + x^2 cos(3x)"

@@ -4,13 +4,10 @@ import ../math/notation { written }
 import ../math/parse { parse }
 import ../math/samples { sample }
 import ../math/tidy { tidy }
-
-fn described(diagnosis: Diagnosis) -> Text {
-  diagnosis.map(slip => "{slip.fault.name} at {written(slip.piece)}").join(", ")
-}
+import ./examples { described }
 
 fn diagnoses(question: Str, answer: Str) -> List<Text> {
-  diagnose(parse(question), parse(answer)).map(diagnosis => described(diagnosis))
+  diagnose(parse(question), parse(answer)).map(slips => slips.map(described).join(", "))
 }
 
 test "a slip is traced to its part, however deep" {

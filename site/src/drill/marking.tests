@@ -3,6 +3,7 @@ import ../math/notation { written }
 import ../math/samples { sample }
 import ../math/tidy { tidy }
 import ./diagnosis { replay }
+import ./examples { described }
 import ./questions { pick }
 
 fn is_right(question: Str, typed: Str) -> Bool { mark(parse(question), typed).verdict is :right }
@@ -219,7 +220,7 @@ test "the derivative is right as the page writes it, tidied or not" (seed: Int) 
 fn blamed(question: Str, typed: Str) -> List<Text> {
   verdict = mark(parse(question), typed).verdict
   expect verdict is :wrong(_, _)
-  verdict.likeliest().map(slip => "{slip.fault.name} at {written(slip.piece)}")
+  verdict.likeliest().map(described)
 }
 
 test "slips aren't blamed if their replay is too large to work out, and the answer isn't" {
@@ -234,15 +235,10 @@ test "slips aren't blamed if their replay is too large to work out, and the answ
   expect is_right(rung, "{rung} ((24(4x - 1)^5 - sin(x))(x + 3) - (4x - 1)^6 - cos(x))/(x + 3)^2")
 }
 
-// Whether it's marked, and right.
-fn passes(question: Str, typed: Str) -> Bool {
-  is_right(question, typed) catch _ { return false }
-}
-
 test "an answer isn't right if it's too large to work out, and the slope isn't" {
   rung = "e^(((3x + 5)^6 + cos(x))/(x + 4))"
   inner = "((18(3x + 5)^5 - sin(x))(x + 4) - (3x + 5)^6 - cos(x))/(x + 4)^2"
-  expect not passes(rung, "e^(((3x - 5)^6 + cos(x))/(x + 4)) {inner}")
+  expect mark(parse(rung), "e^(((3x - 5)^6 + cos(x))/(x + 4)) {inner}") fails :too_large(_)
   expect is_right(rung, "{rung} {inner}")
 }
 

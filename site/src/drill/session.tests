@@ -4,14 +4,27 @@ import ../math/notation { written }
 import ../math/parse { parse }
 import ../math/points { domain }
 import ../math/tidy { tidy }
+import ./examples { inner_forgotten, no_usual_slip }
 
 fn Session.make(edit self, move: Move) { @play(move, @number) }
 
 fn Session.answer_rightly(edit self) { @make(:answer(written(tidy(derivative(@question))))) }
 
-fn Session.pieces(self) -> List<Text> { @ladders.map(ladder => written(ladder.piece)) }
+// Answers an expression of one's own, wrongly.
+fn Session.miss(edit self, question: Str, typed: Str) {
+  @make(:ask_own(parse(question)))
+  @make(:answer(typed))
+}
 
-const inner_forgotten = "2x sin(3x) + x^2 cos(3x)"
+// Goes on to each of the front ladder's last few rungs, and answers it rightly.
+fn Session.finish_ladder(edit self, rungs_left: Int = 4) {
+  for _ in 0..rungs_left {
+    @make(:next)
+    @answer_rightly()
+  }
+}
+
+fn Session.pieces(self) -> List<Text> { @ladders.map(ladder => written(ladder.piece)) }
 
 test "a slipped piece is asked alone, then in three larger expressions, and then its question again" {
   var session = Session()
@@ -207,8 +220,7 @@ test "a learner who slips at random is always diagnosed, counted and saved" (act
 
 // Answers one's own expression wrongly, and takes it apart.
 fn Session.take_apart(edit self, question: Str, typed: Str) {
-  @make(:ask_own(parse(question)))
-  @make(:answer(typed))
+  @miss(question, typed)
   @make(:take_apart)
 }
 
@@ -228,8 +240,6 @@ fn Session.totals(self) -> (Int, Int, Int, Int) {
   (@record.answered, @record.right, @record.traced, @record.ladders_climbed)
 }
 
-const no_usual_slip = "2x sin(3x) + 6x^2 cos(3x)"
-
 test "a piece that's found is drilled, and its ladder counts as climbed but earns no dot" {
   var session = Session()
   session.make(:answer(no_usual_slip))
@@ -240,11 +250,7 @@ test "a piece that's found is drilled, and its ladder counts as climbed but earn
   session.step("3x", "3")
   expect session.found() == "sin(3x)" and session.pieces() == ["sin(3x)"]
   expect session.totals() == (4, 2, 0, 0) and session.record.slips.is_empty()
-  for _ in 0..4 {
-    session.make(:next)
-    session.answer_rightly()
-  }
-
+  session.finish_ladder()
   expect session.totals() == (8, 6, 0, 1) and session.ladders.is_empty()
   expect Rule.all.all(rule => session.record.strength(rule) == 0)
 }
@@ -289,11 +295,7 @@ test "a piece's own ladder goes to the front and to its bottom rung, with its fa
   session.step("3x", "3")
   expect session.pieces() == ["sin(3x)", "sec(x)"] and session.ladders[0].rungs() == rungs
   expect session.ladders[0].step == 0 and session.ladders[0].fault == :inner_forgotten
-  for _ in 0..4 {
-    session.make(:next)
-    session.answer_rightly()
-  }
-
+  session.finish_ladder()
   expect session.record.strength(:chain) == 1
 }
 
@@ -369,8 +371,7 @@ test "stopping never asks the question that was being taken apart" {
 
 type Attempt = knows | careless | slips | gives_up
 
-// The parts that the ticket would have asked next, in a generated question, where any can be
-// marked.
+// The parts that README.md says are left to ask, in a generated question, where any can be marked.
 fn parts_to_ask(suspect: Expr, right: [Expr]) -> List<Expr> {
   is_arithmetic = suspect is not :call(_, _) | :power(_, _)
   suspect.operands().filter(part => {
@@ -421,11 +422,6 @@ test "a search of any generated question follows a plain model, and is saved who
   expect session.found() == (if is_found { some(written(suspect)) } else { none })
   expect session.pieces() == (if is_found { [written(suspect)] } else { [] })
   expect session.record.slips.is_empty() and Rule.all.all(it => session.record.strength(it) == 0)
-}
-
-fn Session.miss(edit self, question: Str, typed: Str) {
-  @make(:ask_own(parse(question)))
-  @make(:answer(typed))
 }
 
 // What each ladder would bring back.
@@ -487,13 +483,6 @@ test "an expression of one's own is brought back, though a ladder is waiting at 
   expect session.awaited() == [["sin(3x)"], ["x^2 sin(3x)"]]
 }
 
-fn Session.finish_ladder(edit self) {
-  for _ in 0..4 {
-    @make(:next)
-    @answer_rightly()
-  }
-}
-
 // What going on brings back, each skipped in its turn, before there's a new question.
 fn Session.skip_missed(edit self) -> List<Text> {
   var questions = List<Text>()
@@ -515,10 +504,7 @@ test "a question with two ladders comes back once, after both, if either was fin
     expect session.origin is :rung(_)
     if is_finished {
       session.answer_rightly()
-      for _ in 0..3 {
-        session.make(:next)
-        session.answer_rightly()
-      }
+      session.finish_ladder(rungs_left: 3)
     } else {
       session.make(:leave_ladder)
     }
@@ -590,7 +576,7 @@ type Turn =
 
 type Turns = List<Turn> where it.size <= 20
 
-// The ticket's rules, kept apart from the ladders, as a plain list of misses.
+// README.md's rules for what comes back, kept apart from the ladders, as a plain list of misses.
 data Miss { piece: Expr, question: Expr }
 
 data Model {

@@ -1,11 +1,10 @@
 import test_tabs { BrowserTab, css, open_tab }
+import ../drill/examples { inner_forgotten, no_usual_slip }
 import ../driving {
-  answer, answer_rightly, ask_own, formula, inner_forgotten, question, take_apart, totals,
+  answer, answer_rightly, ask_own, climb, finish_ladder, formula, question, take_apart, totals,
 }
 
 with test_tabs
-
-const no_usual_slip = "2x sin(3x) + 6x^2 cos(3x)"
 
 // Answers the step, which has to be this part, and goes on to the next.
 fn step(tab: BrowserTab, part: Str, typed: Str) {
@@ -52,12 +51,7 @@ test "an answer is taken apart by the keyboard alone, until a piece is found and
   tab.press("enter")
   expect question(tab) == "sin(3x)" and tab.is_visible("Rung 1 of 4: the piece alone")
   expect totals(tab) == ["4", "2", "0", "0"]
-  for _ in 0..3 {
-    answer_rightly(tab)
-    tab.click("Next rung")
-  }
-
-  answer_rightly(tab)
+  climb(tab, 4)
   expect totals(tab) == ["8", "6", "0", "1"] and tab.count(css(".lit")) == 0
   tab.click("Your record")
   expect tab.has_text(css(".slips"), "None so far.")
@@ -186,13 +180,7 @@ test "a rung can be taken apart, and its piece's ladder keeps its fault and its 
   answer(tab, "3")
   expect tab.has_text(css(".ladder"), "Inner derivative forgotten")
   expect tab.count(css(".waiting, .ladder .climbed")) == 0
-  tab.click("Try that piece alone")
-  for _ in 0..3 {
-    answer_rightly(tab)
-    tab.click("Next rung")
-  }
-
-  answer_rightly(tab)
+  finish_ladder(tab, "sin(3x)")
   expect tab.count(css(".lit")) == 1 and tab.count(css(".picker button:nth-of-type(9) .lit")) == 1
 }
 

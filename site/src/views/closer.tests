@@ -1,5 +1,6 @@
 import test_tabs { css, open_tab }
-import ../driving { answer, answer_rightly, formula, inner_forgotten, question }
+import ../drill/examples { inner_forgotten }
+import ../driving { answer, answer_rightly, formula, question }
 
 with test_tabs
 

@@ -1,5 +1,5 @@
 import test_tabs { BrowserTab, css, open_tab, role }
-import ../driving { answer, answer_rightly, ask_own, formula, question }
+import ../driving { answer, ask_own, finish_ladder, formula, question }
 
 with test_tabs
 
@@ -78,13 +78,7 @@ test "ln(x - 5) is asked, marked, diagnosed, drawn and nested" {
     expect (tab.attribute(css(curve), "d") else "").size > 1000
   }
 
-  tab.click("Try that piece alone")
-  for _ in 0..3 {
-    answer_rightly(tab)
-    tab.click("Next rung")
-  }
-
-  answer_rightly(tab)
+  finish_ladder(tab, "ln(x - 5)")
   expect tab.is_visible("Right, and that's the top of the ladder")
 }
 

@@ -1,5 +1,6 @@
 import test_tabs { BrowserTab, css, open_tab }
-import ../driving { answer, answer_rightly, formula, inner_forgotten, question }
+import ../drill/examples { inner_forgotten }
+import ../driving { answer, answer_rightly, finish_ladder, formula }
 
 with test_tabs
 
@@ -13,13 +14,7 @@ fn play_a_while(tab: BrowserTab) {
   answer(tab, "cos 3x")
   tab.click("Try that piece alone")
   answer(tab, "cos 3x")
-  tab.click("Try that piece alone")
-  for _ in 0..3 {
-    answer_rightly(tab)
-    tab.click("Next rung")
-  }
-
-  answer_rightly(tab)
+  finish_ladder(tab, "sin(3x)")
   tab.click("Back to the question")
   tab.click("Show the solution")
   tab.click("Next question")

@@ -1,5 +1,6 @@
 import test_tabs { css, open_tab }
-import ../driving { answer, formula, inner_forgotten }
+import ../drill/examples { inner_forgotten }
+import ../driving { answer, formula }
 
 with test_tabs
 

@@ -1,20 +1,9 @@
 import test_tabs { BrowserTab, css, open_tab }
 import ../drawing { drawn }
-import ../driving { answer, answer_rightly, ask_own, inner_forgotten, question, take_apart, totals }
+import ../drill/examples { inner_forgotten }
+import ../driving { answer, answer_rightly, ask_own, finish_ladder, question, take_apart, totals }
 
 with test_tabs
-
-// From the verdict that starts the piece's ladder, this answers its four rungs rightly.
-fn finish_ladder(tab: BrowserTab, piece: Str) {
-  tab.click("Try that piece alone")
-  expect question(tab) == piece
-  for _ in 0..3 {
-    answer_rightly(tab)
-    tab.click("Next rung")
-  }
-
-  answer_rightly(tab)
-}
 
 // The question that has come back, which has to be open, with nothing highlighted or typed.
 fn missed(tab: BrowserTab) -> Text {

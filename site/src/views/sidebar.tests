@@ -1,5 +1,6 @@
 import test_tabs { BrowserTab, css, open_tab }
-import ../driving { answer, answer_rightly, ask_own, formula, inner_forgotten, question }
+import ../drill/examples { inner_forgotten }
+import ../driving { answer, answer_rightly, ask_own, formula, question }
 
 with test_tabs
 
