@@ -59,3 +59,7 @@ pub fn totals(tab: BrowserTab) -> List<Text> {
   tab.click("Drill")
   figures
 }
+
+// What the page says when it has set a saved record aside.
+pub const unread_notice = "Your saved record couldn't be read, so the drill has started afresh. "
+  + "The old text is kept in this browser."
