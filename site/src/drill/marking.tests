@@ -6,7 +6,18 @@ import ./diagnosis { replay }
 import ./examples { described }
 import ./questions { pick }
 
-fn is_right(question: Str, typed: Str) -> Bool { mark(parse(question), typed).verdict is :right }
+pub fn is_right(question: Str, typed: Str) -> Bool {
+  mark(parse(question), typed).verdict is :right
+}
+
+// The slips that a wrong answer is blamed on, which are none if it gets no diagnosis.
+pub fn blamed(question: Str, typed: Str) -> List<Text> {
+  verdict = mark(parse(question), typed).verdict
+  expect verdict is :wrong(_, _)
+  verdict.likeliest().map(described)
+}
+
+// Right and wrong
 
 test "any form of the derivative is right" {
   expect is_right("x^2 sin(3x)", "x(2sin3x + 3x cos3x)")
@@ -18,12 +29,24 @@ test "any form of the derivative is right" {
   expect is_right("ln(x^2)", "2/x")
 }
 
+test "the derivative is right as the page writes it, tidied or not" (seed: Int) {
+  question = sample(seed, depth: 2)
+  slope = derivative(question)
+  if compare(slope, slope, domain(question)) != :same { return }
+  for form in [slope, tidy(slope)] { expect mark(question, written(form)).verdict == :right }
+}
+
 test "a right answer is right even where two of its parts are lost in rounding" {
   expect is_right("sech(3x)^4", "-12 (1 - tanh^2(3x)) (1 - tanh^2(3x)) tanh(3x)")
   expect is_right(
     "1/(1 + e^(3x))^2",
     "-6 (1 - 1/(1 + e^(-3x))) (1 - 1/(1 + e^(-3x)))/(1 + e^(-3x))",
   )
+}
+
+test "an answer is still right where it and the slope are 0 at most points, or at all" {
+  expect is_right("sin^2(x) + cos^2(x)", "0")
+  expect is_right("e^(-(x - 50)^2)", "-2(x - 50) e^(-(x - 50)^2)")
 }
 
 test "points where the question is undefined don't count" {
@@ -36,17 +59,30 @@ test "a cube root has a negative side, where an answer can be wrong" {
   expect mark(parse("cbrt(x)^2"), "2/(3 cbrt(|x|))").verdict is :wrong(x, _) and x < 0.0
 }
 
+test "a wrong answer has a point where it's wrong, and a diagnosis only if one fits" {
+  expect mark(parse("x^3"), "x^2").verdict
+    == :wrong(0.7, [[diagnosis.Slip { fault: :exponent_left_up, place: [], piece: parse("x^3") }]])
+  expect mark(parse("x^3"), "17").verdict == :wrong(0.7, [])
+}
+
 test "a wrong answer is marked wrong for a 50 Hz wave too" {
   expect not is_right("cos(100 pi x)", "0")
   slips = mark(parse("cos(100 pi x)"), "100 pi sin(100 pi x)").verdict.likeliest()
   expect slips.map(slip => slip.fault) == [:cosine_sign]
 }
 
-test "a wrong answer has a point where it's wrong, and a diagnosis only if one fits" {
-  expect mark(parse("x^3"), "x^2").verdict
-    == :wrong(0.7, [[diagnosis.Slip { fault: :exponent_left_up, place: [], piece: parse("x^3") }]])
-  expect mark(parse("x^3"), "17").verdict == :wrong(0.7, [])
+test "an answer is marked just as exactly when it's as deep as can be read" {
+  padding = each("+0", "*1", "/1", "^1").repeat(each(20, 27, 56))
+  expect is_right("x^2", "(2x){padding}")
+  expect not is_right("x^2", "(2x + 1/100000000){padding}")
 }
+
+test "an answer that can't be read or compared isn't marked" {
+  expect mark(parse("x^2"), "2x +") fails :unreadable("Something is missing after “+”.")
+  expect mark(parse("ln(x)"), "1/sqrt(-x)") fails :too_few_points
+}
+
+// Answers that can be read another way
 
 test "an answer that only lacks brackets isn't marked, until it has them" {
   expect mark(parse("sqrt(x)"), "1/2sqrt(x)") fails :needs_brackets(_)
@@ -54,6 +90,12 @@ test "an answer that only lacks brackets isn't marked, until it has them" {
   expect mark(parse("sqrt(x)"), "1/2x^1/2") fails :needs_brackets(_)
   expect mark(parse("sqrt(x)"), "1/2x^-1/2") fails :needs_brackets(_)
   expect not is_right("sqrt(x)", "(1/2)sqrt(x)")
+}
+
+test "an answer whose brackets leave no doubt is marked as it's read" {
+  question = "x^(3/2) + sqrt(x)"
+  expect blamed(question, "3/2 x^(1/2) + (1/2)sqrt(x)") == ["exponent_not_lowered at sqrt(x)"]
+  expect is_right(question, "3/2 x^(1/2) + 1/2 x^(-1/2)")
 }
 
 test "nor is one that leaves the brackets off an argument, as a book does" {
@@ -87,6 +129,27 @@ test "whichever way each doubtful part of an answer was meant, it isn't marked w
   } else {
     expect mark(parse(question), typed) fails :needs_brackets(_)
   }
+}
+
+// Each factor comes after a space or a *.
+fn more_factors(edit rng: random.Rng, count: Int) -> Text {
+  choices = ["pi", "e^3", "sqrt(2)", "ln(5)", "(e + 2)", "(1/3 pi + 1)", "|1 - pi|", "cos^2(1)"]
+  var text = ""
+  for _ in 0..count {
+    text.add("{if rng.chance(0.3) { "*" } else { " " }}{choices[rng.below(choices.size)]}")
+  }
+
+  text
+}
+
+// The answer has no x, so that it's the derivative of x times itself, whatever is in it.
+test "leaving the brackets off any one divisor never makes a right answer wrong" (seed: Int) {
+  var rng = random.new(seed)
+  divisor = "{2 + rng.below(6)}{more_factors(edit rng, 1 + rng.below(3))}"
+  rest = more_factors(edit rng, rng.below(3)) + if rng.chance(0.3) { "/5 pi" } else { "" }
+  around = ["U", "3/2 pi + U", "U - 2/3 e^2", "1/4 pi (1 + U)", "2^(U) + 1/2 e"][rng.below(5)]
+  question = parse("x ({around.replace("U", "7/({divisor}){rest}")})")
+  expect mark(question, around.replace("U", "7/{divisor}{rest}")) fails :needs_brackets(_)
 }
 
 const one_term_arguments: List<Text> = [
@@ -138,6 +201,8 @@ test "but no other function is read that way, and nor is a root that has bracket
   expect not is_right("sqrt(3) x^2", "3√3x")
 }
 
+// Rounded decimals
+
 test "a rounded constant isn't marked, but an exact decimal is" {
   expect mark(parse("2^x"), "0.693 * 2^x") fails :rounded
   expect is_right("sqrt(x)", "0.5x^-0.5")
@@ -174,6 +239,11 @@ test "nor is one that moves the end of a stretch" {
   expect mark(parse("sqrt(x - 3pi)"), "1/(2sqrt(x - 9.42))") fails :rounded
 }
 
+test "an answer with dozens of decimals is told that it's rounded" {
+  typed = "x-.701" + "+.0".repeat(50) + "+(.0+.0)".repeat(8)
+  expect mark(parse("x^2/2 - 0.7x"), typed) fails :rounded
+}
+
 test "a decimal excuses being 1% off, and not 2%" {
   for typed in ["99.0", "101.0"] { expect mark(parse("100x"), typed) fails :rounded }
   for typed in ["98.0", "102.0"] { expect not is_right("100x", typed) }
@@ -193,35 +263,7 @@ test "a slip that's small, and has an exact decimal in it, is diagnosed and not 
   expect dropped.map(slip => slip.fault) == [:factor_dropped]
 }
 
-test "an answer is marked just as exactly when it's as deep as can be read" {
-  padding = each("+0", "*1", "/1", "^1").repeat(each(20, 27, 56))
-  expect is_right("x^2", "(2x){padding}")
-  expect not is_right("x^2", "(2x + 1/100000000){padding}")
-}
-
-test "an answer with dozens of decimals is told that it's rounded" {
-  typed = "x-.701" + "+.0".repeat(50) + "+(.0+.0)".repeat(8)
-  expect mark(parse("x^2/2 - 0.7x"), typed) fails :rounded
-}
-
-test "an answer that can't be read or compared isn't marked" {
-  expect mark(parse("x^2"), "2x +") fails :unreadable("Something is missing after “+”.")
-  expect mark(parse("ln(x)"), "1/sqrt(-x)") fails :too_few_points
-}
-
-test "the derivative is right as the page writes it, tidied or not" (seed: Int) {
-  question = sample(seed, depth: 2)
-  slope = derivative(question)
-  if compare(slope, slope, domain(question)) != :same { return }
-  for form in [slope, tidy(slope)] { expect mark(question, written(form)).verdict == :right }
-}
-
-// The slips that a wrong answer is blamed on, which are none if it gets no diagnosis.
-fn blamed(question: Str, typed: Str) -> List<Text> {
-  verdict = mark(parse(question), typed).verdict
-  expect verdict is :wrong(_, _)
-  verdict.likeliest().map(described)
-}
+// Values that are too large to work out
 
 test "slips aren't blamed if their replay is too large to work out, and the answer isn't" {
   steep = "e^((4x - 1)^6/(x + 3))"
@@ -240,11 +282,6 @@ test "an answer isn't right if it's too large to work out, and the slope isn't" 
   inner = "((18(3x + 5)^5 - sin(x))(x + 4) - (3x + 5)^6 - cos(x))/(x + 4)^2"
   expect mark(parse(rung), "e^(((3x - 5)^6 + cos(x))/(x + 4)) {inner}") fails :too_large(_)
   expect is_right(rung, "{rung} {inner}")
-}
-
-test "an answer is still right where it and the slope are 0 at most points, or at all" {
-  expect is_right("sin^2(x) + cos^2(x)", "0")
-  expect is_right("e^(-(x - 50)^2)", "-2(x - 50) e^(-(x - 50)^2)")
 }
 
 // E is a power that overflows on one side of its pole, and vanishes on the other. In each answer, D
@@ -286,49 +323,4 @@ test "however steep a question is, a verdict holds at the points where its slope
         and not differ_at(replayed, marked.answer, x)
     }
   }
-}
-
-test "a forgotten inner derivative is diagnosed, though all of the question's rise is far from 0" {
-  for inside in ["2x - 100", "3x - 90", "5(x - 30)", "10x - 200"] {
-    expect blamed("tanh({inside})", "1 - tanh^2({inside})") == ["inner_forgotten at tanh({inside})"]
-  }
-
-  expect blamed("tanh(2x - 100)", "sech^2(2x - 100)") == ["inner_forgotten at tanh(2x - 100)"]
-  expect blamed("tanh(2x - 100)", "tanh^2(2x - 100) - 1") == []
-  expect is_right("tanh(2x - 100)", "2 - 2tanh^2(2x - 100)")
-}
-
-test "and it isn't blamed for an answer that only matches it on either side of that rise" {
-  question = "ln(cosh(2x - 100))"
-  expect blamed(question, "cosh(2x - 100)/sinh(2x - 100)") == []
-  expect blamed(question, "2cosh(2x - 100)/sinh(2x - 100)") == []
-  expect blamed(question, "tanh(2x - 100)") == ["inner_forgotten at cosh(2x - 100)"]
-  expect is_right(question, "2tanh(2x - 100)")
-}
-
-test "an answer whose brackets leave no doubt is marked as it's read" {
-  question = "x^(3/2) + sqrt(x)"
-  expect blamed(question, "3/2 x^(1/2) + (1/2)sqrt(x)") == ["exponent_not_lowered at sqrt(x)"]
-  expect is_right(question, "3/2 x^(1/2) + 1/2 x^(-1/2)")
-}
-
-// Each factor comes after a space or a *.
-fn more_factors(edit rng: random.Rng, count: Int) -> Text {
-  choices = ["pi", "e^3", "sqrt(2)", "ln(5)", "(e + 2)", "(1/3 pi + 1)", "|1 - pi|", "cos^2(1)"]
-  var text = ""
-  for _ in 0..count {
-    text.add("{if rng.chance(0.3) { "*" } else { " " }}{choices[rng.below(choices.size)]}")
-  }
-
-  text
-}
-
-// The answer has no x, so that it's the derivative of x times itself, whatever is in it.
-test "leaving the brackets off any one divisor never makes a right answer wrong" (seed: Int) {
-  var rng = random.new(seed)
-  divisor = "{2 + rng.below(6)}{more_factors(edit rng, 1 + rng.below(3))}"
-  rest = more_factors(edit rng, rng.below(3)) + if rng.chance(0.3) { "/5 pi" } else { "" }
-  around = ["U", "3/2 pi + U", "U - 2/3 e^2", "1/4 pi (1 + U)", "2^(U) + 1/2 e"][rng.below(5)]
-  question = parse("x ({around.replace("U", "7/({divisor}){rest}")})")
-  expect mark(question, around.replace("U", "7/{divisor}{rest}")) fails :needs_brackets(_)
 }

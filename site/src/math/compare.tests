@@ -41,21 +41,6 @@ test "a difference is found, however small or local" {
   expect compared("0", "sin(pi x)") == :different(0.7)
 }
 
-test "there are 66 different fixed points, from -18.4 to 17.9, and none is whole" {
-  expect Set.of(fixed_points.map(x => "{x}")).size == 66 and fixed_points.size == 66
-  expect fixed_points.min() == -18.4057805256 and fixed_points.max() == 17.9056234461
-  expect fixed_points.all(x => x != x.round())
-}
-
-type Frequency = Int where 1 <= it <= 1000
-
-// An answer may be defined at only a few of the points, so every few have to see the wave.
-test "a wave of any frequency shows at enough of the points" (digits: Frequency) {
-  wave = parse("sin({digits} * 10^{each(0..=6)} pi x)")
-  blind = domain(wave).count(x => not differ_at(wave, :whole(0), x))
-  expect blind < enough_points
-}
-
 test "it takes six shared points to be the same" {
   expect compared("x", "1/0") == :too_few_points
   expect compared("sqrt(x)", "sqrt(-x)") == :too_few_points

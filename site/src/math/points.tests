@@ -1,6 +1,12 @@
 import ./parse { parse }
 import ./samples { sample }
 
+test "there are 66 different fixed points, from -18.4 to 17.9, and none is whole" {
+  expect Set.of(fixed_points.map(x => "{x}")).size == 66 and fixed_points.size == 66
+  expect fixed_points.min() == -18.4057805256 and fixed_points.max() == 17.9056234461
+  expect fixed_points.all(x => x != x.round())
+}
+
 test "the points are all different, from -100 to 100, and not too many" (seed: Int) {
   points = sample_points(sample(seed))
   expect points.all(x => -100.0 <= x <= 100.0)
@@ -42,6 +48,13 @@ test "a point where the question is defined all alone isn't a stretch" {
 }
 
 type Frequency = Int where 1 <= it <= 1000
+
+// An answer may be defined at only a few of the points, so every few have to see the wave.
+test "a wave of any frequency shows at enough of the points" (digits: Frequency) {
+  wave = parse("sin({digits} * 10^{each(0..=6)} pi x)")
+  blind = domain(wave).count(x => not differ_at(wave, :whole(0), x))
+  expect blind < enough_points
+}
 
 test "a wave of any frequency shows at a stretch's points" (digits: Frequency) {
   wave = parse("sin({digits} * 10^{each(0..=6)} pi x)")
