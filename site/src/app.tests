@@ -19,7 +19,7 @@ test "no run of clicks, keys and reloads breaks the page" {
   tab.run_random_steps(60)
 }
 
-test "nor does one that starts in a search" {
+test "no run of clicks, keys and reloads that starts in a search breaks the page" {
   set_time_limit(120s)
   tab = open_tab("/")
   answer(tab, "100")

@@ -41,7 +41,7 @@ test "a long question shrinks to fit a phone" {
 
 const long_sum = "x^4 ln(2x + 5) + x cos(x) - 7 + x^2 + 7x + 6x"
 
-test "one that still doesn't fit wraps at its plus and minus signs, with its highlight in view" {
+test "a question too long to shrink wraps at its plus and minus signs, with its highlight in view" {
   tab = open_tab("/")
   tab.resize(360, 740)
   expect tab.count(css(".question math")) == 1

@@ -82,7 +82,7 @@ test "a tab that missed a change can't answer a question that it isn't showing" 
   expect tab.has_text(css(".empty"), "Nothing is recorded yet.")
 }
 
-test "nor can it after the record was erased, when the questions' numbers start again" {
+test "a tab that missed an erasing can't answer another question that has the same number" {
   other = open_tab("/", browser: "other")
   ask_own(other, "x^3")
   tab = open_tab("/")
@@ -167,7 +167,7 @@ test "whatever is wrong with the saved text, it's reported and kept, and any sav
   expect not tab.is_visible(unread_notice) and tab.stored(:local, "derivatives.unread") == text
 }
 
-test "the notice stays while nothing can be saved" {
+test "the notice of an unreadable record stays while nothing can be saved" {
   tab = open_tab("/")
   tab.store(:local, "derivatives", "not JSON")
   tab.reload()

@@ -123,11 +123,11 @@ fn quick_diagnoses(answer: Str) -> List<Text> {
   tasks.isolated(limits: tasks.Limits { cpu: :total(6s) }, () => diagnoses(large_question, answer))
 }
 
-test "the search is quick for a large question, and an answer that's hardly ever defined" {
+test "diagnosing is quick for a large question, and an answer that's hardly ever defined" {
   expect quick_diagnoses("sin(2x) + ".repeat(55) + "ln(-x - 15)") == []
 }
 
-test "it's quick wherever the answer is defined" {
+test "diagnosing a large question is quick, wherever the answer is defined" {
   set_time_limit(120s)
   expect quick_diagnoses(
     "sin(2x) + ".repeat(55) + each("1", "ln(x - 5)", "ln(-x)", "arcsin(20x)", "1/0")

@@ -37,14 +37,16 @@ test "each rung is fair, has the piece, and would show the fault" (
   check_rungs(edit rng, question)
 }
 
-test "so is each rung of a piece that's only defined, or only changes, far from 0" (seed: Int) {
+test "each rung is fair and shows the fault, if the piece is only defined or changing far from 0" (
+  seed: Int,
+) {
   var rng = random.new(seed)
   for own in ["(x - 60)^(3/2)", "(-90 - x)^(1/3)", "arcsin(x + 70)", "e^(-(x - 50)^2)"] {
     check_rungs(edit rng, parse(own))
   }
 }
 
-test "and of a constant" (seed: Int) {
+test "each rung is fair and shows the fault, if the piece is a constant" (seed: Int) {
   var rng = random.new(seed)
   for constant in ["ln(5)", "sqrt(2)", "e^2", "2^3", "cos(1)"] {
     check_rungs(edit rng, parse(constant))
@@ -103,7 +105,7 @@ test "an error in a found piece shows on every rung" (seed: Int, rule: Rule, lev
   check_error_shows(ladder, :product(:whole(2), derivative(piece)))
 }
 
-test "so does one that's tiny, far from 0 or on one side of a corner, even if it wasn't made" {
+test "an error that's tiny, far from 0 or on one side of a corner shows on a found piece's rungs" {
   var rng = random.new(each(0..12))
   errors: List<(Text, Text)> = [
     ("(x - 60)^(3/2)", "3sqrt(x - 60)"),
@@ -120,7 +122,7 @@ test "so does one that's tiny, far from 0 or on one side of a corner, even if it
   }
 }
 
-test "and so does the very mistake that was made, however odd" {
+test "the very mistake that was made in a found piece shows on every rung, however odd it is" {
   var rng = random.new(each(0..12))
   mistakes: List<(Text, Text)> = [
     ("sqrt(x^2)", "1"),
@@ -187,7 +189,7 @@ test "whatever the size of its piece, the slip that started a ladder is marked w
 }
 
 // From one end to the other, the slip goes from plain to invisible beside a term.
-test "and so it is where a term would only just show it, even if the answer is long-winded" {
+test "a slip that a term would nearly hide is marked wrong on each rung, even in a long answer" {
   var rng = random.new(each(0..3))
   piece = parse("e^(-x) sqrt(x - {each(44..=64)}/2)")
   slip = Slip { fault: :first_term_only, place: [], piece }

@@ -98,14 +98,14 @@ test "an answer whose brackets leave no doubt is marked as it's read" {
   expect is_right(question, "3/2 x^(1/2) + 1/2 x^(-1/2)")
 }
 
-test "nor is one that leaves the brackets off an argument, as a book does" {
+test "an answer that leaves the brackets off an argument, as a book does, isn't marked" {
   expect mark(parse("sin(x/2)"), "1/2 cos x/2") fails :needs_brackets(_)
   expect mark(parse("sin(2(x + 1))"), "2 cos 2(x + 1)") fails :needs_brackets(_)
   expect mark(parse("e^(-x^2/2)"), "-x e^-x^2/2") fails :needs_brackets(_)
   expect not is_right("sin(x/2)", "1/2 cos(x)/2")
 }
 
-test "nor is one that needs several habits at once" {
+test "an answer that's only right with several habits at once isn't marked" {
   expect mark(parse("sqrt(x) + 2 sin(x/2)"), "1/2x^1/2 + cos x/2") fails :needs_brackets(_)
 }
 
@@ -195,7 +195,7 @@ test "leaving the brackets off the number in a root or a logarithm never makes a
   }
 }
 
-test "but no other function is read that way, and nor is a root that has brackets" {
+test "only a root or a logarithm with no brackets is tried with just its number" {
   expect not is_right("sin(3) x^2", "2 sin 3x")
   expect not is_right("sqrt(3) x^2", "2√(3x)")
   expect not is_right("sqrt(3) x^2", "3√3x")
@@ -222,7 +222,7 @@ test "a rounded constant isn't marked, even though it's far off near a zero or a
   for (question, typed) in rounded { expect mark(parse(question), typed) fails :rounded }
 }
 
-test "nor is one that drifts further off at the points that are far from 0" {
+test "a rounded constant isn't marked, though it drifts further off far from 0" {
   rounded: List<(Text, Text)> = [
     ("sin(pi x)", "3.14 cos(3.14x)"),
     ("cos(pi x)", "-3.14 sin(3.14x)"),
@@ -233,7 +233,7 @@ test "nor is one that drifts further off at the points that are far from 0" {
   for (question, typed) in rounded { expect mark(parse(question), typed) fails :rounded }
 }
 
-test "nor is one that moves the end of a stretch" {
+test "a rounded constant isn't marked, though it moves the end of a stretch" {
   expect mark(parse("arcsin(x/3)"), "0.333/sqrt(1 - 0.111x^2)") fails :rounded
   expect mark(parse("arcsin(pi x)"), "3.14/sqrt(1 - (3.14x)^2)") fails :rounded
   expect mark(parse("sqrt(x - 3pi)"), "1/(2sqrt(x - 9.42))") fails :rounded

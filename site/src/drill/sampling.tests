@@ -63,7 +63,7 @@ test "an answer that's only wrong past a corner, between two, or on one stretch 
   for (own, typed) in partly_right { expect is_wrong(moved(own, center), moved(typed, center)) }
 }
 
-test "so is one that's only wrong where a corner is close to an end, or to another corner" (
+test "an answer that's only wrong between a corner and an end or corner close by is marked wrong" (
   center: Hundredths,
 ) {
   partly_right: List<(Text, Text)> = [
@@ -125,7 +125,7 @@ test "a forgotten inner derivative is diagnosed, though all of the question's ri
   expect is_right("tanh(2x - 100)", "2 - 2tanh^2(2x - 100)")
 }
 
-test "and it isn't blamed for an answer that only matches it on either side of that rise" {
+test "a slip isn't blamed for an answer that only matches it on either side of a distant rise" {
   question = "ln(cosh(2x - 100))"
   expect blamed(question, "cosh(2x - 100)/sinh(2x - 100)") == []
   expect blamed(question, "2cosh(2x - 100)/sinh(2x - 100)") == []

@@ -24,7 +24,7 @@ test "forms of one function are the same" {
   for (a, b) in pairs { expect compared(a, b) == :same }
 }
 
-test "points where one of them is undefined are passed over" {
+test "points where either expression is undefined are passed over" {
   expect compared("ln(x^2)", "2ln(x)") == :same
   expect compared("x + 0.7", "(x^2 - 0.49)/(x - 0.7)") == :same
   expect compared("3/sqrt(1 - 25x^2)", "3(1 - 25x^2)^(-1/2)") == :same
@@ -41,7 +41,7 @@ test "a difference is found, however small or local" {
   expect compared("0", "sin(pi x)") == :different(0.7)
 }
 
-test "it takes six shared points to be the same" {
+test "two expressions need six shared points to be the same" {
   expect compared("x", "1/0") == :too_few_points
   expect compared("sqrt(x)", "sqrt(-x)") == :too_few_points
   expect compared("x", "x + 0ln(x - 9)") == :too_few_points
@@ -89,7 +89,7 @@ test "rounding never makes a derivative differ from itself, however it's rewritt
   expect compare(form, slope, fixed_points) is not :different(_)
 }
 
-test "nor does it wherever a question's points fall, far out or by the ends of its stretches" (
+test "rounding never makes a derivative differ from itself far out, or by the ends of stretches" (
   seed: Int,
   detours: Detours,
 ) {

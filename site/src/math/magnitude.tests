@@ -21,7 +21,7 @@ test "a value that's too large to work out has the magnitude that's found by han
   }
 }
 
-test "one that's undefined has none" {
+test "a value that's undefined has no magnitude" {
   for text in ["e^(500x)/(x - 2)", "(x - 2)^-2000", "(-x)^2000.5", "(-e^(500x))^0.5", "ln(-x)"] {
     expect magnitude(parse(text), 2.0) is none
   }

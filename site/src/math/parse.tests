@@ -109,7 +109,7 @@ test "a point after a closing bracket, x, e or π is never taken for a decimal's
   }
 }
 
-test "anywhere else, a number may start with a point" {
+test "a number may start with a point wherever that can't be meant for times" {
   for text in [
     "u", "x*u", "x + u", "-u", "x/u", "x^u", "(u)", "|u|", "||u||", "sin u", "√u", "x^2 u",
   ] {

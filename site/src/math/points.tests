@@ -13,7 +13,7 @@ test "the points are all different, from -100 to 100, and not too many" (seed: I
   expect Set.of(points.map(x => "{x}")).size == points.size and points.size <= 250
 }
 
-test "they go to within 0.05 of both ends of where the question is defined" {
+test "the points go to within 0.05 of both ends of where the question is defined" {
   ends: List<(Text, F64, F64)> = [
     ("x^2", -100.0, 100.0),
     ("ln(x - 5)", 5.0, 100.0),
@@ -50,7 +50,7 @@ test "a point where the question is defined all alone isn't a stretch" {
 type Frequency = Int where 1 <= it <= 1000
 
 // An answer may be defined at only a few of the points, so every few have to see the wave.
-test "a wave of any frequency shows at enough of the points" (digits: Frequency) {
+test "a wave of any frequency shows at all but a few of its own points" (digits: Frequency) {
   wave = parse("sin({digits} * 10^{each(0..=6)} pi x)")
   blind = domain(wave).count(x => not differ_at(wave, :whole(0), x))
   expect blind < enough_points

@@ -16,7 +16,7 @@ test "exponents are widened first, then divisors and arguments, and a pair of br
   ])
 }
 
-test "a root is only narrowed once every widening has been tried, and then they're all tried again" {
+test "a root is only narrowed after every widening, and then with each of those again" {
   readings = other_readings("√3x + x^2x")
   expect readings.size == 16
   expect readings[..2] == all_parsed(["√(3x) + (x^2)x", "√(3x) + x^(2x)"])

@@ -146,7 +146,7 @@ test "an answer is only called rounded if it has a decimal, and is within 1.2%" 
   expect tab.is_visible("At x = 0.7, your answer is 2.373 and the true slope is 2.370.")
 }
 
-test "an answer that's undefined on half of the domain is marked, but not one that is on all of it" {
+test "an answer is marked if it's defined on half of the domain, and not if it's defined nowhere" {
   tab = open_tab("/")
   ask_own(tab, "x ln(x^2)")
   answer(tab, "2ln(x) + 2")

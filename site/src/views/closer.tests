@@ -27,7 +27,7 @@ test "every slip that was tried is listed, with the ones that match" {
   expect not tab.has_text(css(".closer"), "None gives your answer alone")
 }
 
-test "when no one slip matches, the list says so" {
+test "when no one slip matches, the list of slips tried says so" {
   tab = open_tab("/")
   answer(tab, "x + 10")
   tab.click("Slips tried")

@@ -148,7 +148,7 @@ test "a formula says that there's more to scroll to exactly when some of it is o
   expect seen.size == 2
 }
 
-test "so does one in the record, whose cells may be narrow or grow" {
+test "a formula in the record says when it scrolls, though its cell may be narrow or grow" {
   tab = open_tab("/")
   tab.resize(360, 740)
   ask_own(tab, "sin ".repeat(11) + "x")

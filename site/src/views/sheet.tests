@@ -108,7 +108,7 @@ test "a ladder whose piece is the whole question brings nothing back" {
   expect is_new(tab)
 }
 
-test "nor does a ladder that's left" {
+test "a ladder that's left brings nothing back" {
   set_time_limit(120s)
   tab = slipped_tab()
   tab.click("Try that piece alone")

@@ -134,7 +134,7 @@ test "a constant that's differentiated is highlighted, asked alone, and then nes
   expect formula(tab, "#about-sums li:last-child .not .formula") == "1/5"
 }
 
-test "so is a constant factor or a power, and a constant that's kept is still called that" {
+test "a differentiated constant factor or power is highlighted, and a kept one is called kept" {
   slips: List<(Text, Text, Text, Text)> = [
     ("x^2 ln(5)", "2x ln(5) + x^2/5", "Constant differentiated", "ln(5)"),
     ("x^2 - e^2", "2x - 2e", "Constant differentiated", "e^2"),

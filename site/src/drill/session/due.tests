@@ -111,7 +111,7 @@ test "a question that's missed again while it's put off keeps its one place" {
   expect session.skip_missed() == ["x^2 sin(3x)", "x e^(2x)"]
 }
 
-test "one that's missed when it comes back goes behind the others, even if it's taken apart" {
+test "a question that's missed when it comes back goes behind the others, even if it's taken apart" {
   var session = with_two_due()
   if each(true, false) {
     session.make(:answer(inner_forgotten))
@@ -123,7 +123,7 @@ test "one that's missed when it comes back goes behind the others, even if it's 
   expect session.skip_missed() == ["x e^(2x)", "x^2 sin(3x)"]
 }
 
-test "a marked answer ends its being due, and what follows costs no other question its turn" {
+test "a marked answer ends a question's being due, and what follows costs no other its turn" {
   var session = with_two_due()
   session.make(:answer("100"))
   session.make(each(Move.try_again, Move.take_apart, Move.choose(none), Move.ask_own(:x)))
