@@ -24,6 +24,24 @@ test "a slipped piece is asked alone, then in three larger expressions, and then
   expect session.origin is :rule(_)
 }
 
+test "the ladder in README.md's example is one that's drawn, and its answers climb it" {
+  rungs: List<(Text, Text)> = [
+    ("sin(3x)", "3cos(3x)"),
+    ("sin(3x) + 6x", "3cos(3x) + 6"),
+    ("(sin(3x) + 6x)^3", "3(sin(3x) + 6x)^2 (3cos(3x) + 6)"),
+    ("x^4 (sin(3x) + 6x)^3", "4x^3 (sin(3x) + 6x)^3 + 3x^4 (sin(3x) + 6x)^2 (3cos(3x) + 6)"),
+  ]
+  var session = Session()
+  session.play(:answer(inner_forgotten), 2)
+  for (rung, typed) in rungs {
+    session.make(:next)
+    expect written(session.question) == rung
+    session.make(:answer(typed))
+  }
+
+  expect session.record.ladders_climbed == 1
+}
+
 test "two slips get a ladder each" {
   var session = Session()
   session.make(:answer("2x cos(3x)"))
